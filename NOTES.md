@@ -1,0 +1,23 @@
+# Notes
+
+## Open questions about the spec
+- **What is "still referred to"?** We take it to mean that a field of some object links to the
+  resource when a frame ends. So a resource that's sent ahead of its use is forgotten, and the game
+  has to send it again.
+- **How long can marks merge?** Until the earlier one's clip is drained. Holding every clip back
+  until no later mark could overlap it would delay it by a whole lead-in. So a mark that's made
+  after the drain gets a clip of its own, which repeats some frames.
+- **What if only the marked frame is left to give up?** A clip without its bug is of no use, so the
+  aftermath is cut instead, and the game has to drain the clip before it pushes more.
+- **Is creating a number that's in use a mistake?** We take it as a new object with no fields. If it
+  were refused, the new object's changes would land on the old one's fields.
+
+## Rules that must always hold
+1. Every frame in a clip shows exactly the values that the game recorded, with nothing but the clip.
+2. A reused object number never inherits an earlier object's fields.
+3. A frame has every resource that its objects refer to, and no other.
+4. The recorder never takes more memory than it took at the start.
+5. When memory runs short, a clip loses only whole frames, at its ends, and says so.
+6. No mark is lost: each is in one clip, with the frame that was marked, and marks that overlap
+   share that clip.
+7. A bad record or a damaged clip is refused, and never crashes the game or changes the scene.
