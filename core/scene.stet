@@ -16,8 +16,15 @@ pub data SceneLimits {
   resource_bytes: u32,
 }
 
+// No record that's longer than this could be applied.
+pub fn SceneLimits.longest_record(self) -> Size {
+  longest_set = record.set_size + Int(@field_bytes)
+  max(record.link_size, max(longest_set, record.resource_size + Int(@resource_bytes)))
+}
+
 // Why a record was left out. A record that's refused changes nothing.
 pub type Refusal =
+  | time_went_back
   | unknown_object
   | unknown_resource
   | too_many_objects
