@@ -2,6 +2,7 @@
 
 import ./arena { Arena }
 import ./record { Record }
+import ./refusal { Refusal }
 import ./slots { Slot, Table }
 
 // The most that a scene can hold at once.
@@ -21,17 +22,6 @@ pub fn SceneLimits.longest_record(self) -> Size {
   longest_set = record.set_size + Int(@field_bytes)
   max(record.link_size, max(longest_set, record.resource_size + Int(@resource_bytes)))
 }
-
-// Why a record was left out. A record that's refused changes nothing.
-pub type Refusal =
-  | time_went_back
-  | unknown_object
-  | unknown_resource
-  | too_many_objects
-  | too_many_fields
-  | too_many_field_bytes
-  | too_many_resources
-  | too_many_resource_bytes
 
 // What a field holds, which is either the game's own bytes or the number of a resource.
 pub type Value = bytes([u8]) | link(u32)

@@ -2,7 +2,8 @@
 
 import ./history { History }
 import ./record { Record, Time }
-import ./scene { Refusal, Scene, SceneLimits }
+import ./refusal { Refusal }
+import ./scene { Scene, SceneLimits }
 
 // Frames are numbered from 0, in the order that they end.
 pub data Frame { number: Size, time: Time }

@@ -1,0 +1,94 @@
+// Cuts a stream of bytes into records, however it was divided among the calls.
+
+must not panic
+
+import ./record { announced_size, header_size }
+import ./refusal { Refusal }
+
+pub type Outcome =
+  // Everything was taken.
+  | accepted
+  // A record was left out. The bytes after it are still to be pushed.
+  | refused(Refusal)
+  // The next record needs the room that a marked clip is in. Drain that, and then push the rest.
+  | drain_first
+
+// How many of a push's bytes were used, and why it stopped there.
+pub data Progress { used: Size, outcome: Outcome }
+
+// `partial[..filled]` is the start of a record whose end hasn't come yet. `to_skip` is what's still
+// to come of one that's too long to keep.
+pub type Splitter { partial: List<u8>, filled: Size = 0, to_skip: Size = 0 }
+  where header_size <= partial.size and filled <= partial.size
+  claim @filled < (announced_size(@partial[..@filled]) else header_size) <= @partial.size
+
+pub fn Splitter.new(longest_record: Size) -> Splitter {
+  require longest_record >= header_size
+
+  Splitter { partial: List.filled(longest_record, u8(0)) }
+}
+
+// Passes each record that `bytes` completes to `offer`, until one isn't accepted. If the answer is
+// `drain_first`, the record's last bytes aren't counted as used, so feeding them offers it again.
+pub fn Splitter.feed(edit self, bytes: [u8], offer: fn([u8]) -> Outcome) -> Progress {
+  claim result.used <= bytes.size
+  claim if result.outcome is :accepted { result.used == bytes.size }
+
+  var used: Size = 0
+  while used < bytes.size {
+    invariant used <= bytes.size
+
+    step = @step(bytes[used..], offer)
+    used += step.used
+    if step.outcome is not :accepted { return Progress { used, outcome: step.outcome } }
+  }
+
+  Progress { used, outcome: :accepted }
+}
+
+fn Splitter.step(edit self, bytes: [u8], offer: fn([u8]) -> Outcome) -> Progress {
+  require not bytes.is_empty()
+
+  claim result.used <= bytes.size
+  claim (result.used == 0) == (result.outcome is :drain_first)
+
+  if @to_skip > 0 {
+    used = min(@to_skip, bytes.size)
+    @to_skip -= used
+    return Progress { used, outcome: :accepted }
+  }
+
+  // Nearly every record lies whole in one push, and isn't copied.
+  if @filled == 0
+      and announced_size(bytes) is some(size)
+      and size <= min(bytes.size, @partial.size) {
+    outcome = offer(bytes[..size])
+    return Progress { used: if outcome is :drain_first { 0 } else { size }, outcome }
+  }
+
+  @gather(bytes, offer)
+}
+
+// Copies in as much as there is of a record's header, or else of its body.
+fn Splitter.gather(edit self, bytes: [u8], offer: fn([u8]) -> Outcome) -> Progress {
+  wanted = announced_size(@partial[..@filled]) else header_size
+  used = min(wanted - @filled, bytes.size)
+  filled = @filled + used
+  @partial[@filled..filled].copy_from(bytes[..used])
+
+  size = announced_size(@partial[..filled]) else header_size
+  if size > @partial.size {
+    (@filled, @to_skip) = (0, size - filled)
+    return Progress { used, outcome: :refused(:too_long) }
+  }
+
+  if filled < size {
+    @filled = filled
+    return Progress { used, outcome: :accepted }
+  }
+
+  outcome = offer(@partial[..size])
+  if outcome is :drain_first { return Progress { used: 0, outcome } }
+  @filled = 0
+  Progress { used, outcome }
+}
