@@ -1,6 +1,6 @@
 // Cuts a stream of bytes into records, however it was divided among the calls.
 
-must not panic
+must only panic explicitly
 
 import ./record { announced_size, header_size }
 import ./refusal { Refusal }

@@ -1,0 +1,15 @@
+#!/bin/sh
+# Builds the library, and runs its callers in C++. It runs in the package's folder.
+set -eu
+
+stet build --lib c replay.stet -o dist/c
+
+compile() {
+  name=$1
+  shift
+  c++ -std=c++20 -Wall -Wextra -Werror "$@" -isystem dist/c "hosts/cpp/$name.cpp" \
+    dist/c/libreplay.a -pthread -o "dist/$name"
+}
+
+compile tests -O1
+dist/tests
