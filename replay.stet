@@ -5,6 +5,7 @@ import ./core/refusal { Refusal }
 import ./core/scene { SceneLimits }
 import ./core/splitter { Outcome, Progress, Splitter }
 import ./core/timeline { Timeline }
+import ./player
 
 // These decide how much memory a recorder takes, all of it when it's made.
 pub data Limits {

@@ -191,7 +191,7 @@ fn Scene.forget_unlinked_resources(edit self) {
 
 // Visits the records that would build this scene from an empty one, apart from the frame's end.
 pub fn Scene.each_record(self, visit: fn(Record)) {
-  @resources.each(slot => visit(:resource(u32(@resources.key(slot)), @resource_bytes.get(slot))))
+  @each_resource((resource, contents) => visit(:resource(resource, contents)))
   @each_object(object => {
     visit(:create(object))
     @each_field(object, (field, value) => visit(match value {
@@ -199,6 +199,10 @@ pub fn Scene.each_record(self, visit: fn(Record)) {
       :link(resource) => :link(object, field, resource)
     }))
   })
+}
+
+pub fn Scene.each_resource(self, visit: fn(u32, [u8])) {
+  @resources.each(slot => visit(u32(@resources.key(slot)), @resource_bytes.get(slot)))
 }
 
 pub fn Scene.each_object(self, visit: fn(u32)) {
