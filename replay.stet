@@ -1,26 +1,18 @@
 // Keeps the last moments of a game's object changes in fixed memory, and saves them as clips.
 
-import ./core/record
+import ./core/marks { Window }
+import ./core/recording { ClipState, DrainProblem, Limits, MarkProblem, Recording }
 import ./core/refusal { Refusal }
-import ./core/scene { SceneLimits }
-import ./core/splitter { Outcome, Progress, Splitter }
-import ./core/timeline { Timeline }
+import ./core/splitter { Progress, Splitter }
 import ./player
 
-// These decide how much memory a recorder takes, all of it when it's made.
-pub data Limits {
-  scene: SceneLimits,
-  // The room for recent frames. Each takes as many bytes as it did in the stream.
-  history_bytes: u32,
-}
-
 // Records one game's stream. Use it from one thread at a time.
-pub type Recorder { splitter: Splitter, timeline: Timeline }
+pub type Recorder { splitter: Splitter, recording: Recording }
 
-export fn Recorder.new(limits: Limits) -> Recorder {
+export fn Recorder.new(limits: Limits, window: Window) -> Recorder {
   Recorder {
     splitter: Splitter.new(limits.scene.longest_record()),
-    timeline: Timeline.new(limits.scene, limits.history_bytes),
+    recording: Recording.new(limits, window),
   }
 }
 
@@ -29,20 +21,52 @@ export fn Recorder.new(limits: Limits) -> Recorder {
 export fn Recorder.push(edit self, bytes: [u8]) -> Progress {
   claim never allocates
 
-  @splitter.feed(bytes, encoded => offer(edit @timeline, encoded))
-}
-
-fn offer(edit timeline: Timeline, encoded: [u8]) -> Outcome {
-  change = record.decode(encoded) else return :refused(:malformed)
-  if timeline.refusal(change) is some(reason) { return :refused(reason) }
-  if timeline.add(change, encoded, none) { :accepted } else { :drain_first }
+  progress = @splitter.feed(bytes, encoded => @recording.offer(encoded))
+  if progress.outcome is :refused(_) { @recording.count_refusal() }
+  progress
 }
 
 // Whether a link to this resource would be accepted now. If so, that holds until the frame ends.
 export fn Recorder.has_resource(self, number: u32) -> Bool {
   claim never allocates
 
-  @timeline.live.resource(number) is not none
+  @recording.has_resource(number)
+}
+
+// Asks for a clip around the last frame that has ended. The clip gives the tag back.
+export fn Recorder.mark(edit self, tag: u32) fails MarkProblem {
+  claim never allocates
+
+  @recording.mark(tag)
+}
+
+export fn Recorder.clip_state(self) -> ClipState {
+  claim never allocates
+
+  @recording.clip_state()
+}
+
+// The size that the next clip has until the next push or mark, or none if nothing is marked.
+export fn Recorder.clip_size(self) -> Size? {
+  claim never allocates
+
+  @recording.clip_size()
+}
+
+// Writes the next clip at the start of `out`, if it's ready, and returns its size. After a failure
+// the clip is still there.
+export fn Recorder.drain(edit self, edit out: [u8]) -> Size fails DrainProblem {
+  claim never allocates
+
+  if @clip_state() is :waiting { fail :waiting }
+  @recording.drain(edit out)
+}
+
+// Drains the next clip without waiting for the rest of its aftermath, as when the game is quitting.
+export fn Recorder.drain_early(edit self, edit out: [u8]) -> Size fails DrainProblem {
+  claim never allocates
+
+  @recording.drain(edit out)
 }
 
 // Explains a refusal, for a log.

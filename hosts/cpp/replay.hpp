@@ -92,7 +92,10 @@ class Stream {
 // replay.h says what each call does.
 class Recorder {
  public:
-  explicit Recorder(const replay_Limits& limits) { replay_Recorder_new(&limits, &handle_); }
+  Recorder(const replay_Limits& limits, const replay_Window& window) {
+    replay_Recorder_new(&limits, &window, &handle_);
+  }
+
   ~Recorder() { replay_drop_Recorder(&handle_); }
   Recorder(const Recorder&) = delete;
   Recorder& operator=(const Recorder&) = delete;

@@ -4,10 +4,13 @@
 
 namespace {
 
+constexpr replay_Window window{.before_ms = 100, .after_ms = 10};
+
 replay_Limits small_limits() {
   replay_Limits limits{};
   limits.scene = {.objects = 4, .fields = 8, .field_bytes = 64, .resources = 2, .resource_bytes = 64};
   limits.history_bytes = 1000;
+  limits.marks = 2;
   return limits;
 }
 
@@ -17,7 +20,7 @@ void push_all(replay::Recorder& recorder, replay::Stream& stream) {
 }
 
 void every_kind_of_record_is_understood() {
-  replay::Recorder recorder(small_limits());
+  replay::Recorder recorder(small_limits(), window);
   replay::Stream stream;
   push_all(recorder, stream);  // An empty vector's data is null.
 
@@ -36,7 +39,7 @@ void every_kind_of_record_is_understood() {
 }
 
 void a_refusal_says_where_and_why() {
-  replay::Recorder recorder(small_limits());
+  replay::Recorder recorder(small_limits(), window);
   replay::Stream stream;
   stream.create(1);
   stream.remove(2);
