@@ -105,3 +105,82 @@ test "an early drain leaves out the frame that's still open, and says that it's 
   recorder.send([:set(1, 0, "open")])
   expect recorder.next_clip(is_early: true) == "whole 6 [10] 11 drained_early"
 }
+
+test "a short history costs the lead-in first" {
+  var recorder = counted_to(20, history_bytes: 4 * 25)
+  recorder.mark(0)
+  recorder.count(21, 22)
+  expect recorder.next_clip() == "short_of_memory 18 [20] 22 whole"
+}
+
+test "a history that just holds the window loses nothing" {
+  var recorder = counted_to(20, history_bytes: 6 * 25)
+  recorder.mark(0)
+  recorder.count(21, 22)
+  expect recorder.next_clip() == "whole 16 [20] 22 whole"
+}
+
+test "the aftermath is cut before the marked frame is lost" {
+  var recorder = counted_to(20, history_bytes: 25)
+  recorder.mark(0)
+  stream = counting_frame(21) + counting_frame(22)
+  expect recorder.push(stream) == Progress { used: 25, outcome: :drain_first }
+  expect recorder.push(stream[25..]) == Progress { used: 0, outcome: :drain_first }
+  expect recorder.next_clip() == "short_of_memory 20 [20] 21 short_of_memory"
+
+  expect recorder.push(stream[25..]).outcome == :accepted
+  recorder.mark(0)
+  expect recorder.clip_state() == :waiting
+}
+
+test "a clip that's ready loses nothing while the game puts off draining it" {
+  var recorder = counted_to(20, history_bytes: 7 * 25)
+  recorder.mark(0)
+  recorder.count(21, 23)
+  expect recorder.push(counting_frame(24)).outcome == :drain_first
+  expect recorder.next_clip() == "whole 16 [20] 22 whole"
+}
+
+test "a frame that's larger than the history is still recorded, as the start of a clip" {
+  var recorder = counted_to(20, history_bytes: 200)
+  level = List.filled(250, u8(7))
+  recorder.send([:set(1, 1, level)])
+  recorder.count(21, 22)
+  recorder.mark(0)
+  recorder.count(23, 24)
+  shown = recorder.play()
+  expect shown.frame().number == 21 and shown.value(1, 1) == :bytes(level)
+  expect shown.summary().lead_in == :short_of_memory
+}
+
+test "a refused record is left out, and later clips say so" {
+  var recorder = counted_to(20)
+  expect recorder.push([9, 1, 0, 0, 0, 0]).outcome == :refused(:malformed)
+  expect recorder.push(encoded([:end_frame(0)])).outcome == :refused(:time_went_back)
+  too_long = encoded([:set(1, 0, List.filled(301, u8(0)))])
+  progress = recorder.push(too_long)
+  expect progress.outcome == :refused(:too_long)
+  expect recorder.push(too_long[progress.used..]).outcome == :accepted
+
+  recorder.send([:end_frame(21_000)])
+  recorder.mark(0)
+  var shown = recorder.play(is_early: true)
+  while shown.next_frame() {}
+  expect shown.summary().refused_records == 3 and shown.value(1, 0) == :bytes([20])
+}
+
+test "any bytes at all leave a recorder whose clips can be played" (
+  changes: List<(u8, u8)>,
+  noise: List<u8>,
+) {
+  var recorder = counted_to(3, history_bytes: 100)
+  var stream = encoded([:resource(1, "ab"), :create(2), :link(2, 0, 1), :end_frame(4000)])
+    + encoded([:remove(2), :set(1, 1, "abc"), :end_frame(5000)])
+
+  for (at, byte) in changes.first_items(3) { stream[Int(at) % stream.size] = byte }
+  stream.extend(noise)
+  var used = 0
+  while used < stream.size { used += recorder.push(stream[used..]).used }
+  recorder.mark(0)
+  expect recorder.play(is_early: true).marks().size == 1
+}
