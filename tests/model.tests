@@ -1,0 +1,251 @@
+// Plays random games into a recorder, and into a model that remembers every frame in full. Each
+// clip is then judged against the model. The model uses none of the library's code.
+
+import random
+import ../core/marks { Window }
+import ../core/record { Record }
+import ../core/recording { Limits }
+import ../core/scene { SceneLimits }
+import ../helpers { encoded }
+import ../player { Player }
+import ../replay { Recorder }
+
+type Content = bytes(List<u8>) | link(u32)
+
+data World { objects: Map<u32, Map<u16, Content>> = Map(), resources: Map<u32, List<u8>> = Map() }
+
+fn World.contents(self) -> List<Content> { @objects.values().flat_map(fields => fields.values()) }
+
+// Returns the world after a record, or none if the record names something that isn't there.
+fn World.after(self, change: Record) -> World? {
+  var next = copy self
+  match change {
+    :create(object) => next.objects[object] = Map()
+    :set(object, field, value) => {
+      edit fields = try next.objects.get(object)
+      fields[field] = :bytes(value)
+    }
+    :link(object, field, resource) => {
+      if not @resources.has(resource) { return none }
+      edit fields = try next.objects.get(object)
+      fields[field] = :link(resource)
+    }
+    :remove(object) => _ = try next.objects.swap_remove(object)
+    :resource(resource, contents) => next.resources[resource] = contents
+    :end_frame(_) => next.resources.retain((number, _) => @contents().has(:link(number)))
+  }
+
+  next
+}
+
+fn World.fits(self, limits: SceneLimits) -> Bool {
+  contents = @contents()
+  @objects.size <= limits.objects
+    and contents.size <= limits.fields
+    and contents.sum(held => if held is :bytes(bytes) { bytes.size } else { 0 })
+      <= limits.field_bytes
+    and @resources.size <= limits.resources
+    and @resources.values().sum(bytes => bytes.size) <= limits.resource_bytes
+}
+
+fn shown_by(player: Player) -> World {
+  var world = World {}
+  for number in player.resources() { world.resources[number] = player.resource(number) else never }
+  for object in player.objects() {
+    world.objects[object] = Map.of(player.fields(object), field => {
+      content: Content = match player.value(object, field) else never {
+        :bytes(bytes) => :bytes(bytes)
+        :link(resource) => :link(resource)
+      }
+
+      (field, content)
+    })
+  }
+
+  world
+}
+
+// `sent` is how many bytes of the stream had been accepted when the frame ended.
+data PastFrame { world: World, time: Int, sent: Int }
+data PastMark { frame: Int, time: Int, tag: u32 }
+
+data Game {
+  limits: Limits,
+  before: Int,
+  after: Int,
+  recorder: Recorder,
+  world: World = World {},
+  frames: List<PastFrame> = [],
+  marks: List<PastMark> = [],
+  sent: Int = 0,
+  refused: Int = 0,
+  // The kinds of clip that this game has made.
+  seen: Set<Text> = Set(),
+}
+
+fn Game.send(edit self, change: Record, chunk_size: Int) {
+  bytes = encoded([change])
+  var refusals = 0, used = 0
+  while used < bytes.size {
+    progress = @recorder.push(bytes[used..].first_items(chunk_size))
+    used += progress.used
+    match progress.outcome {
+      :accepted => {}
+      :refused(_) => refusals += 1
+      :drain_first => @drain(held_up: bytes.size)
+    }
+  }
+
+  goes_back = change is :end_frame(time) and @frames.any(frame => frame.time > time)
+  if @world.after(change) is some(next) and next.fits(@limits.scene) and not goes_back {
+    expect refusals == 0
+    @world = next
+    @sent += bytes.size
+    if change is :end_frame(time) { @frames.push(PastFrame { world: next, time, sent: @sent }) }
+  } else {
+    expect refusals == 1
+    @refused += 1
+  }
+}
+
+fn Game.mark(edit self, tag: u32) {
+  if @frames.is_empty() {
+    expect @recorder.mark(tag) fails :no_frame_yet
+  } else if @marks.size == @limits.marks {
+    expect @recorder.mark(tag) fails :too_many_marks
+  } else {
+    @recorder.mark(tag)
+    @marks.push(PastMark { frame: @frames.size - 1, time: @frames[@frames.size - 1].time, tag })
+  }
+}
+
+// The oldest mark, and every mark whose window overlaps that of one that's included.
+fn Game.merged_marks(self) -> List<PastMark> {
+  var merged = copy @marks.first_items(1)
+  for mark in @marks[merged.size..] {
+    if merged.any(other => mark.time - @before <= other.time + @after) { merged.push(mark) }
+  }
+
+  merged
+}
+
+fn Game.has_aftermath(self) -> Bool {
+  @merged_marks().all(mark => @frames.any(frame => frame.time >= mark.time + @after))
+}
+
+// Drains a clip and judges it. `held_up` is the size of a record that's waiting for the room.
+fn Game.drain(edit self, held_up: Int? = none) {
+  var out = List.filled(@recorder.clip_size() else panic("no clip"), u8(0))
+  is_early = held_up is none and not @has_aftermath()
+  size = if is_early { @recorder.drain_early(edit out) } else { @recorder.drain(edit out) }
+  expect size == out.size
+
+  var player = Player.open(out)
+  summary = player.summary()
+  (first, last) = (summary.first.number, summary.last.number)
+  for number in first..=last {
+    expect player.frame().number == number and player.frame().time == @frames[number].time
+    expect shown_by(player) == @frames[number].world
+    expect player.next_frame() == (number < last)
+  }
+
+  merged = @merged_marks()
+  expect merged == player.marks().map(mark => {
+    PastMark { frame: mark.frame.number, time: mark.frame.time, tag: mark.tag }
+  })
+
+  expect merged.all(mark => first <= mark.frame <= last) and summary.refused_records == @refused
+
+  // The clip should go from the frame that was showing as its window began, to the first that
+  // ended once the window was over. It may only lack frames that really didn't fit.
+  (earliest, latest) = (merged[0], merged[merged.size - 1])
+  wanted_first =
+    @frames[..earliest.frame + 1].find_last_where(frame => frame.time <= earliest.time - @before)
+
+  if summary.lead_in == :whole {
+    expect first == (wanted_first else 0)
+  } else {
+    expect summary.lead_in == :short_of_memory and first > (wanted_first else 0)
+    expect @sent - @frames[first - 1].sent + (held_up else 0) + 13 > @limits.history_bytes
+  }
+
+  if @frames[latest.frame..].find_where(frame => frame.time >= latest.time + @after) is some(n) {
+    expect summary.aftermath == :whole and last == latest.frame + n
+  } else {
+    expect last == @frames.size - 1
+    expect summary.aftermath == if is_early { :drained_early } else { :short_of_memory }
+  }
+
+  if held_up is some(waiting) {
+    expect @sent - @frames[first].sent + waiting + 13 > @limits.history_bytes
+  }
+
+  @marks.remove_range(0, merged.size)
+  @seen.add("{summary.lead_in.name} {summary.aftermath.name}")
+  if merged.size > 1 { @seen.add("merged") }
+  if not @marks.is_empty() { @seen.add("queued") }
+}
+
+fn Game.take_turn(edit self, edit rng: random.Rng, turn: Int) {
+  // There are few numbers, so that they're often reused, and they include the extremes.
+  numbers: [u32; 4] = [0, 1, 0x1_0000, 0xffff_ffff]
+  (object, resource) = (numbers[rng.below(4)], numbers[rng.below(4)])
+  field = [u16(0), 1, 0xffff][rng.below(3)]
+  value = List.filled_by([0, 1, 4, 4, 9, 30][rng.below(6)], _ => u8(rng.below(256)))
+  time = (@frames.last()?.time else 5000) + [0, 500, 1000, 1000, 1000, 9000, -1][rng.below(7)]
+  chunk_size = [1, 7, 99][rng.below(3)]
+
+  match rng.below(40) {
+    0..=3 => @send(:create(object), chunk_size)
+    4..=5 => @send(:remove(object), chunk_size)
+    6..=16 => @send(:set(object, field, value), chunk_size)
+    17..=18 => @send(:link(object, field, resource), chunk_size)
+    19..=22 => {
+      @send(:resource(resource, value), chunk_size)
+      @send(:link(object, field, resource), chunk_size)
+    }
+    23..=34 => @send(:end_frame(time), chunk_size)
+    35..=36 => @mark(u32(turn))
+    37..=38 => if @recorder.clip_state() == :ready { @drain() }
+    else => if rng.below(3) == 0 and not @marks.is_empty() { @drain() }
+  }
+
+  expect @recorder.has_resource(resource) == @world.resources.has(resource)
+  expect @recorder.clip_state()
+    == if @marks.is_empty() { :unmarked } else if @has_aftermath() { :ready } else { :waiting }
+}
+
+// Returns the kinds of clip that the game made.
+fn play_game(seed: Int) -> Set<Text> {
+  var rng = random.new(seed)
+  scene = if rng.below(2) == 0 {
+    SceneLimits { objects: 3, fields: 5, field_bytes: 24, resources: 2, resource_bytes: 10 }
+  } else {
+    SceneLimits { objects: 4, fields: 12, field_bytes: 360, resources: 4, resource_bytes: 120 }
+  }
+
+  limits = Limits { scene, history_bytes: [u32(0), 13, 60, 150, 400, 9000][rng.below(6)], marks: 3 }
+  (before_ms, after_ms) = (rng.below(6), rng.below(6))
+  recorder = Recorder.new(limits, Window { before_ms: u32(before_ms), after_ms: u32(after_ms) })
+  var game = Game { limits, before: before_ms * 1000, after: after_ms * 1000, recorder }
+  for turn in 0..300 { game.take_turn(edit rng, turn) }
+  while not game.marks.is_empty() { game.drain() }
+  game.seen
+}
+
+test "every clip is what the model says it should be" (seed: Int) { _ = play_game(seed) }
+
+test "the random games reach every kind of clip" {
+  var seen = Set<Text>()
+  for seed in 0..30 { seen.add_all(play_game(seed)) }
+  expect seen.keys().sorted() == [
+    "merged",
+    "queued",
+    "short_of_memory drained_early",
+    "short_of_memory short_of_memory",
+    "short_of_memory whole",
+    "whole drained_early",
+    "whole short_of_memory",
+    "whole whole",
+  ]
+}
