@@ -23,6 +23,14 @@ pub fn SceneLimits.longest_record(self) -> Size {
   max(record.link_size, max(longest_set, record.resource_size + Int(@resource_bytes)))
 }
 
+// The records that build a scene never add up to more than this.
+pub fn SceneLimits.largest_scene(self) -> Size {
+  objects = Int(@objects) * record.create_size
+  fields = Int(@fields) * record.link_size + @field_bytes
+  resources = Int(@resources) * record.resource_size + @resource_bytes
+  objects + fields + resources + record.end_frame_size
+}
+
 // What a field holds, which is either the game's own bytes or the number of a resource.
 pub type Value = bytes([u8]) | link(u32)
 

@@ -8,7 +8,7 @@ import ../core/recording { Limits }
 import ../core/scene { SceneLimits }
 import ../helpers { encoded }
 import ../player { Player }
-import ../replay { Recorder }
+import ../replay { Recorder, max_clip_size }
 
 type Content = bytes(List<u8>) | link(u32)
 
@@ -138,7 +138,7 @@ fn Game.drain(edit self, held_up: Int? = none) {
   var out = List.filled(@recorder.clip_size() else panic("no clip"), u8(0))
   is_early = held_up is none and not @has_aftermath()
   size = if is_early { @recorder.drain_early(edit out) } else { @recorder.drain(edit out) }
-  expect size == out.size
+  expect size == out.size and size <= max_clip_size(@limits)
 
   var player = Player.open(out)
   summary = player.summary()

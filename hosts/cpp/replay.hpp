@@ -2,7 +2,11 @@
 #pragma once
 
 #include <cstdint>
+#include <cstring>
 #include <limits>
+#include <memory>
+#include <optional>
+#include <span>
 #include <stdexcept>
 #include <string_view>
 #include <type_traits>
@@ -22,7 +26,14 @@ inline replay_Bytes bytes_of(std::string_view text) {
   return {reinterpret_cast<const uint8_t*>(text.data()), text.size()};
 }
 
-inline std::string_view text_of(replay_Str text) { return {text.data, text.size}; }
+inline std::string_view text_of(replay_Bytes bytes) {
+  return {reinterpret_cast<const char*>(bytes.data), bytes.size};
+}
+
+inline std::string_view describe(replay_Refusal reason) {
+  replay_Str text = replay_describe_refusal(reason);
+  return {text.data, text.size};
+}
 
 // Collects records to push. Keep one and clear it after each push, so that its memory is reused.
 class Stream {
@@ -89,7 +100,10 @@ class Stream {
   std::vector<uint8_t> bytes_;
 };
 
-// replay.h says what each call does.
+using Clip = std::vector<uint8_t>;
+
+// The only memory that this takes after it's made is the vector for each clip. To do without that,
+// make the calls in replay.h yourself, and drain into a buffer of replay_max_clip_size bytes.
 class Recorder {
  public:
   Recorder(const replay_Limits& limits, const replay_Window& window) {
@@ -100,11 +114,123 @@ class Recorder {
   Recorder(const Recorder&) = delete;
   Recorder& operator=(const Recorder&) = delete;
 
-  [[nodiscard]] replay_Progress push(replay_Bytes bytes) { return replay_Recorder_push(&handle_, bytes); }
+  // Pushes all of the bytes. Calls save(Clip) with each clip that's ready, and
+  // on_refusal(replay_Refusal) for each record that's left out.
+  template <class Save, class OnRefusal>
+  void push(replay_Bytes bytes, Save&& save, OnRefusal&& on_refusal) {
+    do {
+      replay_Progress progress = replay_Recorder_push(&handle_, bytes);
+      bytes = {bytes.data + progress.used, bytes.size - static_cast<size_t>(progress.used)};
+      if (progress.outcome.kind == replay_Outcome_refused) on_refusal(progress.outcome.refused);
+      while (replay_Recorder_clip_state(&handle_) == replay_ClipState_ready) save(drain());
+    } while (bytes.size > 0);
+  }
+
+  // Marks the last frame that has ended. Returns false if there's none, or too many marks are waiting.
+  [[nodiscard]] bool mark(uint32_t tag) {
+    return replay_Recorder_mark(&handle_, tag).kind == replay_NothingOrMarkProblem_ok;
+  }
+
+  // Saves the clips that are still waiting for their aftermath. Call it before the game quits.
+  template <class Save>
+  void finish(Save&& save) {
+    while (replay_Recorder_clip_state(&handle_) != replay_ClipState_unmarked) save(drain());
+  }
+
   bool has_resource(uint32_t number) const { return replay_Recorder_has_resource(&handle_, number); }
 
  private:
+  // This is only called when something is marked, and the buffer fits, so draining can't fail.
+  Clip drain() {
+    Clip clip(static_cast<size_t>(replay_Recorder_clip_size(&handle_).value));
+    replay_IntOrDrainProblem drained = replay_Recorder_drain_early(&handle_, {clip.data(), clip.size()});
+    if (drained.kind != replay_IntOrDrainProblem_ok) throw std::logic_error("replay: no clip to drain");
+    return clip;
+  }
+
   replay_Recorder handle_;
+};
+
+struct BadClip : std::runtime_error {
+  explicit BadClip(replay_BadClip problem)
+      : std::runtime_error(problem == replay_BadClip_not_a_clip        ? "this isn't a clip"
+                           : problem == replay_BadClip_unknown_version ? "the clip's version is unknown"
+                                                                       : "the clip is damaged") {}
+};
+
+// Shows a clip, beginning at its first frame. Bytes that it returns last until it moves to another.
+class Player {
+ public:
+  // Copies the clip, or throws BadClip.
+  explicit Player(replay_Bytes clip) {
+    replay_PlayerOrBadClip opened = replay_Player_open(clip);
+    if (opened.kind != replay_PlayerOrBadClip_ok) throw BadClip(opened.failed);
+    handle_ = opened.ok;
+  }
+
+  ~Player() { replay_drop_Player(&handle_); }
+  Player(const Player&) = delete;
+  Player& operator=(const Player&) = delete;
+
+  replay_Summary summary() const { return replay_Player_summary(&handle_); }
+
+  std::span<const replay_Mark> marks() const {
+    replay_MarkSlice marks = replay_Player_marks(&handle_);
+    return {marks.data, marks.size};
+  }
+
+  replay_Frame frame() const { return replay_Player_frame(&handle_); }
+  bool next_frame() { return replay_Player_next_frame(&handle_); }
+  void rewind() { replay_Player_rewind(&handle_); }
+
+  std::vector<uint32_t> objects() const {
+    return to_vector<uint32_t>(replay_Player_objects(&handle_), replay_drop_U32List);
+  }
+
+  std::vector<uint16_t> fields(uint32_t object) const {
+    return to_vector<uint16_t>(replay_Player_fields(&handle_, object), replay_drop_U16List);
+  }
+
+  std::vector<uint32_t> resources() const {
+    return to_vector<uint32_t>(replay_Player_resources(&handle_), replay_drop_U32List);
+  }
+
+  // Returns the bytes that a field was set to, or the contents of the resource that it links to.
+  std::optional<replay_Bytes> bytes(uint32_t object, uint16_t field) const {
+    replay_ValueOrNone found = replay_Player_value(&handle_, object, field);
+    if (!found.is_some) return std::nullopt;
+    if (found.value.kind == replay_Value_bytes) return found.value.bytes;
+    return replay_Player_resource(&handle_, found.value.link).value;
+  }
+
+  // Returns the number of the resource that a field links to.
+  std::optional<uint32_t> link(uint32_t object, uint16_t field) const {
+    replay_ValueOrNone found = replay_Player_value(&handle_, object, field);
+    if (!found.is_some || found.value.kind != replay_Value_link) return std::nullopt;
+    return found.value.link;
+  }
+
+  // Reads back what Stream::set wrote. Returns nothing if the field is missing, and throws if it
+  // has another size.
+  template <class T>
+  std::optional<T> get(uint32_t object, uint16_t field) const {
+    static_assert(std::is_trivially_copyable_v<T>);
+    std::optional<replay_Bytes> found = bytes(object, field);
+    if (!found) return std::nullopt;
+    if (found->size != sizeof(T)) throw std::runtime_error("the field's size isn't its type's");
+    T value;
+    std::memcpy(&value, found->data, sizeof value);
+    return value;
+  }
+
+ private:
+  template <class T, class List>
+  static std::vector<T> to_vector(List list, void (*drop)(List*)) {
+    std::unique_ptr<List, void (*)(List*)> owner(&list, drop);
+    return std::vector<T>(list.data, list.data + list.size);
+  }
+
+  replay_Player handle_;
 };
 
 }  // namespace replay

@@ -14,46 +14,111 @@ replay_Limits small_limits() {
   return limits;
 }
 
-void push_all(replay::Recorder& recorder, replay::Stream& stream) {
-  CHECK(recorder.push(stream.bytes()).outcome.kind == replay_Outcome_accepted);
-  stream.clear();
+// A recorder, and all that has come out of it.
+struct Session {
+  replay::Recorder recorder{small_limits(), window};
+  replay::Stream stream;
+  std::vector<replay::Clip> clips;
+  std::vector<replay_Refusal> refusals;
+
+  void push() {
+    recorder.push(
+        stream.bytes(), [&](replay::Clip clip) { clips.push_back(std::move(clip)); },
+        [&](replay_Refusal reason) { refusals.push_back(reason); });
+    stream.clear();
+  }
+
+  void finish() {
+    recorder.finish([&](replay::Clip clip) { clips.push_back(std::move(clip)); });
+  }
+};
+
+void every_kind_of_record_comes_back() {
+  Session game;
+  game.push();  // An empty vector's data is null.
+  CHECK(!game.recorder.mark(1));
+
+  game.stream.resource(9, replay::bytes_of("mesh"));
+  game.stream.create(1);
+  game.stream.set(1, 0, 2.5f);
+  game.stream.link(1, 300, 9);
+  game.stream.end_frame(0);
+  game.push();
+  CHECK(game.recorder.has_resource(9) && game.recorder.mark(42));
+
+  game.stream.remove(1);
+  game.stream.end_frame(5'000'000'000);
+  game.push();
+  CHECK(!game.recorder.has_resource(9) && game.refusals.empty() && game.clips.size() == 1);
+
+  replay::Player player(replay::bytes_of(game.clips[0]));
+  game.clips.clear();
+  CHECK(player.marks().size() == 1 && player.marks()[0].tag == 42);
+  CHECK(player.objects() == std::vector<uint32_t>{1} && player.resources() == std::vector<uint32_t>{9});
+  CHECK(player.fields(1) == (std::vector<uint16_t>{0, 300}));
+  CHECK(player.get<float>(1, 0) == 2.5f && !player.get<float>(1, 1) && !player.link(1, 0));
+  CHECK(player.link(1, 300) == 9u && replay::text_of(*player.bytes(1, 300)) == "mesh");
+
+  CHECK(player.next_frame() && player.frame().time == 5'000'000'000 && player.objects().empty());
+  CHECK(!player.next_frame());
+  player.rewind();
+  CHECK(player.frame().number == 0);
 }
 
-void every_kind_of_record_is_understood() {
-  replay::Recorder recorder(small_limits(), window);
-  replay::Stream stream;
-  push_all(recorder, stream);  // An empty vector's data is null.
+void a_push_goes_on_after_a_refusal() {
+  Session game;
+  game.stream.remove(2);
+  game.stream.end_frame(0);
+  game.push();
+  CHECK(game.refusals.size() == 1);
+  CHECK(replay::describe(game.refusals[0]) == "there's no object with that number");
 
-  stream.resource(9, replay::bytes_of("mesh"));
-  stream.create(1);
-  stream.set(1, 0, 2.5f);
-  stream.link(1, 1, 9);
-  stream.end_frame(0);
-  push_all(recorder, stream);
-  CHECK(recorder.has_resource(9));
-
-  stream.remove(1);
-  stream.end_frame(16'000);
-  push_all(recorder, stream);
-  CHECK(!recorder.has_resource(9));
+  CHECK(game.recorder.mark(1));
+  game.finish();
+  replay_Summary summary = replay::Player(replay::bytes_of(game.clips.at(0))).summary();
+  CHECK(summary.refused_records == 1 && summary.aftermath == replay_Coverage_drained_early);
 }
 
-void a_refusal_says_where_and_why() {
-  replay::Recorder recorder(small_limits(), window);
-  replay::Stream stream;
-  stream.create(1);
-  stream.remove(2);
-  stream.end_frame(0);
+void a_push_goes_on_after_a_clip_that_held_it_up() {
+  Session game;
+  game.stream.create(1);
+  game.stream.end_frame(0);
+  game.push();
+  CHECK(game.recorder.mark(1));
 
-  replay_Progress progress = recorder.push(stream.bytes());
-  CHECK(progress.used == 18 && progress.outcome.kind == replay_Outcome_refused);
-  CHECK(replay::text_of(replay_describe_refusal(progress.outcome.refused)) ==
-        "there's no object with that number");
+  for (int n = 1; n <= 100; n++) {
+    game.stream.set(1, 0, n);
+    game.stream.end_frame(n);
+  }
+
+  game.push();
+  CHECK(game.recorder.mark(2));
+  game.finish();
+  CHECK(game.clips.size() == 2);
+
+  replay_Summary cut = replay::Player(replay::bytes_of(game.clips[0])).summary();
+  CHECK(cut.first.number == 0 && cut.last.number == 1000 / 28);
+  CHECK(cut.aftermath == replay_Coverage_short_of_memory);
+
+  replay::Player later(replay::bytes_of(game.clips[1]));
+  while (later.next_frame()) {}
+  CHECK(later.get<int>(1, 0) == 100 && later.summary().lead_in == replay_Coverage_short_of_memory);
+}
+
+void a_bad_clip_throws() {
+  try {
+    replay::Player player(replay::bytes_of("RPLY"));
+    CHECK(false);
+  } catch (const replay::BadClip& problem) {
+    CHECK(std::string_view(problem.what()) == "the clip is damaged");
+  }
 }
 
 }  // namespace
 
 int main() {
-  every_kind_of_record_is_understood();
-  a_refusal_says_where_and_why();
+  every_kind_of_record_comes_back();
+  a_push_goes_on_after_a_refusal();
+  a_push_goes_on_after_a_clip_that_held_it_up();
+  a_bad_clip_throws();
 }
