@@ -13,3 +13,8 @@ compile() {
 
 compile tests -O1
 dist/tests
+
+compile demo -O1
+dist/demo record dist > dist/demo.out
+dist/demo play dist/bug-1.clip >> dist/demo.out
+diff hosts/cpp/demo.expected dist/demo.out
