@@ -3,12 +3,13 @@
 set -eu
 
 stet build --lib c replay.stet -o dist/c
+cc -O2 -c dist/c/replay_rt.c -o dist/replay_rt.o  # load.cpp needs this, to count allocations.
 
 compile() {
   name=$1
   shift
   c++ -std=c++20 -Wall -Wextra -Werror "$@" -isystem dist/c "hosts/cpp/$name.cpp" \
-    dist/c/libreplay.a -pthread -o "dist/$name"
+    dist/replay_rt.o dist/c/libreplay.a -pthread -o "dist/$name"
 }
 
 compile tests -O1
@@ -18,3 +19,6 @@ compile demo -O1
 dist/demo record dist > dist/demo.out
 dist/demo play dist/bug-1.clip >> dist/demo.out
 diff hosts/cpp/demo.expected dist/demo.out
+
+compile load -O2
+dist/load
