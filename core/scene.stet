@@ -62,9 +62,10 @@ pub fn Scene.new(limits: SceneLimits) -> Scene {
   }
 }
 
-fn field_key(object: u32, field: u16) -> u64 { (u64(object) << 16) | u64(field) }
+// The object is in the low bits, since a table is fastest on keys that follow one another.
+fn field_key(object: u32, field: u16) -> u64 { (u64(field) << 32) | u64(object) }
 
-fn field_number(key: u64) -> u16 { u16.wrap(key) }
+fn field_number(key: u64) -> u16 { u16(key >> 32) }
 
 pub fn Scene.has_object(self, object: u32) -> Bool { @objects.find(object) is not none }
 

@@ -5,6 +5,8 @@ import splitmix
 
 pub type Slot = u32
 
+const run_size = 32
+
 // `next` chains the entries of a bucket, or else the free ones.
 type Entry<T: Plain> { key: u64, next: Slot?, value: T }
 
@@ -13,7 +15,7 @@ pub type Table<T: Plain> { buckets: List<Slot?>, entries: List<Entry<T>>, first_
 // Makes a table whose free slots hold `blank`.
 pub fn Table.new(capacity: u32, blank: T) -> Table<T> {
   Table {
-    buckets: List.filled(max(Int(capacity), 1), none),
+    buckets: List.filled(2 * Int(capacity) + run_size, none),
     entries: List.filled_by(capacity, slot => Entry {
       key: 0,
       next: if slot + 1 < capacity { Slot(slot + 1) } else { none },
@@ -88,4 +90,9 @@ pub fn Table.each(self, visit: fn(Slot)) {
   }
 }
 
-fn Table.bucket_of(self, key: u64) -> Int { Int(splitmix.mix(key).mul_high(u64(@buckets.size))) }
+// Games mostly go through their objects in order, so each run of neighboring keys gets neighboring
+// buckets, which share cache lines. The runs themselves are scattered.
+fn Table.bucket_of(self, key: u64) -> Int {
+  run_start = splitmix.mix(key / run_size).mul_high(u64(@buckets.size - run_size))
+  Int(run_start + key % run_size)
+}

@@ -1,19 +1,23 @@
-type SmallKey = u64 where it < 8
-type Step = put(SmallKey, u8) | remove(SmallKey) | clear
+type Pick = u64 where it < 8
+type Step = put(Pick, u8) | remove(Pick) | clear
 
 test "a table agrees with a Map, and is full exactly at its capacity" (steps: List<Step>) {
   capacity = each(u32(0), 1, 5)
+
+  // Keys in one run never share a bucket, but those in different runs often do.
+  stride = each(u64(1), run_size)
   var table = Table<u8>.new(capacity, 0), model = Map<u64, u8>()
   for step in steps {
     match step {
-      :put(key, value) => if table.find(key) is some(slot) {
+      :put(pick, value) => if table.find(pick * stride) is some(slot) {
         table.at(slot) = value
-        model[key] = value
+        model[pick * stride] = value
       } else if not table.is_full() {
-        _ = table.insert(key, value)
-        model[key] = value
+        _ = table.insert(pick * stride, value)
+        model[pick * stride] = value
       }
-      :remove(key) => {
+      :remove(pick) => {
+        key = pick * stride
         if table.find(key) is some(slot) { table.remove(slot) }
         _ = model.swap_remove(key)
       }
@@ -24,8 +28,9 @@ test "a table agrees with a Map, and is full exactly at its capacity" (steps: Li
     }
 
     expect table.is_full() == (model.size == capacity)
-    for key in 0..8 {
-      expect table.find(u64(key)).map(slot => table.at(slot)) == model.get(u64(key))
+    for pick in 0..8 {
+      key = u64(pick) * stride
+      expect table.find(key).map(slot => table.at(slot)) == model.get(key)
     }
 
     var visited = List<u64>()
@@ -39,4 +44,15 @@ test "keys that are far apart don't crowd into a few buckets" {
   shift = each(0, 16, 32, 48)
   for n in 0..1024 { _ = table.insert(u64(n) << shift, 0) }
   expect table.buckets.count(first => first is not none) > 600
+}
+
+test "an entry can be removed from anywhere in a bucket's chain" {
+  var table = Table<u8>.new(4, 0)
+  keys = List.filled_by(200, n => u64(n) * run_size).filter(key => table.bucket_of(key) == 0)[..4]
+  slots = keys.map(key => table.insert(key, 0))
+  gone = each(0..4)
+  table.remove(slots[gone])
+  for i, key in keys {
+    expect table.find(key) == if i == gone { none } else { slots[i] }
+  }
 }
