@@ -15,6 +15,7 @@ pub type History {
   capacity: u32,
   bytes: List<u8>,
   oldest_at: Size = 0,
+  pub readonly frame_count: Size = 0,
   ended_size: Size = 0,
   open_size: Size = 0,
 }
@@ -24,7 +25,7 @@ pub fn History.new(capacity: u32, longest_record: Size) -> History {
   History { capacity, bytes: List.filled(capacity + overhang, u8(0)) }
 }
 
-pub fn History.is_empty(self) -> Bool { @ended_size == 0 }
+pub fn History.is_empty(self) -> Bool { @frame_count == 0 }
 
 // Whether the open frame could gain this many bytes of changes, and then end.
 pub fn History.has_room(self, size: Size) -> Bool { @open_end() + size <= @capacity }
@@ -44,6 +45,7 @@ pub fn History.end_frame(edit self, time: Time) {
   header.store_le64(4, u64(time))
   @write(@ended_size, header)
   (@ended_size, @open_size) = (@open_end(), 0)
+  @frame_count += 1
 }
 
 pub fn History.drop_open_frame(edit self) { @open_size = 0 }
@@ -69,6 +71,7 @@ pub fn History.pop_frame(edit self, visit: fn([u8])) -> Time {
 
   @oldest_at = @position(frame.end)
   @ended_size -= frame.end
+  @frame_count -= 1
   frame.time
 }
 

@@ -35,6 +35,12 @@ pub type Recording {
   // A record is being held up by the next clip, whose aftermath therefore ends here.
   is_out_of_room: Bool = false,
 }
+  // A frame that's marked is never folded away, however short memory is.
+  claim every mark in @marks.all() { @timeline.has_frame(mark.frame.number) }
+  // The marks are in the order of their frames.
+  claim every i, mark in @marks.all() {
+    every k in 0..i { @marks.all()[k].frame.number <= mark.frame.number }
+  }
 
 pub fn Recording.new(limits: Limits, window: Window) -> Recording {
   Recording {
@@ -49,6 +55,12 @@ pub fn Recording.has_resource(self, number: u32) -> Bool {
 }
 
 pub fn Recording.offer(edit self, encoded: [u8]) -> Outcome {
+  claim if result is :refused(_) { identical(self, old self) }
+  claim identical(@marks, old @marks)
+
+  // The game is only held up by a clip that it can drain.
+  claim if result is :drain_first { @clip_state() is :ready }
+
   change = record.decode(encoded) else return :refused(:malformed)
   if @timeline.refusal(change) is some(reason) { return :refused(reason) }
   if not @timeline.add(change, encoded, @pinned_frame()) {
@@ -63,6 +75,12 @@ pub fn Recording.offer(edit self, encoded: [u8]) -> Outcome {
 pub fn Recording.count_refusal(edit self) { @refused_records += 1 }
 
 pub fn Recording.mark(edit self, tag: u32) fails MarkProblem {
+  claim fails == old (@timeline.newest is none or @marks.is_full())
+  claim if fails { identical(self, old self) }
+  claim if succeeds {
+    @timeline.newest is some(frame) and @marks.all() == (old @marks).all() + [Mark { frame, tag }]
+  }
+
   frame = @timeline.newest else fail :no_frame_yet
   if @marks.is_full() { fail :too_many_marks }
   @marks.add(Mark { frame, tag })
@@ -102,6 +120,11 @@ pub fn Recording.clip_size(self) -> Size? {
 
 // Writes the next clip, with as much of its aftermath as there is, and forgets its marks.
 pub fn Recording.drain(edit self, edit out: [u8]) -> Size fails DrainProblem {
+  claim if fails { identical(self, old self) }
+  claim if succeeds {
+    (old @marks).all() == (old @marks).of_next_clip() + @marks.all()
+  }
+
   size = @clip_size() else fail :unmarked
   if out.size < size { fail :too_small(size) }
   @write_clip(edit out[..size])

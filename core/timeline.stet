@@ -22,6 +22,21 @@ pub type Timeline {
   // first frame, and to any that's larger than the whole history.
   is_starting_over: Bool = true,
 }
+  // The frames from the oldest to the newest are all counted.
+  claim if @newest is some(newest) { newest.number == @oldest.number + @history.frame_count }
+  claim if @is_starting_over { @history.frame_count == 0 } else { @newest is not none }
+
+// Whether a frame has ended, and hasn't been folded away.
+pub spec fn Timeline.has_frame(self, number: Int) -> Bool {
+  @newest is some(newest) and @oldest.number <= number <= newest.number
+}
+
+// Whether the frame `pinned`, and each after it, has survived from an earlier state.
+spec fn Timeline.keeps_from(self, pinned: Size?, earlier: Timeline) -> Bool {
+  first = pinned else return true
+  before = earlier.newest else return true
+  not earlier.has_frame(first) or (@has_frame(first) and @has_frame(before.number))
+}
 
 pub fn Timeline.new(limits: SceneLimits, history_bytes: u32) -> Timeline {
   Timeline {
@@ -42,6 +57,9 @@ pub fn Timeline.refusal(self, change: Record) -> Refusal? {
 // Adds a record that has no refusal, whose encoding is `bytes`, and folds old frames to make room
 // for it. Returns false, without adding it, if that would lose the frame numbered `pinned`.
 pub fn Timeline.add(edit self, change: Record, bytes: [u8], pinned: Size?) -> Bool {
+  claim @keeps_from(pinned, old self)
+  claim result or pinned is not none
+
   if change is :end_frame(time) {
     if not @make_room(0, pinned) { return false }
     if @is_starting_over and pinned is not none { return false }
@@ -57,13 +75,22 @@ pub fn Timeline.add(edit self, change: Record, bytes: [u8], pinned: Size?) -> Bo
 
 // Folds each frame that had been replaced on the screen by `time`, up to the frame `pinned`.
 pub fn Timeline.expire(edit self, time: Int, pinned: Size?) {
+  claim @keeps_from(pinned, old self)
+
   while @oldest.number != pinned and @history.frame_at(0) is some(next) and next.time <= time {
+    invariant @keeps_from(pinned, old self)
+
     @fold()
   }
 }
 
 fn Timeline.make_room(edit self, size: Size, pinned: Size?) -> Bool {
+  claim @keeps_from(pinned, old self)
+  claim result or pinned is not none
+
   while not @is_starting_over and not @history.has_room(size) {
+    invariant @keeps_from(pinned, old self)
+
     if @history.is_empty() {
       @history.drop_open_frame()
       @is_starting_over = true
