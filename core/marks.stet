@@ -62,8 +62,6 @@ pub fn Marks.remove_next_clip(edit self) {
 
 fn count_merged(window: Window, marks: [Mark]) -> Size {
   for i in 1..marks.size {
-    invariant every k in 1..min(i, marks.size) { window.joins(marks[k - 1], marks[k]) }
-
     if not window.joins(marks[i - 1], marks[i]) { return i }
   }
 

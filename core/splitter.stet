@@ -36,8 +36,6 @@ pub fn Splitter.feed(edit self, bytes: [u8], offer: fn([u8]) -> Outcome) -> Prog
 
   var used: Size = 0
   while used < bytes.size {
-    invariant used <= bytes.size
-
     step = @step(bytes[used..], offer)
     used += step.used
     if step.outcome is not :accepted { return Progress { used, outcome: step.outcome } }

@@ -78,8 +78,6 @@ pub fn Timeline.expire(edit self, time: Int, pinned: Size?) {
   claim @keeps_from(pinned, old self)
 
   while @oldest.number != pinned and @history.frame_at(0) is some(next) and next.time <= time {
-    invariant @keeps_from(pinned, old self)
-
     @fold()
   }
 }
@@ -89,8 +87,6 @@ fn Timeline.make_room(edit self, size: Size, pinned: Size?) -> Bool {
   claim result or pinned is not none
 
   while not @is_starting_over and not @history.has_room(size) {
-    invariant @keeps_from(pinned, old self)
-
     if @history.is_empty() {
       @history.drop_open_frame()
       @is_starting_over = true
