@@ -184,3 +184,14 @@ test "any bytes at all leave a recorder whose clips can be played" (
   recorder.mark(0)
   expect recorder.play(is_early: true).marks().size == 1
 }
+
+test "a recorder with no room for anything still counts frames" {
+  scene = SceneLimits { objects: 0, fields: 0, field_bytes: 0, resources: 0, resource_bytes: 0 }
+  limits = Limits { scene, history_bytes: 0, marks: 1 }
+  var recorder = Recorder.new(limits, Window { before_ms: 0xffff_ffff, after_ms: 0xffff_ffff })
+  expect recorder.push(encoded([:create(1)])).outcome == :refused(:too_many_objects)
+  recorder.send([:end_frame(0), :end_frame((1 << 62) - 1)])
+  recorder.mark(0)
+  expect recorder.clip_size() == max_clip_size(limits)
+  expect recorder.play(is_early: true).frame().number == 1
+}
