@@ -21,3 +21,19 @@
 6. No mark is lost: each is in one clip, with the frame that was marked, and marks that overlap
    share that clip.
 7. A bad record or a damaged clip is refused, and never crashes the game or changes the scene.
+
+## Other rules
+- A mark is on the last frame that has ended, which is the one that the tester saw.
+- A clip begins with the frame that was showing when its window began, and ends with the first frame
+  at or after its window's end. A lead-in that reaches the game's first frame counts as whole.
+- Windows that only touch count as overlapping. Clips are drained in the order of their marks.
+- Frames may share a time. An aftermath is measured by those times, so it never ends while the
+  game's clock stands still, unless memory runs short.
+- A clip that's ready loses no frames. If it isn't drained and its room is needed, the push stops.
+- A frame that's larger than the whole history is still recorded, and becomes the start of later
+  clips. It ends the aftermath of any earlier mark.
+- If the end of a frame is refused, that frame stays open, and its changes count toward the next.
+- A refused record is skipped by the size in its header. The stream has no other framing, so a wrong
+  size puts all that follows out of step, and the game should then make a new recorder.
+- A field can be given an empty value, but can't be removed without its object.
+- The player checks a whole clip when it's opened, and refuses all of it if any part is damaged.

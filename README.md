@@ -1,2 +1,120 @@
 # replay
-Keeps the last moments of a game's object changes in fixed memory, for a game in C++.
+Keeps the last moments of a game's object changes in fixed memory, so that a tester can save the
+seconds around a bug. It's a library for a game in C++, which keeps its own rendering and files.
+
+The game pushes a stream of creations, changes, removals and frame endings. Frames that expire are
+folded into a starting scene. When a moment is marked, the recorder waits for the aftermath, and
+then gives a clip that plays by itself. Marks that overlap share a clip.
+
+## Build it, and try the demo
+    stet release replay.stet --lib c -o dist/c
+    c++ -std=c++20 -O2 -Idist/c hosts/cpp/demo.cpp dist/c/libreplay.a -pthread -o dist/demo
+    dist/demo record dist
+    dist/demo play dist/bug-1.clip
+
+The demo is a tiny game in which one arrow passes through a wall, and a viewer that draws its clip.
+A game needs dist/c and hosts/cpp/replay.hpp, and gcc or clang (on Windows, clang-cl or MinGW).
+
+## Use it
+```cpp
+#include <cstdio>
+#include <string>
+#include "replay.hpp"
+
+int main() {
+  replay::Recorder recorder(
+      {.scene = {.objects = 1000, .fields = 8000, .field_bytes = 1 << 17,
+                 .resources = 100, .resource_bytes = 1 << 20},
+       .history_bytes = 16 << 20, .marks = 16},
+      {.before_ms = 10'000, .after_ms = 2000});
+
+  replay::Clip saved;  // A real game writes each clip to a file.
+  auto save = [&](replay::Clip clip) { saved = std::move(clip); };
+  auto complain = [](replay_Refusal why) { std::puts(std::string(replay::describe(why)).c_str()); };
+
+  replay::Stream stream;
+  stream.create(7);
+  for (int frame = 0; frame < 3000; frame++) {
+    stream.set(7, /*field=*/0, frame * 0.5f);
+    stream.end_frame(/*microseconds=*/frame * 20'000);
+    recorder.push(stream.bytes(), save, complain);
+    stream.clear();
+    if (frame == 2000 && !recorder.mark(/*tag=*/1)) std::puts("too many marks are waiting");
+  }
+  recorder.finish(save);
+
+  replay::Player player(replay::bytes_of(saved));
+  do std::printf("%g\n", player.get<float>(7, 0).value());  // 750, and so on up to 1050
+  while (player.next_frame());
+}
+```
+replay.hpp is a thin layer over the C calls, which dist/c/replay.h documents. Use a recorder from one
+thread at a time.
+
+- **Objects** have numbered fields. A field holds any bytes, or a link to a resource.
+- **Resources** are bytes that objects share, such as a mesh or an asset's name. One is forgotten
+  when a frame ends with no link to it, so ask `has_resource` before you link, and send it again if
+  it's gone. Sending one that's there replaces its contents.
+- **A record that's refused** is left out, because it's malformed, names something that isn't there,
+  or would pass a limit. The push says why, and later clips say how many there have been.
+- **When memory runs short,** the oldest frames go first. If only the marked frame is left to give
+  up, the aftermath is cut instead, and the push stops with `drain_first` until the clip is drained,
+  which replay.hpp does for you. The clip's summary says `short_of_memory` for each end that was cut.
+
+## Memory and speed
+A frame takes as many bytes of `history_bytes` as it did in the stream. On top of that, a recorder
+takes about 80 bytes for each object, 150 for each field, 170 for each resource, and up to five times
+`field_bytes` and `resource_bytes`. It takes all of it when it's made, and if the machine can't
+supply it, or a player's, the process aborts (dist/c/replay_rt.h has `replay_TRY`, to carry on).
+
+hosts/cpp/load.cpp moves 10,000 objects in every frame, at 60 frames a second. On a recent x86-64
+server a frame took 0.35 ms, and the worst under 3. Its clip of 12 seconds, which is 162 MiB, took
+about 30 ms to drain.
+
+## Formats
+Numbers are little-endian. A record is a tag (u8), the size of its body (u32), and the body. A push
+may begin or end anywhere in one.
+
+| Tag | Record | Body |
+|-|-|-|
+| 1 | create | object (u32) |
+| 2 | set | object (u32), field (u16), the value's bytes |
+| 3 | link | object (u32), field (u16), resource (u32) |
+| 4 | remove | object (u32) |
+| 5 | resource | resource (u32), its contents |
+| 6 | end of frame | time in microseconds (u64), below 2^62 and no earlier than the last |
+
+In a clip, a frame is named by its number and its time (two u64s).
+
+| Offset | Contents |
+|-|-|
+| 0 | `RPLY`, and the version (u32), which is 1 |
+| 8 | the scene's five limits, `before_ms` and `after_ms` (u32 each) |
+| 36 | the first frame and the last |
+| 68 | how many records had been refused (u64) |
+| 76 | the lead-in and the aftermath (u8 each): 0 whole, 1 short of memory, 2 drained early |
+| 78 | how many marks there are (u32), and then each one's frame and tag (u32) |
+| then | records, whose first frame builds the whole starting scene |
+| last | the CRC-32 of everything before it (u32) |
+
+## What's proved
+- Pushing, marking and draining never allocate, apart from the vectors in replay.hpp.
+- A marked frame is never folded away before its clip is drained, however short memory is.
+- A mark is only refused if no frame has ended or the queue is full. It then stays queued until it's
+  drained. The marks that are drained together are the oldest one, and each later one up to the first
+  whose window doesn't overlap the one before it. Writing them and their frames is only tested.
+- A record that's refused changes no scene, frame or mark, and nor does a drain that fails.
+- When a record is held up by `drain_first`, a clip is ready.
+- A record that the library writes reads back the same, and so does a clip's header.
+- No bytes can cause a panic in cutting the stream into records, in decoding one, or in reading a
+  clip's header and marks.
+
+## What's only tested
+Random games are compared with a model that remembers every frame. That tests that each frame of a
+clip has exactly the recorded values and the resources in use, that a reused number starts with no
+fields, that the right records are refused, and that a clip covers its window or says that it
+doesn't, and only lacks frames that didn't fit.
+
+The scene, the ring of frames and the player have their indexes checked at run time, and a failed
+check would abort the game. They're tested with damaged streams and clips. test/hosts.sh tests the
+C++ side, on Linux with gcc only.
