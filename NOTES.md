@@ -16,7 +16,8 @@
 1. Every frame in a clip shows exactly the values that the game recorded, with nothing but the clip.
 2. A reused object number never inherits an earlier object's fields.
 3. A frame has every resource that its objects refer to, and no other.
-4. The recorder never takes more memory than it took at the start.
+4. The recorder never takes more memory than it took at the start, whether that's counted as
+   allocated or as resident.
 5. When memory runs short, a clip loses only whole frames, at its ends, and says so.
 6. No mark is lost: each is in one clip, with the frame that was marked, and marks that overlap
    share that clip.

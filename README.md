@@ -64,8 +64,10 @@ thread at a time.
 ## Memory and speed
 A frame takes as many bytes of `history_bytes` as it did in the stream. On top of that, a recorder
 takes about 80 bytes for each object, 150 for each field, 170 for each resource, and up to five times
-`field_bytes` and `resource_bytes`. It takes all of it when it's made, and if the machine can't
-supply it, or a player's, the process aborts (dist/c/replay_rt.h has `replay_TRY`, to carry on).
+`field_bytes` and `resource_bytes`. It takes all of it when it's made, and writes to every page, so
+the process doesn't grow later. Make it while the game loads, since that takes about 0.5 ms a MiB. If
+the machine can't supply it, or a player's, the process aborts (dist/c/replay_rt.h has `replay_TRY`,
+to carry on).
 
 hosts/cpp/load.cpp moves 10,000 objects in every frame, at 60 frames a second. On a recent x86-64
 server a frame took 0.35 ms, and the worst under 3. Its clip of 12 seconds, which is 162 MiB, took

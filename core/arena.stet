@@ -4,6 +4,7 @@
 // runs out the live ones are slid together. So whether a value fits depends only on the total that
 // is held, and never on the order of earlier changes.
 
+import ./memory
 import ./slots { Slot }
 
 // A block begins with its slot and its size, so that compacting can walk the blocks in order.
@@ -19,8 +20,8 @@ pub fn Arena.new(slot_count: u32, limit: u32) -> Arena {
   fullest = Int(limit) + block_header_size * Int(min(slot_count, limit))
 
   // The spare half keeps a full arena from being compacted at every change.
-  bytes = List.filled(fullest + fullest / 2, u8(0))
-  Arena { limit, spans: List.filled(slot_count, Span {}), bytes }
+  bytes = memory.resident(fullest + fullest / 2, u8(0))
+  Arena { limit, spans: memory.resident(slot_count, Span {}), bytes }
 }
 
 pub fn Arena.get(self, slot: Slot) -> [u8] {

@@ -1,5 +1,6 @@
 // A ring of bytes that holds the changes of recent frames, and then those of the frame that's open.
 
+import ./memory
 import ./record { Time }
 
 // Each frame begins with its size and its time, so that it can be skipped without reading it. That
@@ -22,7 +23,7 @@ pub type History {
 
 pub fn History.new(capacity: u32, longest_record: Size) -> History {
   overhang = min(max(longest_record, frame_header_size), Int(capacity))
-  History { capacity, bytes: List.filled(capacity + overhang, u8(0)) }
+  History { capacity, bytes: memory.resident(capacity + overhang, u8(0)) }
 }
 
 pub fn History.is_empty(self) -> Bool { @frame_count == 0 }

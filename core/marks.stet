@@ -2,6 +2,7 @@
 
 must only panic explicitly
 
+import ./memory
 import ./timeline { Frame }
 
 // How much of the game a clip shows on each side of a mark.
@@ -32,7 +33,7 @@ pub type Marks { pub readonly window: Window, slots: List<Mark>, count: Size = 0
 
 pub fn Marks.new(window: Window, capacity: u32) -> Marks {
   blank = Mark { frame: Frame { number: 0, time: 0 }, tag: 0 }
-  Marks { window, slots: List.filled(capacity, blank) }
+  Marks { window, slots: memory.resident(capacity, blank) }
 }
 
 pub fn Marks.is_full(self) -> Bool { @count == @slots.size }

@@ -2,6 +2,7 @@
 // to it by that.
 
 import splitmix
+import ./memory
 
 pub type Slot = u32
 
@@ -15,7 +16,7 @@ pub type Table<T: Plain> { buckets: List<Slot?>, entries: List<Entry<T>>, first_
 // Makes a table whose free slots hold `blank`.
 pub fn Table.new(capacity: u32, blank: T) -> Table<T> {
   Table {
-    buckets: List.filled(2 * Int(capacity) + run_size, none),
+    buckets: memory.resident(2 * Int(capacity) + run_size, none),
     entries: List.filled_by(capacity, slot => Entry {
       key: 0,
       next: if slot + 1 < capacity { Slot(slot + 1) } else { none },

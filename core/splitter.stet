@@ -2,6 +2,7 @@
 
 must only panic explicitly
 
+import ./memory
 import ./record { announced_size, header_size }
 import ./refusal { Refusal }
 
@@ -25,7 +26,7 @@ pub type Splitter { partial: List<u8>, filled: Size = 0, to_skip: Size = 0 }
 pub fn Splitter.new(longest_record: Size) -> Splitter {
   require longest_record >= header_size
 
-  Splitter { partial: List.filled(longest_record, u8(0)) }
+  Splitter { partial: memory.resident(longest_record, u8(0)) }
 }
 
 // Passes each record that `bytes` completes to `offer`, until one isn't accepted. If the answer is

@@ -22,3 +22,6 @@ diff hosts/cpp/demo.expected dist/demo.out
 
 compile load -O2
 dist/load
+
+compile memory -O2
+dist/memory
