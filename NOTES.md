@@ -19,8 +19,8 @@
 4. The recorder never takes more memory than it took at the start, whether that's counted as
    allocated or as resident.
 5. When memory runs short, a clip loses only whole frames, at its ends, and says so.
-6. No mark is lost: each is in one clip, with the frame that was marked, and marks that overlap
-   share that clip.
+6. No mark is lost: each is in one clip, with the frame that was marked. A mark shares the clip of
+   an earlier one that it overlaps, if that clip hasn't been drained.
 7. A bad record or a damaged clip is refused, and never crashes the game or changes the scene.
 
 ## Other rules

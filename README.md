@@ -4,7 +4,8 @@ seconds around a bug. It's a library for a game in C++, which keeps its own rend
 
 The game pushes a stream of creations, changes, removals and frame endings. Frames that expire are
 folded into a starting scene. When a moment is marked, the recorder waits for the aftermath, and
-then gives a clip that plays by itself. Marks that overlap share a clip.
+then gives a clip that plays by itself. A mark joins an earlier one's clip if their windows overlap
+and that clip hasn't been drained yet.
 
 ## Build it, and try the demo
     stet release replay.stet --lib c -o dist/c

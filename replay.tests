@@ -89,6 +89,27 @@ test "a mark just after a drain still has its whole lead-in" {
   expect recorder.next_clip() == "whole 8 [12] 14 whole"
 }
 
+test "marks that overlap only share a clip that hasn't been drained" {
+  is_prompt = each(true, false)
+  limits = Limits { scene: small, history_bytes: 10_000, marks: 3 }
+  var recorder = Recorder.new(limits, Window { before_ms: 10, after_ms: 2 }), clips = List<Text>()
+  recorder.send([:create(1)])
+  for n in 0..=28 {
+    recorder.count(n, n)
+    if n is 20 | 23 | 26 { recorder.mark(0) }
+    if (is_prompt or n == 28) and recorder.clip_state() == :ready {
+      clips.push(recorder.next_clip())
+    }
+  }
+
+  expect clips.join(", ")
+    == if is_prompt {
+      "whole 10 [20] 22 whole, whole 13 [23] 25 whole, whole 16 [26] 28 whole"
+    } else {
+      "whole 10 [20, 23, 26] 28 whole"
+    }
+}
+
 test "a mark needs a frame, but not a whole lead-in" {
   var recorder = counted_to(-1)
   expect recorder.mark(0) fails :no_frame_yet
