@@ -5,7 +5,7 @@
 // is held, and never on the order of earlier changes.
 
 import ./memory
-import ./slots { Slot }
+import ./chains { Slot }
 
 // A block begins with its slot and its size, so that compacting can walk the blocks in order.
 const block_header_size = 8

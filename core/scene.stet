@@ -1,9 +1,10 @@
 // The objects, fields and resources of one moment, in fixed memory.
 
 import ./arena { Arena }
+import ./chains { Slot }
 import ./record { Record }
 import ./refusal { Refusal }
-import ./slots { Slot, Table }
+import ./slots { Table }
 
 // The most that a scene can hold at once.
 pub data SceneLimits {
@@ -78,7 +79,7 @@ pub fn Scene.resource(self, number: u32) -> [u8]? {
 }
 
 fn Scene.value_in(self, slot: Slot) -> Value {
-  if @fields.at(slot).link is some(resource) {
+  if @fields.get(slot).link is some(resource) {
     :link(u32(@resources.key(resource)))
   } else {
     :bytes(@field_bytes.get(slot))
@@ -136,8 +137,9 @@ pub fn Scene.apply(edit self, change: Record) {
       slot = @find_or_add_field(object, field)
       @unlink(slot)
       @field_bytes.erase(slot)
-      @fields.at(slot).link = target
-      @resources.at(target).links += 1
+      @fields.set(slot, Field { ..@fields.get(slot), link: target })
+      linked = @resources.get(target)
+      @resources.set(target, Resource { ..linked, links: linked.links + 1 })
     }
     :remove(object) =>
       @remove_object(@objects.find(object) else panic("removing an unknown object is refused"))
@@ -155,15 +157,15 @@ fn Scene.find_or_add_field(edit self, object: u32, field: u16) -> Slot {
   if @fields.find(key) is some(slot) { return slot }
 
   owner = @objects.find(object) else panic("a change to an unknown object is refused")
-  slot = @fields.insert(key, Field { next: @objects.at(owner).first_field })
-  @objects.at(owner).first_field = slot
+  slot = @fields.insert(key, Field { next: @objects.get(owner).first_field })
+  @objects.set(owner, Object { first_field: slot })
   slot
 }
 
 fn Scene.remove_object(edit self, object: Slot) {
-  var next = @objects.at(object).first_field
+  var next = @objects.get(object).first_field
   while next is some(field) {
-    next = @fields.at(field).next
+    next = @fields.get(field).next
     @unlink(field)
     @field_bytes.erase(field)
     @fields.remove(field)
@@ -173,25 +175,25 @@ fn Scene.remove_object(edit self, object: Slot) {
 }
 
 fn Scene.unlink(edit self, field: Slot) {
-  resource = @fields.at(field).link else return
-  @fields.at(field).link = none
-  @resources.at(resource).links -= 1
+  resource = @fields.get(field).link else return
+  @fields.set(field, Field { ..@fields.get(field), link: none })
+  linked = @resources.get(resource)
+  @resources.set(resource, Resource { ..linked, links: linked.links - 1 })
   @suspect_if_unlinked(resource)
 }
 
 fn Scene.suspect_if_unlinked(edit self, slot: Slot) {
-  edit resource = @resources.at(slot)
+  resource = @resources.get(slot)
   if resource.links > 0 or resource.is_suspect { return }
-  resource.is_suspect = true
-  resource.next_suspect = @first_suspect
+  @resources.set(slot, Resource { is_suspect: true, next_suspect: @first_suspect })
   @first_suspect = slot
 }
 
 fn Scene.forget_unlinked_resources(edit self) {
   while @first_suspect is some(slot) {
-    @first_suspect = @resources.at(slot).next_suspect
-    @resources.at(slot).is_suspect = false
-    if @resources.at(slot).links == 0 {
+    @first_suspect = @resources.get(slot).next_suspect
+    @resources.set(slot, Resource { links: @resources.get(slot).links })
+    if @resources.get(slot).links == 0 {
       @resource_bytes.erase(slot)
       @resources.remove(slot)
     }
@@ -220,10 +222,10 @@ pub fn Scene.each_object(self, visit: fn(u32)) {
 
 pub fn Scene.each_field(self, object: u32, visit: fn(u16, Value)) {
   owner = @objects.find(object) else return
-  var next = @objects.at(owner).first_field
+  var next = @objects.get(owner).first_field
   while next is some(slot) {
     visit(field_number(@fields.key(slot)), @value_in(slot))
-    next = @fields.at(slot).next
+    next = @fields.get(slot).next
   }
 }
 

@@ -10,7 +10,7 @@ test "a table agrees with a Map, and is full exactly at its capacity" (steps: Li
   for step in steps {
     match step {
       :put(pick, value) => if table.find(pick * stride) is some(slot) {
-        table.at(slot) = value
+        table.set(slot, value)
         model[pick * stride] = value
       } else if not table.is_full() {
         _ = table.insert(pick * stride, value)
@@ -30,7 +30,7 @@ test "a table agrees with a Map, and is full exactly at its capacity" (steps: Li
     expect table.is_full() == (model.size == capacity)
     for pick in 0..8 {
       key = u64(pick) * stride
-      expect table.find(key).map(slot => table.at(slot)) == model.get(key)
+      expect table.find(key).map(slot => table.get(slot)) == model.get(key)
     }
 
     var visited = List<u64>()
@@ -48,7 +48,9 @@ test "keys that are far apart don't crowd into a few buckets" {
 
 test "an entry can be removed from anywhere in a bucket's chain" {
   var table = Table<u8>.new(4, 0)
-  keys = List.filled_by(200, n => u64(n) * run_size).filter(key => table.bucket_of(key) == 0)[..4]
+  keys = List
+    .filled_by(200, n => u64(n) * run_size)
+    .filter(key => bucket_of(key, table.buckets.size) == 0)[..4]
   slots = keys.map(key => table.insert(key, 0))
   gone = each(0..4)
   table.remove(slots[gone])
