@@ -1,10 +1,16 @@
 // The objects, fields and resources of one moment, in fixed memory.
 
+must only panic explicitly
+
 import ./arena { Arena }
-import ./chains { Slot }
+import ./chains { Chains, Slot }
 import ./record { Record }
 import ./refusal { Refusal }
+import ./resources { Resources }
 import ./slots { Table }
+import ./world {
+  Content, World, field_bytes, field_count, number_count, owner_of, place_count, place_of,
+}
 
 // The most that a scene can hold at once.
 pub data SceneLimits {
@@ -35,60 +41,154 @@ pub fn SceneLimits.largest_scene(self) -> Size {
 // What a field holds, which is either the game's own bytes or the number of a resource.
 pub type Value = bytes([u8]) | link(u32)
 
+pub spec fn Value.content(self) -> Content {
+  match self {
+    :bytes(bytes) => :bytes(bytes)
+    :link(resource) => :link(resource)
+  }
+}
+
 type Object { first_field: Slot? = none }
 
 // `next` chains the fields of one object. A field that links to a resource has no bytes.
 type Field { next: Slot? = none, link: Slot? = none }
 
-// A resource is a suspect if it has been without links during this frame. Suspects are chained by
-// `next_suspect`, so that the end of a frame needn't look at the other resources.
-type Resource { links: Size = 0, is_suspect: Bool = false, next_suspect: Slot? = none }
-
 pub type Scene {
   objects: Table<Object>,
   fields: Table<Field>,
   field_bytes: Arena,
-  resources: Table<Resource>,
-  resource_bytes: Arena,
-  first_suspect: Slot? = none,
+  resources: Resources,
+  // What the scene holds, which its methods' claims are about.
+  pub readonly world: ProofOnly<World>,
+  pub readonly limits: ProofOnly<SceneLimits>,
+  // There's a chain of fields for each of the objects' slots.
+  owners: ProofOnly<Chains>,
+}
+  claim @objects.capacity() == @limits.objects and @fields.capacity() == @limits.fields
+  claim @field_bytes.values.size == @limits.fields and @field_bytes.limit == @limits.field_bytes
+  claim @resources.has_limits(@limits.resources, @limits.resource_bytes)
+  claim @objects.slots.size() == @world.objects.count(is_there => is_there)
+  claim @fields.slots.size() == field_count(@world.fields)
+    and @field_bytes.held == field_bytes(@world.fields)
+  claim every key: u64 {
+    @objects.slots.has(key) == (key < place_count and @world.objects[key])
+  }
+  claim every key: u64 {
+    @fields.slots.has(key) == (key < place_count and @world.fields[key] is not none)
+  }
+  claim every number in number_count..place_count { not @world.objects[number] }
+  claim @resources.contents == @world.resources
+  claim every number in 0..place_count { @resources.links[number] == @world.links_to(number) }
+  claim hold_contents(@fields, @field_bytes, @resources, @world.fields)
+  claim are_owned(@fields, @objects, @owners)
+  claim every method { @limits == old @limits }
+
+// Each field has the bytes or the link that `contents` says, and a free slot has no bytes.
+spec fn hold_contents(
+  fields: Table<Field>,
+  bytes: Arena,
+  resources: Resources,
+  contents: [Content?],
+) -> Bool {
+  opaque
+
+  bytes.values.size == fields.capacity() and every slot, value in bytes.values {
+    link = fields.value_in(slot).link
+    if fields.key_in(slot) is some(place) {
+      place < contents.size and match contents[place] {
+        some(:bytes(held)) => link is none and value == held
+        some(:link(number)) =>
+          link is not none and link == resources.slot_of(number) and value.is_empty()
+        none => false
+      }
+    } else {
+      value.is_empty()
+    }
+  }
+}
+
+// Each field belongs to an object that's there, and is in that object's chain.
+spec fn are_owned(fields: Table<Field>, objects: Table<Object>, owners: Chains) -> Bool {
+  opaque
+
+  owners.is_valid()
+    and owners.firsts.size == objects.capacity()
+    and owners.links.size == fields.capacity()
+    and (every slot, first in owners.firsts {
+      first == if objects.key_in(slot) is none { none } else { objects.value_in(slot).first_field }
+    })
+    and every slot, link in owners.links {
+      if fields.key_in(slot) is some(place) {
+        objects.slots.get(u64(owner_of(place))) is some(owner)
+          and link.chain == Int(owner)
+          and link.next == fields.value_in(slot).next
+      } else {
+        link.chain is none
+      }
+    }
 }
 
 pub fn Scene.new(limits: SceneLimits) -> Scene {
+  claim result.world == World.empty() and result.limits == limits
+
   Scene {
     objects: Table.new(limits.objects, Object {}),
     fields: Table.new(limits.fields, Field {}),
     field_bytes: Arena.new(limits.fields, limits.field_bytes),
-    resources: Table.new(limits.resources, Resource {}),
-    resource_bytes: Arena.new(limits.resources, limits.resource_bytes),
+    resources: Resources.new(limits.resources, limits.resource_bytes),
+    world: proof_only(World.empty()),
+    limits: proof_only(limits),
+    owners: proof_only(Chains.empty(limits.objects, limits.fields)),
   }
 }
 
 // The object is in the low bits, since a table is fastest on keys that follow one another.
-fn field_key(object: u32, field: u16) -> u64 { (u64(field) << 32) | u64(object) }
+fn field_key(object: u32, field: u16) -> u64 {
+  claim result == place_of(object, field)
 
-fn field_number(key: u64) -> u16 { u16(key >> 32) }
+  (u64(field) << 32) | u64(object)
+}
 
-pub fn Scene.has_object(self, object: u32) -> Bool { @objects.find(object) is not none }
+fn field_number(key: u64) -> u16 {
+  proved require key < place_count
+
+  u16(key >> 32)
+}
+
+pub fn Scene.has_object(self, object: u32) -> Bool {
+  claim result == @world.objects[object]
+
+  @objects.find(object) is not none
+}
 
 pub fn Scene.value(self, object: u32, field: u16) -> Value? {
+  claim @world.field(object, field) == if result is some(value) { value.content() } else { none }
+
   @value_in(try @fields.find(field_key(object, field)))
 }
 
 pub fn Scene.resource(self, number: u32) -> [u8]? {
-  @resource_bytes.get(try @resources.find(number))
+  claim result == @world.resources[number]
+
+  @resources.get(try @resources.find(number))
 }
 
 fn Scene.value_in(self, slot: Slot) -> Value {
+  proved require @fields.key_in(slot) is not none
+  claim @world.fields[@fields.key_of(slot)] == result.content()
+
   if @fields.get(slot).link is some(resource) {
-    :link(u32(@resources.key(resource)))
+    :link(@resources.number(resource))
   } else {
     :bytes(@field_bytes.get(slot))
   }
 }
 
-// Returns the reason that a record can't be applied, if there is one. It depends only on what the
-// scene holds, so a scene with the same limits and contents gives the same answer.
+// Returns the reason that a record can't be applied, if there is one.
 pub fn Scene.refusal(self, change: Record) -> Refusal? {
+  claim (result is none) == @world.accepts(@limits, change)
+
+  proof @stays_within_limits(change)
   match change {
     :create(object) => if @objects.is_full() and not @has_object(object) {
       :too_many_objects
@@ -99,9 +199,18 @@ pub fn Scene.refusal(self, change: Record) -> Refusal? {
     :link(object, field, resource) => @field_refusal(object, field, 0)
       else if @resources.find(resource) is none { :unknown_resource } else { none }
     :remove(object) => if @has_object(object) { none } else { :unknown_object }
-    :resource(resource, contents) => @resource_refusal(resource, contents.size)
+    :resource(resource, contents) => @resources.refusal(resource, contents)
     :end_frame(_) => none
   }
+}
+
+proof fn Scene.stays_within_limits(self, change: Record) {
+  claim @world.fits(@limits)
+  claim if change is :create(object) | :remove(object) {
+    @world.without_fields_of(object).fits(@limits)
+  }
+
+  claim @world.without_unlinked_resources().fits(@limits)
 }
 
 fn Scene.field_refusal(self, object: u32, field: u16, size: Size) -> Refusal? {
@@ -114,90 +223,189 @@ fn Scene.field_refusal(self, object: u32, field: u16, size: Size) -> Refusal? {
   if @field_bytes.has_room(size, slot) { none } else { :too_many_field_bytes }
 }
 
-fn Scene.resource_refusal(self, resource: u32, size: Size) -> Refusal? {
-  slot = @resources.find(resource)
-  if slot is none and @resources.is_full() { return :too_many_resources }
-  if @resource_bytes.has_room(size, slot) { none } else { :too_many_resource_bytes }
-}
-
 // Applies a record that has no refusal.
 pub fn Scene.apply(edit self, change: Record) {
+  proved require @world.accepts(@limits, change)
+  claim @world == (old @world).after(change)
+
   match change {
-    :create(object) => {
-      if @objects.find(object) is some(earlier) { @remove_object(earlier) }
-      _ = @objects.insert(object, Object {})
-    }
-    :set(object, field, value) => {
-      slot = @find_or_add_field(object, field)
-      @unlink(slot)
-      @field_bytes.put(slot, value)
-    }
-    :link(object, field, resource) => {
-      target = @resources.find(resource) else panic("a link to an unknown resource is refused")
-      slot = @find_or_add_field(object, field)
-      @unlink(slot)
-      @field_bytes.erase(slot)
-      @fields.set(slot, Field { ..@fields.get(slot), link: target })
-      linked = @resources.get(target)
-      @resources.set(target, Resource { ..linked, links: linked.links + 1 })
-    }
-    :remove(object) =>
-      @remove_object(@objects.find(object) else panic("removing an unknown object is refused"))
+    :create(object) => @create(object)
+    :set(object, field, value) => @set(@blank_field(object, field), value)
+    :link(object, field, resource) => @link(@blank_field(object, field), resource)
+    :remove(object) => @remove(object)
     :resource(resource, contents) => {
-      slot = @resources.find(resource) else @resources.insert(resource, Resource {})
-      @resource_bytes.put(slot, contents)
-      @suspect_if_unlinked(slot)
+      @resources.put(resource, contents)
+      @world = proof_only(@world.after(change))
     }
-    :end_frame(_) => @forget_unlinked_resources()
+    :end_frame(_) => { @forget_unlinked_resources() }
   }
-}
-
-fn Scene.find_or_add_field(edit self, object: u32, field: u16) -> Slot {
-  key = field_key(object, field)
-  if @fields.find(key) is some(slot) { return slot }
-
-  owner = @objects.find(object) else panic("a change to an unknown object is refused")
-  slot = @fields.insert(key, Field { next: @objects.get(owner).first_field })
-  @objects.set(owner, Object { first_field: slot })
-  slot
-}
-
-fn Scene.remove_object(edit self, object: Slot) {
-  var next = @objects.get(object).first_field
-  while next is some(field) {
-    next = @fields.get(field).next
-    @unlink(field)
-    @field_bytes.erase(field)
-    @fields.remove(field)
-  }
-
-  @objects.remove(object)
-}
-
-fn Scene.unlink(edit self, field: Slot) {
-  resource = @fields.get(field).link else return
-  @fields.set(field, Field { ..@fields.get(field), link: none })
-  linked = @resources.get(resource)
-  @resources.set(resource, Resource { ..linked, links: linked.links - 1 })
-  @suspect_if_unlinked(resource)
-}
-
-fn Scene.suspect_if_unlinked(edit self, slot: Slot) {
-  resource = @resources.get(slot)
-  if resource.links > 0 or resource.is_suspect { return }
-  @resources.set(slot, Resource { is_suspect: true, next_suspect: @first_suspect })
-  @first_suspect = slot
 }
 
 fn Scene.forget_unlinked_resources(edit self) {
-  while @first_suspect is some(slot) {
-    @first_suspect = @resources.get(slot).next_suspect
-    @resources.set(slot, Resource { links: @resources.get(slot).links })
-    if @resources.get(slot).links == 0 {
-      @resource_bytes.erase(slot)
-      @resources.remove(slot)
+  claim @world == (old @world).without_unlinked_resources()
+
+  prove every content in @world.fields {
+    if content is some(:link(number)) { @world.links_to(number) > 0 }
+  }
+
+  @resources.forget_unlinked()
+  @world = proof_only(@world.without_unlinked_resources())
+  proof {
+    unfold hold_contents(@fields, @field_bytes, old @resources, @world.fields)
+    unfold hold_contents(@fields, @field_bytes, @resources, @world.fields)
+  }
+}
+
+fn Scene.create(edit self, object: u32) {
+  proved require @world.objects[object] or @objects.slots.size() < @limits.objects
+  claim @world == (old @world).without_fields_of(object).with_object(object, true)
+
+  if @objects.find(object) is some(earlier) {
+    @remove_fields(earlier, object)
+  } else {
+    prove @world.without_fields_of(object) == @world
+    _ = @objects.insert(object, Object {})
+  }
+
+  @world = proof_only(@world.with_object(object, true))
+}
+
+fn Scene.remove(edit self, object: u32) {
+  proved require @world.objects[object]
+  claim @world == (old @world).without_fields_of(object).with_object(object, false)
+
+  slot = @objects.find(object) else never
+  @remove_fields(slot, object)
+  @objects.remove(slot)
+  @world = proof_only(@world.with_object(object, false))
+}
+
+// Returns a field's slot, which is added if it's new, and has no link.
+fn Scene.blank_field(edit self, object: u32, field: u16) -> Slot {
+  spec place = place_of(object, field)
+  proved require @world.objects[object]
+  proved require @world.fields[place] is not none or @fields.slots.size() < @limits.fields
+
+  claim @fields.key_in(result) == place
+  claim @world == (old @world).with_field(
+    place,
+    if (old @world).fields[place] is some(:bytes(bytes)) { :bytes(bytes) } else { :bytes([]) },
+  )
+
+  key = field_key(object, field)
+  if @fields.find(key) is some(slot) {
+    @unlink(slot)
+    return slot
+  }
+
+  owner = @objects.find(object) else never
+  slot = @fields.insert(key, Field { next: @objects.get(owner).first_field })
+  @objects.set(owner, Object { first_field: slot })
+  @owners = proof_only(@owners.pushed(owner, slot))
+  @world = proof_only(@world.with_field(place, :bytes([])))
+  slot
+}
+
+fn Scene.set(edit self, slot: Slot, value: [u8]) {
+  proved require @fields.key_in(slot) is some(place)
+    and @world.fields[place] is some(:bytes(bytes))
+    and @field_bytes.held - bytes.size + value.size <= @limits.field_bytes
+  claim @world == (old @world).with_field((old @fields).key_of(slot), :bytes(value))
+
+  @field_bytes.put(slot, value)
+  @world = proof_only(@world.with_field(@fields.key_of(slot), :bytes(value)))
+}
+
+fn Scene.link(edit self, slot: Slot, resource: u32) {
+  proved require @fields.key_in(slot) is some(place) and @world.fields[place] is some(:bytes(_))
+  proved require @world.resources[resource] is not none
+  claim @world == (old @world).with_field((old @fields).key_of(slot), :link(resource))
+
+  target = @resources.find(resource) else never
+  @world = proof_only(@world.with_field(@fields.key_of(slot), :link(resource)))
+  prove @world.links_to(resource) <= field_count(@world.fields)
+  @field_bytes.erase(slot)
+  @fields.set(slot, Field { ..@fields.get(slot), link: target })
+  @resources.link(target)
+}
+
+// If a field is a link, this gives it an empty value instead.
+fn Scene.unlink(edit self, slot: Slot) {
+  proved require @fields.key_in(slot) is not none
+
+  spec place = (old @fields).key_of(slot)
+  claim @world == (old @world).with_field(
+    place,
+    if (old @world).fields[place] is some(:bytes(bytes)) { :bytes(bytes) } else { :bytes([]) },
+  )
+  claim identical(@fields.slots, old @fields.slots)
+    and identical(@objects, old @objects)
+    and @owners == old @owners
+
+  field = @fields.get(slot)
+  resource = field.link else return
+  @fields.set(slot, Field { next: field.next })
+  @resources.unlink(resource)
+  @world = proof_only(@world.with_field(place, :bytes([])))
+}
+
+fn Scene.remove_fields(edit self, owner: Slot, object: u32) {
+  proved require @objects.slots.get(object) == owner
+  claim @world == (old @world).without_fields_of(object)
+    and identical(@objects.slots, old @objects.slots)
+  claim @owners.firsts[owner] is none
+  claim terminates
+
+  while @objects.get(owner).first_field is some(slot) {
+    invariant identical(@objects.slots, old @objects.slots) and @limits == old @limits
+    invariant @world.objects == (old @world).objects and @world.resources == (old @world).resources
+    invariant every place, content in @world.fields {
+      owner_of(place) == object or content == (old @world).fields[place]
+    }
+
+    decreases @fields.slots.size()
+
+    proof @owns(owner, object)
+    @remove_first_field(owner, slot)
+  }
+
+  proof @owns(owner, object)
+}
+
+// An object's chain has its fields, and no others.
+proof fn Scene.owns(self, owner: Slot, object: u32) {
+  require @objects.slots.get(object) == owner
+
+  claim @owners.is_valid()
+    and owner < @owners.firsts.size
+    and @owners.firsts[owner] == @objects.value_in(owner).first_field
+  claim @owners.links.size == @fields.capacity()
+  claim every slot in 0..@fields.capacity() {
+    @owners.has(owner, slot) == (@fields.key_in(slot) is some(place) and owner_of(place) == object)
+  }
+
+  claim if @owners.firsts[owner] is none {
+    every place, content in @world.fields { owner_of(place) != object or content is none }
+  } by {
+    prove every place, content in @world.fields {
+      content is none
+        or @fields.slots.get(u64(place)) is some(slot) and @fields.key_in(slot) == place
     }
   }
+}
+
+fn Scene.remove_first_field(edit self, owner: Slot, slot: Slot) {
+  proved require owner < @owners.firsts.size, @owners.firsts[owner] == slot
+
+  claim @world == (old @world).with_field((old @fields).key_of(slot), none)
+  claim identical(@objects.slots, old @objects.slots)
+
+  @unlink(slot)
+  @objects.set(owner, Object { first_field: @fields.get(slot).next })
+  @world = proof_only(@world.with_field(@fields.key_of(slot), none))
+  @owners = proof_only(@owners.without_first(owner, slot))
+  @field_bytes.erase(slot)
+  @fields.remove(slot)
 }
 
 // Visits the records that would build this scene from an empty one, apart from the frame's end.
@@ -213,7 +421,9 @@ pub fn Scene.each_record(self, visit: fn(Record)) {
 }
 
 pub fn Scene.each_resource(self, visit: fn(u32, [u8])) {
-  @resources.each(slot => visit(u32(@resources.key(slot)), @resource_bytes.get(slot)))
+  for slot in 0..@resources.capacity() {
+    if @resources.is_used(slot) { visit(@resources.number(slot), @resources.get(slot)) }
+  }
 }
 
 pub fn Scene.each_object(self, visit: fn(u32)) {
@@ -224,18 +434,22 @@ pub fn Scene.each_field(self, object: u32, visit: fn(u16, Value)) {
   owner = @objects.find(object) else return
   var next = @objects.get(owner).first_field
   while next is some(slot) {
+    invariant if next is some(at) { @owners.has(owner, at) }
+
     visit(field_number(@fields.key(slot)), @value_in(slot))
     next = @fields.get(slot).next
   }
 }
 
 pub fn Scene.clear(edit self) {
+  claim @world == World.empty()
+
   @objects.clear()
   @fields.clear()
   @field_bytes.clear()
   @resources.clear()
-  @resource_bytes.clear()
-  @first_suspect = none
+  @world = proof_only(World.empty())
+  @owners = proof_only(Chains.empty(@limits.objects, @limits.fields))
 }
 
 // Takes on the contents of a scene that has the same limits.

@@ -96,6 +96,9 @@ pub spec fn Table.key_in(self, slot: Int) -> u64? {
   if 0 <= slot < @entries.size and @entries[slot].key != no_key { @entries[slot].key } else { none }
 }
 
+// The key of a slot that's known to be in use.
+pub spec fn Table.key_of(self, slot: Int) -> u64 { @key_in(slot) else 0 }
+
 pub spec fn Table.value_in(self, slot: Int) -> T {
   require 0 <= slot < @entries.size
 

@@ -1,0 +1,112 @@
+// What a stream of records means. The claims measure scenes and clips against this, and none of it
+// is built, so it can have a place for every possible number.
+
+import ./record { Record }
+import ./scene { SceneLimits }
+
+pub const number_count = 1 << 32
+pub const place_count = 1 << 48
+
+pub spec type Content = bytes(List<u8>) | link(u32)
+
+// `objects` and `resources` go by their numbers, and `fields` by `place_of`. The first two are
+// longer than they need to be, because the prover runs out of memory trying to build a list of 2^32
+// items.
+pub spec data World { objects: List<Bool>, fields: List<Content?>, resources: List<List<u8>?> }
+  where objects.size == place_count and fields.size == place_count and resources.size == place_count
+
+pub spec fn place_of(object: u32, field: u16) -> Int { Int(field) * number_count + object }
+
+pub spec fn owner_of(place: Int) -> Int { place.floor_mod(number_count) }
+
+pub spec fn World.empty() -> World {
+  World {
+    fields: range_list(0, place_count).map(_ => none),
+    objects: range_list(0, place_count).map(_ => false),
+    resources: range_list(0, place_count).map(_ => none),
+  }
+}
+
+pub spec fn World.field(self, object: u32, field: u16) -> Content? {
+  @fields[place_of(object, field)]
+}
+
+pub spec fn World.after(self, change: Record) -> World {
+  match change {
+    :create(object) => @without_fields_of(object).with_object(object, true)
+    :set(object, field, value) => @with_field(place_of(object, field), :bytes(value))
+    :link(object, field, resource) => @with_field(place_of(object, field), :link(resource))
+    :remove(object) => @without_fields_of(object).with_object(object, false)
+    :resource(number, contents) => World {
+      ..self,
+      resources: @resources.with_item_at(number, contents),
+    }
+    :end_frame(_) => @without_unlinked_resources()
+  }
+}
+
+pub spec fn World.with_object(self, object: u32, is_there: Bool) -> World {
+  World { ..self, objects: @objects.with_item_at(object, is_there) }
+}
+
+pub spec fn World.with_field(self, place: Int, content: Content?) -> World {
+  require 0 <= place < place_count
+
+  World { ..self, fields: @fields.with_item_at(place, content) }
+}
+
+pub spec fn World.without_fields_of(self, object: u32) -> World {
+  fields = range_list(0, @fields.size)
+    .map(place => if owner_of(place) == object { none } else { @fields[place] })
+  World { ..self, fields }
+}
+
+pub spec fn World.without_unlinked_resources(self) -> World {
+  resources = range_list(0, @resources.size)
+    .map(number => if @links_to(number) > 0 { @resources[number] } else { none })
+  World { ..self, resources }
+}
+
+pub spec fn World.links_to(self, resource: Int) -> Int {
+  @fields.count(content => content is some(:link(number)) and number == resource)
+}
+
+// A record is good if all that it names is there, and its result is within the limits.
+pub spec fn World.accepts(self, limits: SceneLimits, change: Record) -> Bool {
+  names_what_is_there = match change {
+    :set(object, _, _) | :remove(object) => @objects[object]
+    :link(object, _, resource) => @objects[object] and @resources[resource] is not none
+    :create(_) | :resource(_, _) | :end_frame(_) => true
+  }
+
+  names_what_is_there and @after(change).fits(limits)
+}
+
+pub spec fn World.fits(self, limits: SceneLimits) -> Bool {
+  @objects.count(is_there => is_there) <= limits.objects
+    and field_count(@fields) <= limits.fields
+    and field_bytes(@fields) <= limits.field_bytes
+    and resource_count(@resources) <= limits.resources
+    and resource_bytes(@resources) <= limits.resource_bytes
+}
+
+pub spec fn field_count(fields: [Content?]) -> Int { fields.count(content => content is not none) }
+
+pub spec fn field_bytes(fields: [Content?]) -> Int {
+  fields.sum(content => if content is some(:bytes(bytes)) { bytes.size } else { 0 })
+}
+
+pub spec fn resource_count(resources: [List<u8>?]) -> Int {
+  resources.count(contents => contents is not none)
+}
+
+pub spec fn resource_bytes(resources: [List<u8>?]) -> Int {
+  resources.sum(contents => contents?.size else 0)
+}
+
+// Rule 2: a number that's created has no fields, whatever it had before, and nothing else changes.
+pub proof fn a_reused_number_has_no_fields(world: World, object: u32, other: u32, field: u16) {
+  spec next = world.after(:create(object))
+  claim next.objects[object] and next.field(object, field) is none
+  claim other == object or next.field(other, field) == world.field(other, field)
+}
