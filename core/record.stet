@@ -32,7 +32,7 @@ const remove_size = 9
 pub const resource_size = 9
 pub const end_frame_size = 13
 
-const max_size = header_size + 0xffff_ffff
+pub const max_size = header_size + 0xffff_ffff
 
 // Returns the whole size of the record that `bytes` begins with, once its header is there.
 pub fn announced_size(bytes: [u8]) -> Size? {
@@ -44,6 +44,8 @@ pub fn announced_size(bytes: [u8]) -> Size? {
 
 // Returns none unless `bytes` is exactly one valid record.
 pub fn decode(bytes: [u8]) -> Record? {
+  claim if result is some(change) { change.size() == bytes.size <= max_size }
+
   if announced_size(bytes) != bytes.size or bytes.size < create_size { return none }
   number = bytes.load_le32(5)
   match bytes[0] {

@@ -113,7 +113,7 @@ fn Recording.expire(edit self) {
 // The size of the next clip, if it were drained now.
 pub fn Recording.clip_size(self) -> Size? {
   marks = @marks.of_next_clip()
-  var size = clip.overhead(u32(marks.size))
+  var size = clip.overhead(u32(marks.size)) + @timeline.base.encoded_size()
   _ = @each_piece(try marks.last(), piece => { size += piece.size() })
   size
 }
@@ -139,6 +139,7 @@ fn Recording.write_clip(self, edit out: [u8]) {
   marks = @marks.of_next_clip()
   mark_count = u32(marks.size)
   var at = clip.frames_start(mark_count)
+  at += @timeline.base.encode(edit out[at..])
   last = @each_piece(marks[marks.size - 1], piece => {
     end = at + piece.size()
     match piece {
@@ -182,11 +183,10 @@ fn Piece.size(self) -> Size {
   }
 }
 
-// Visits the stream from the oldest frame to the end of a mark's aftermath, or as near to that as
-// has been recorded, and returns its last frame.
+// Visits the stream from the oldest frame's end to the end of a mark's aftermath, or as near to
+// that as has been recorded, and returns its last frame.
 fn Recording.each_piece(self, last_mark: Mark, visit: fn(Piece)) -> Frame {
   var frame = @timeline.oldest, offset: Size = 0
-  @timeline.base.each_record(change => visit(:record(change)))
   visit(:record(:end_frame(frame.time)))
 
   while not @ends_aftermath(frame, last_mark) and @timeline.history.frame_at(offset) is some(next) {

@@ -2,14 +2,18 @@
 
 must only panic explicitly
 
+part rebuilding
+
 import ./arena { Arena }
 import ./chains { Chains, Slot }
+import ./playback { changed, one_more_change }
 import ./record { Record }
 import ./refusal { Refusal }
 import ./resources { Resources }
 import ./slots { Table }
 import ./world {
-  Content, World, field_bytes, field_count, number_count, owner_of, place_count, place_of,
+  Content, World, field_bytes, field_count, number_count, owner_of, gain_adds_its_size,
+  part_is_smaller, size_is_limited, place_count, place_of,
 }
 
 // The most that a scene can hold at once.
@@ -81,6 +85,7 @@ pub type Scene {
   claim every number in 0..place_count { @resources.links[number] == @world.links_to(number) }
   claim hold_contents(@fields, @field_bytes, @resources, @world.fields)
   claim are_owned(@fields, @objects, @owners)
+  claim @world.can_be_encoded()
   claim every method { @limits == old @limits }
 
 // Each field has the bytes or the link that `contents` says, and a free slot has no bytes.
@@ -225,7 +230,7 @@ fn Scene.field_refusal(self, object: u32, field: u16, size: Size) -> Refusal? {
 
 // Applies a record that has no refusal.
 pub fn Scene.apply(edit self, change: Record) {
-  proved require @world.accepts(@limits, change)
+  proved require @world.accepts(@limits, change), change.size() <= record.max_size
   claim @world == (old @world).after(change)
 
   match change {
@@ -307,6 +312,7 @@ fn Scene.blank_field(edit self, object: u32, field: u16) -> Slot {
 }
 
 fn Scene.set(edit self, slot: Slot, value: [u8]) {
+  proved require record.set_size + value.size <= record.max_size
   proved require @fields.key_in(slot) is some(place)
     and @world.fields[place] is some(:bytes(bytes))
     and @field_bytes.held - bytes.size + value.size <= @limits.field_bytes
@@ -408,18 +414,6 @@ fn Scene.remove_first_field(edit self, owner: Slot, slot: Slot) {
   @fields.remove(slot)
 }
 
-// Visits the records that would build this scene from an empty one, apart from the frame's end.
-pub fn Scene.each_record(self, visit: fn(Record)) {
-  @each_resource((resource, contents) => visit(:resource(resource, contents)))
-  @each_object(object => {
-    visit(:create(object))
-    @each_field(object, (field, value) => visit(match value {
-      :bytes(bytes) => :set(object, field, bytes)
-      :link(resource) => :link(object, field, resource)
-    }))
-  })
-}
-
 pub fn Scene.each_resource(self, visit: fn(u32, [u8])) {
   for slot in 0..@resources.capacity() {
     if @resources.is_used(slot) { visit(@resources.number(slot), @resources.get(slot)) }
@@ -450,10 +444,4 @@ pub fn Scene.clear(edit self) {
   @resources.clear()
   @world = proof_only(World.empty())
   @owners = proof_only(Chains.empty(@limits.objects, @limits.fields))
-}
-
-// Takes on the contents of a scene that has the same limits.
-pub fn Scene.copy_from(edit self, other: Scene) {
-  @clear()
-  other.each_record(change => @apply(change))
 }

@@ -110,3 +110,69 @@ pub proof fn a_reused_number_has_no_fields(world: World, object: u32, other: u32
   claim next.objects[object] and next.field(object, field) is none
   claim other == object or next.field(other, field) == world.field(other, field)
 }
+
+// Whether each value and resource is short enough to be written as a record.
+pub spec fn World.can_be_encoded(self) -> Bool {
+  (every content in @fields { field_size(content) <= record.max_size })
+    and every contents in @resources { resource_size(contents) <= record.max_size }
+}
+
+// The size of the records that build this world from an empty one.
+pub spec fn World.encoded_size(self) -> Int {
+  record.create_size * @objects.count(is_there => is_there)
+    + @fields.sum(content => field_size(content))
+    + @resources.sum(contents => resource_size(contents))
+}
+
+spec fn field_size(content: Content?) -> Int {
+  match content {
+    some(:bytes(bytes)) => record.set_size + bytes.size
+    some(:link(_)) => record.link_size
+    none => 0
+  }
+}
+
+spec fn resource_size(contents: List<u8>?) -> Int {
+  if contents is some(bytes) { record.resource_size + bytes.size } else { 0 }
+}
+
+// Whether a record names only what's there, and adds something without replacing anything.
+pub spec fn World.gains(self, change: Record) -> Bool {
+  match change {
+    :create(object) => not @objects[object] and @without_fields_of(object) == self
+    :set(object, field, _) => @objects[object] and @field(object, field) is none
+    :link(object, field, resource) =>
+      @objects[object] and @field(object, field) is none and @resources[resource] is not none
+    :resource(number, _) => @resources[number] is none
+    :remove(_) | :end_frame(_) => false
+  }
+}
+
+pub proof fn gain_adds_its_size(world: World, change: Record) {
+  require world.gains(change)
+
+  claim world.after(change).encoded_size() == world.encoded_size() + change.size()
+}
+
+pub proof fn part_is_smaller(part: World, whole: World) {
+  require every i in 0..place_count { not part.objects[i] or whole.objects[i] }
+  require every i in 0..place_count { part.fields[i] is none or part.fields[i] == whole.fields[i] }
+  require every i in 0..place_count {
+    part.resources[i] is none or part.resources[i] == whole.resources[i]
+  }
+
+  claim every limits: SceneLimits { not whole.fits(limits) or part.fits(limits) }
+  claim part.encoded_size() <= whole.encoded_size()
+}
+
+pub proof fn size_is_limited(world: World, limits: SceneLimits) {
+  require world.fits(limits)
+
+  claim 0 <= world.encoded_size()
+    and world.encoded_size() + record.end_frame_size <= limits.largest_scene()
+
+  prove world.fields.sum(content => field_size(content))
+    <= record.link_size * field_count(world.fields) + field_bytes(world.fields)
+  prove world.resources.sum(contents => resource_size(contents))
+    == record.resource_size * resource_count(world.resources) + resource_bytes(world.resources)
+}

@@ -1,0 +1,67 @@
+// What a run of encoded records means, for claims. None of this is built.
+
+import ./record { Record, announced_size, decode, header_size }
+import ./scene { SceneLimits }
+import ./world { World }
+
+// The record that `bytes` begins with, if it's whole and valid.
+pub spec fn first_record(bytes: [u8]) -> Record? {
+  claim if result is some(change) {
+    header_size <= change.size() <= min(bytes.size, record.max_size)
+  }
+
+  if bytes.size < header_size { return none }
+  size = header_size + Int(bytes.load_le32(1))
+  if size <= bytes.size { decode(bytes[..size]) } else { none }
+}
+
+// The world after some changes within a frame, or none unless each is whole and accepted.
+pub spec fn changed(world: World, limits: SceneLimits, bytes: [u8]) -> World? {
+  decreases bytes.size
+
+  if bytes.is_empty() { return world }
+  change = try first_record(bytes)
+  if change is :end_frame(_) or not world.accepts(limits, change) { return none }
+  changed(world.after(change), limits, bytes[change.size()..])
+}
+
+pub proof fn first_record_ignores_the_rest(bytes: [u8], rest: [u8]) {
+  require first_record(bytes) is not none
+
+  claim first_record(bytes + rest) == first_record(bytes)
+
+  prove (bytes + rest)[..header_size + Int(bytes.load_le32(1))]
+    == bytes[..header_size + Int(bytes.load_le32(1))]
+}
+
+pub proof fn changes_join(world: World, limits: SceneLimits, bytes: [u8], rest: [u8]) {
+  decreases bytes.size
+
+  claim if changed(world, limits, bytes) is some(next) {
+    changed(world, limits, bytes + rest) == changed(next, limits, rest)
+  }
+
+  if first_record(bytes) is some(change) {
+    first_record_ignores_the_rest(bytes, rest)
+    prove (bytes + rest)[change.size()..] == bytes[change.size()..] + rest
+    changes_join(world.after(change), limits, bytes[change.size()..], rest)
+  }
+}
+
+// `bytes` is one change, which follows the others in `earlier`.
+pub proof fn one_more_change(start: World, limits: SceneLimits, earlier: [u8], bytes: [u8]) {
+  require bytes.size <= record.max_size
+
+  claim if changed(start, limits, earlier) is some(world)
+      and decode(bytes) is some(change)
+      and change is not :end_frame(_)
+      and world.accepts(limits, change) {
+    changed(start, limits, earlier + bytes) == world.after(change)
+  }
+
+  changes_join(start, limits, earlier, bytes)
+  prove bytes[..bytes.size] == bytes
+  prove if decode(bytes) is some(change) {
+    first_record(bytes) == change and bytes[change.size()..] == []
+  }
+}
