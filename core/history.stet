@@ -1,102 +1,198 @@
-// A ring of bytes that holds the changes of recent frames, and then those of the frame that's open.
+// Holds the changes of recent frames in a ring, and then those of the frame that's open.
 
-import ./memory
+must only panic explicitly
+
+import ./playback { first_record }
 import ./record { Time }
+import ./ring { Ring }
 
 // Each frame begins with its size and its time, so that it can be skipped without reading it. That
 // takes the room of the record that ended it, so a frame is as large here as it was in the stream.
 const frame_header_size = record.end_frame_size
 
-// Where an ended frame's changes are. Like every offset here, these count from the oldest frame.
-pub data StoredFrame { start: Size, end: Size, time: Time }
+// Where an ended frame's changes are. Like every offset here, these all count from the oldest
+// frame.
+pub data StoredFrame { index: Size, start: Size, end: Size, time: Time }
 
-// What's written across the ring's end also runs on past it, in `bytes`. So each record can be read
-// as one slice, though a whole frame may take two.
+pub spec data EndedFrame { changes: List<u8>, time: Time }
+
 pub type History {
-  capacity: u32,
-  bytes: List<u8>,
-  oldest_at: Size = 0,
+  ring: Ring,
   pub readonly frame_count: Size = 0,
   ended_size: Size = 0,
   open_size: Size = 0,
+  // What the history holds, which its methods' claims are about.
+  pub readonly frames: ProofOnly<List<EndedFrame>> = proof_only([]),
+  pub readonly open: ProofOnly<List<u8>> = proof_only([]),
+}
+  claim @frames.size == @frame_count and @ended_size == @offset_of(@frame_count) <= @capacity()
+  claim every i, frame in @frames { frame.is_at(@offset_of(i), @ring.contents[..@ended_size]) }
+  claim @open.size == @open_size
+  claim @open.is_empty()
+    or (@has_room(0) and @ring.contents[@ended_size + frame_header_size..][..@open_size] == @open)
+  claim every method {
+    @capacity() == (old self).capacity() and @longest_read() == (old self).longest_read()
+  }
+
+spec fn EndedFrame.is_at(self, offset: Int, bytes: [u8]) -> Bool {
+  start = offset + frame_header_size
+  0 <= offset
+    and start + @changes.size <= bytes.size
+    and bytes.load_le32(offset) == @changes.size
+    and bytes.load_le64(offset + 4) == @time
+    and every i, byte in @changes { bytes[start + i] == byte }
 }
 
+pub spec fn History.capacity(self) -> Int { @ring.capacity }
+
+pub spec fn History.longest_read(self) -> Int { @ring.longest_read() }
+
+// How many bytes the first `count` frames take.
+pub spec fn History.offset_of(self, count: Int) -> Int {
+  require 0 <= count <= @frames.size
+
+  @frames[..count].sum(frame => frame_header_size + frame.changes.size)
+}
+
+// How many bytes all the frames would take, if the open one ended now.
+pub spec fn History.used(self) -> Int { @offset_of(@frames.size) + frame_header_size + @open.size }
+
 pub fn History.new(capacity: u32, longest_record: Size) -> History {
-  overhang = min(max(longest_record, frame_header_size), Int(capacity))
-  History { capacity, bytes: memory.resident(capacity + overhang, u8(0)) }
+  claim result.capacity() == capacity and result.longest_read() == min(longest_record, capacity)
+  claim result.frames.is_empty() and result.open.is_empty()
+
+  History { ring: Ring.new(capacity, longest_record) }
 }
 
 pub fn History.is_empty(self) -> Bool { @frame_count == 0 }
 
 // Whether the open frame could gain this many bytes of changes, and then end.
-pub fn History.has_room(self, size: Size) -> Bool { @open_end() + size <= @capacity }
+pub fn History.has_room(self, size: Size) -> Bool {
+  claim result == (@used() + size <= @capacity())
+
+  @open_end() + size <= @ring.capacity
+}
 
 pub fn History.add(edit self, change: [u8]) {
-  require @has_room(change.size)
+  proved require @used() + change.size <= @capacity()
+  claim @frames == old @frames and @open == old @open + change
 
-  @write(@open_end(), change)
+  @ring.write(@open_end(), change)
   @open_size += change.size
+  @open = proof_only(@open + change)
 }
 
 pub fn History.end_frame(edit self, time: Time) {
-  require @has_room(0)
+  proved require @used() <= @capacity()
+  claim @frames == old @frames + [EndedFrame { changes: old @open, time }] and @open.is_empty()
 
   var header = [u8(0); frame_header_size]
   header.store_le32(0, u32(@open_size))
   header.store_le64(4, u64(time))
-  @write(@ended_size, header)
-  (@ended_size, @open_size) = (@open_end(), 0)
+  end = @open_end()
+  @ring.write(@ended_size, header)
+  (@ended_size, @open_size) = (end, 0)
   @frame_count += 1
+  @frames = proof_only(@frames + [EndedFrame { changes: @open, time }])
+  @open = proof_only([])
 }
 
-pub fn History.drop_open_frame(edit self) { @open_size = 0 }
+pub fn History.drop_open_frame(edit self) {
+  claim @frames == old @frames and @open.is_empty()
 
-// Returns the ended frame at an offset, which is 0 or the `end` of the frame before it.
-pub fn History.frame_at(self, offset: Size) -> StoredFrame? {
+  @open_size = 0
+  @open = proof_only([])
+}
+
+pub fn History.oldest_frame(self) -> StoredFrame? {
+  claim @finds(result, 0)
+
+  @frame_at(0, 0)
+}
+
+pub fn History.frame_after(self, frame: StoredFrame) -> StoredFrame? {
+  proved require @stores(frame)
+  claim @finds(result, frame.index + 1)
+
+  @frame_at(frame.index + 1, frame.end)
+}
+
+fn History.frame_at(self, index: Size, offset: Size) -> StoredFrame? {
+  proved require index <= @frames.size, offset == @offset_of(index)
+  claim @finds(result, index)
+
   if offset == @ended_size { return none }
-  at = @position(offset)
+  (before_wrap, after_wrap) = @ring.pieces(offset, frame_header_size)
+  var header = [u8(0); frame_header_size]
+  header[..before_wrap.size].copy_from(before_wrap)
+  header[before_wrap.size..].copy_from(after_wrap)
+  prove every i in 0..frame_header_size { header[i] == @ring.contents[offset + i] }
+
   start = offset + frame_header_size
-  StoredFrame { start, end: start + @bytes.load_le32(at), time: Time(@bytes.load_le64(at + 4)) }
+  StoredFrame { index, start, end: start + header.load_le32(0), time: Time(header.load_le64(4)) }
 }
 
-// Removes the oldest frame, after passing each of its changes to `visit`, and returns its time.
-pub fn History.pop_frame(edit self, visit: fn([u8])) -> Time {
-  frame = @frame_at(0) else panic("the history has a frame to pop")
-  var offset = frame.start
-  while offset < frame.end {
-    rest = @bytes[@position(offset)..]
-    size = record.announced_size(rest) else panic("the history holds whole records")
-    visit(rest[..size])
-    offset += size
-  }
+// Whether `found` is the frame at an index, or is none because that's just past the last.
+pub spec fn History.finds(self, found: StoredFrame?, index: Int) -> Bool {
+  if found is some(frame) { frame.index == index and @stores(frame) } else { index == @frames.size }
+}
 
-  @oldest_at = @position(frame.end)
-  @ended_size -= frame.end
-  @frame_count -= 1
-  frame.time
+pub spec fn History.stores(self, frame: StoredFrame) -> Bool {
+  frame.index < @frames.size
+    and frame.start == @offset_of(frame.index) + frame_header_size
+    and frame.end == @offset_of(frame.index + 1)
+    and frame.end == frame.start + @frames[frame.index].changes.size
+    and frame.time == @frames[frame.index].time
 }
 
 // Returns a frame's changes, as the bytes before the ring's end and those after it.
 pub fn History.changes(self, frame: StoredFrame) -> ([u8], [u8]) {
-  at = @position(frame.start)
-  end = at + frame.end - frame.start
-  if end <= @capacity {
-    (@bytes[at..end], [])
-  } else {
-    (@bytes[at..@capacity], @bytes[..end - @capacity])
+  proved require @stores(frame)
+  claim result.0 + result.1 == @frames[frame.index].changes
+
+  @ring.pieces(frame.start, frame.end - frame.start)
+}
+
+// Lets `change_at` be used on a frame, until the history next changes.
+pub fn History.unwrap(edit self, frame: StoredFrame) {
+  proved require @stores(frame)
+  claim @frames == old @frames and @open == old @open and @is_unwrapped(frame)
+
+  @ring.unwrap(frame.end)
+}
+
+pub spec fn History.is_unwrapped(self, frame: StoredFrame) -> Bool {
+  @stores(frame) and frame.end <= @ring.unwrapped
+}
+
+// Returns the record that's this far into a frame's changes.
+pub fn History.change_at(self, frame: StoredFrame, at: Size) -> [u8] {
+  spec changes = @frames[frame.index].changes
+  proved require @is_unwrapped(frame) and at <= changes.size
+  proved require first_record(changes[at..]) is some(change)
+    and min(change.size(), @capacity()) <= @longest_read()
+
+  claim first_record(changes[at..]) is some(change) and record.decode(result) == change
+
+  offset = frame.start + at
+  size = record.announced_size(@ring.read(offset, record.header_size)) else never
+  bytes = @ring.read(offset, size)
+  prove bytes == changes[at..][..size]
+  bytes
+}
+
+pub fn History.drop_oldest(edit self, frame: StoredFrame) {
+  proved require @stores(frame), frame.index == 0
+  claim @frames == (old @frames)[1..] and @open == old @open
+
+  @ring.advance(frame.end)
+  @ended_size -= frame.end
+  @frame_count -= 1
+  @frames = proof_only(@frames[1..])
+  prove every i in 0..=@frames.size {
+    @frames[..i].sum(each => frame_header_size + each.changes.size)
+      == (old self).offset_of(i + 1) - frame.end
   }
 }
 
 fn History.open_end(self) -> Size { @ended_size + frame_header_size + @open_size }
-
-fn History.position(self, offset: Size) -> Size {
-  at = @oldest_at + offset
-  if at < @capacity { at } else { at - @capacity }
-}
-
-fn History.write(edit self, offset: Size, piece: [u8]) {
-  at = @position(offset)
-  end = at + piece.size
-  @bytes[at..end].copy_from(piece)
-  if end > @capacity { @bytes.copy_items(@capacity, 0, end - @capacity) }
-}

@@ -7,15 +7,28 @@ fn resource_record(contents: [u8]) -> List<u8> {
 }
 
 fn expect_frames(history: History, frames: [ModelFrame]) {
-  var offset = 0
+  var next = history.oldest_frame()
   for frame in frames {
-    stored = history.frame_at(offset) else panic("a frame is missing")
+    stored = next else panic("a frame is missing")
     (first, second) = history.changes(stored)
     expect concat([first, second]) == frame.changes.flatten() and stored.time == frame.time
-    offset = stored.end
+    next = history.frame_after(stored)
   }
 
-  expect history.frame_at(offset) is none and history.is_empty() == frames.is_empty()
+  expect next is none and history.is_empty() == frames.is_empty()
+}
+
+fn History.pop_frame(edit self) -> ModelFrame {
+  frame = @oldest_frame() else panic("a frame is missing")
+  @unwrap(frame)
+  var changes = List<List<u8>>(), at = 0
+  while at < frame.end - frame.start {
+    changes.push(copy @change_at(frame, at))
+    at += changes[changes.size - 1].size
+  }
+
+  @drop_oldest(frame)
+  ModelFrame { changes, time: frame.time }
 }
 
 test "a history agrees with a list of frames, wherever the ring wraps" (steps: List<Step>) {
@@ -41,11 +54,7 @@ test "a history agrees with a list of frames, wherever the ring wraps" (steps: L
           frames.push(ModelFrame { changes: open.take(), time })
         }
       }
-      :pop_frame => if not frames.is_empty() {
-        var changes = List<List<u8>>()
-        popped_time = history.pop_frame(change => changes.push(copy change))
-        expect ModelFrame { changes, time: popped_time } == frames.remove(0)
-      }
+      :pop_frame => if not frames.is_empty() { expect history.pop_frame() == frames.remove(0) }
       :drop_open_frame => {
         history.drop_open_frame()
         open.clear()

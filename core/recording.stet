@@ -186,15 +186,16 @@ fn Piece.size(self) -> Size {
 // Visits the stream from the oldest frame's end to the end of a mark's aftermath, or as near to
 // that as has been recorded, and returns its last frame.
 fn Recording.each_piece(self, last_mark: Mark, visit: fn(Piece)) -> Frame {
-  var frame = @timeline.oldest, offset: Size = 0
+  var frame = @timeline.oldest, stored = @timeline.history.oldest_frame()
   visit(:record(:end_frame(frame.time)))
 
-  while not @ends_aftermath(frame, last_mark) and @timeline.history.frame_at(offset) is some(next) {
+  while not @ends_aftermath(frame, last_mark) and stored is some(next) {
     (before_wrap, after_wrap) = @timeline.history.changes(next)
     visit(:bytes(before_wrap))
     visit(:bytes(after_wrap))
     visit(:record(:end_frame(next.time)))
-    (frame, offset) = (Frame { number: frame.number + 1, time: next.time }, next.end)
+    frame = Frame { number: frame.number + 1, time: next.time }
+    stored = @timeline.history.frame_after(next)
   }
 
   frame

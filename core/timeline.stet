@@ -77,7 +77,7 @@ pub fn Timeline.add(edit self, change: Record, bytes: [u8], pinned: Size?) -> Bo
 pub fn Timeline.expire(edit self, time: Int, pinned: Size?) {
   claim @keeps_from(pinned, old self)
 
-  while @oldest.number != pinned and @history.frame_at(0) is some(next) and next.time <= time {
+  while @oldest.number != pinned and @history.oldest_frame() is some(next) and next.time <= time {
     @fold()
   }
 }
@@ -114,10 +114,16 @@ fn Timeline.end_frame(edit self, time: Time) {
 }
 
 fn Timeline.fold(edit self) {
-  time = @history.pop_frame(bytes => {
+  frame = @history.oldest_frame() else panic("the history has a frame to fold")
+  @history.unwrap(frame)
+  var at: Size = 0
+  while at < frame.end - frame.start {
+    bytes = @history.change_at(frame, at)
     @base.apply(record.decode(bytes) else panic("the history holds valid records"))
-  })
+    at += bytes.size
+  }
 
-  @base.apply(:end_frame(time))
-  @oldest = Frame { number: @oldest.number + 1, time }
+  @base.apply(:end_frame(frame.time))
+  @history.drop_oldest(frame)
+  @oldest = Frame { number: @oldest.number + 1, time: frame.time }
 }
