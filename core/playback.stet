@@ -4,6 +4,23 @@ import ./record { Record, announced_size, decode, header_size }
 import ./scene { SceneLimits }
 import ./world { World }
 
+// A frame, as it was when it ended.
+pub spec data Shot { world: World, time: Int }
+
+// All that a game has recorded: every frame since it began, and the one that's still open.
+pub spec data Game { frames: List<Shot>, world: World }
+
+pub spec fn Game.accepts(self, limits: SceneLimits, change: Record) -> Bool {
+  goes_back = change is :end_frame(time) and @frames.last() is some(last) and time < last.time
+  @world.accepts(limits, change) and not goes_back
+}
+
+pub spec fn Game.after(self, change: Record) -> Game {
+  world = @world.after(change)
+  frames = if change is :end_frame(time) { @frames + [Shot { world, time }] } else { @frames }
+  Game { frames, world }
+}
+
 // The record that `bytes` begins with, if it's whole and valid.
 pub spec fn first_record(bytes: [u8]) -> Record? {
   claim if result is some(change) {

@@ -209,7 +209,7 @@ pub fn Scene.refusal(self, change: Record) -> Refusal? {
   }
 }
 
-proof fn Scene.stays_within_limits(self, change: Record) {
+pub proof fn Scene.stays_within_limits(self, change: Record) {
   claim @world.fits(@limits)
   claim if change is :create(object) | :remove(object) {
     @world.without_fields_of(object).fits(@limits)
@@ -232,6 +232,7 @@ fn Scene.field_refusal(self, object: u32, field: u16, size: Size) -> Refusal? {
 pub fn Scene.apply(edit self, change: Record) {
   proved require @world.accepts(@limits, change), change.size() <= record.max_size
   claim @world == (old @world).after(change)
+  claim if change is :end_frame(_) { @world.has_just_its_resources() }
 
   match change {
     :create(object) => @create(object)
@@ -247,7 +248,7 @@ pub fn Scene.apply(edit self, change: Record) {
 }
 
 fn Scene.forget_unlinked_resources(edit self) {
-  claim @world == (old @world).without_unlinked_resources()
+  claim @world == (old @world).without_unlinked_resources() and @world.has_just_its_resources()
 
   prove every content in @world.fields {
     if content is some(:link(number)) { @world.links_to(number) > 0 }

@@ -1,9 +1,13 @@
 // The frames that are still remembered: the oldest as a whole scene, and the rest as changes to it.
 
+must only panic explicitly
+
 import ./history { History }
+import ./playback { Game, Shot, changed, first_record, one_more_change }
 import ./record { Record, Time }
 import ./refusal { Refusal }
 import ./scene { Scene, SceneLimits }
+import ./world { World, accepted_record_is_short }
 
 // Frames are numbered from 0, in the order that they end.
 pub data Frame { number: Size, time: Time }
@@ -21,10 +25,57 @@ pub type Timeline {
   // The open frame isn't in the history, and will become the base when it ends. That happens to the
   // first frame, and to any that's larger than the whole history.
   is_starting_over: Bool = true,
+  // Every frame since the game began, by its number.
+  pub readonly past: ProofOnly<List<Shot>> = proof_only([]),
 }
   // The frames from the oldest to the newest are all counted.
   claim if @newest is some(newest) { newest.number == @oldest.number + @history.frame_count }
   claim if @is_starting_over { @history.frame_count == 0 } else { @newest is not none }
+  claim @past.size == if @newest is some(newest) { newest.number + 1 } else { 0 }
+  claim if @newest is some(newest) {
+    @had(newest) and @had(@oldest) and @base.world == @past[@oldest.number].world
+  } else {
+    @oldest.number == 0
+  }
+  // Each frame in the history leads from the frame before it to the one that the game recorded.
+  claim every i, frame in @history.frames {
+    leads_to(@past[@oldest.number + i], @limits(), frame.changes, @past[@oldest.number + i + 1])
+      and frame.time == @past[@oldest.number + i + 1].time
+  }
+  claim if @is_starting_over {
+    @history.open.is_empty()
+  } else {
+    changed(@past[@past.size - 1].world, @limits(), @history.open) == @live.world
+  }
+  claim every shot in @past { shot.world.has_just_its_resources() }
+  claim every i, shot in @past {
+    every k in 0..i { @past[k].time <= shot.time }
+  }
+  claim @base.limits == @limits()
+    and @history.longest_read() == min(@limits().longest_record(), @history.capacity())
+  claim every method {
+    @limits() == (old self).limits() and @history.capacity() == (old @history).capacity()
+  }
+
+spec fn leads_to(from: Shot, limits: SceneLimits, changes: [u8], to: Shot) -> Bool {
+  changed(from.world, limits, changes) is some(world)
+    and world.without_unlinked_resources() == to.world
+}
+
+pub spec fn Timeline.limits(self) -> SceneLimits { @live.limits }
+
+pub spec fn Timeline.game(self) -> Game { Game { frames: @past, world: @live.world } }
+
+// Whether the game had a frame with this number, which ended at this time.
+pub spec fn Timeline.had(self, frame: Frame) -> Bool {
+  frame.number < @past.size and @past[frame.number].time == frame.time
+}
+
+// Whether a record can be added without giving up any frame.
+pub spec fn Timeline.has_room_for(self, change: Record) -> Bool {
+  size = if change is :end_frame(_) { 0 } else { change.size() }
+  @newest is none or (not @is_starting_over and @history.used() + size <= @history.capacity())
+}
 
 // Whether a frame has ended, and hasn't been folded away.
 pub spec fn Timeline.has_frame(self, number: Int) -> Bool {
@@ -39,6 +90,9 @@ spec fn Timeline.keeps_from(self, pinned: Size?, earlier: Timeline) -> Bool {
 }
 
 pub fn Timeline.new(limits: SceneLimits, history_bytes: u32) -> Timeline {
+  claim result.game() == Game { frames: [], world: World.empty() }
+  claim result.limits() == limits and result.history.capacity() == history_bytes
+
   Timeline {
     live: Scene.new(limits),
     base: Scene.new(limits),
@@ -47,6 +101,8 @@ pub fn Timeline.new(limits: SceneLimits, history_bytes: u32) -> Timeline {
 }
 
 pub fn Timeline.refusal(self, change: Record) -> Refusal? {
+  claim (result is none) == @game().accepts(@limits(), change)
+
   if change is :end_frame(time) and @newest is some(newest) and time < newest.time {
     return :time_went_back
   }
@@ -57,6 +113,13 @@ pub fn Timeline.refusal(self, change: Record) -> Refusal? {
 // Adds a record that has no refusal, whose encoding is `bytes`, and folds old frames to make room
 // for it. Returns false, without adding it, if that would lose the frame numbered `pinned`.
 pub fn Timeline.add(edit self, change: Record, bytes: [u8], pinned: Size?) -> Bool {
+  proved require record.decode(bytes) == change, @game().accepts(@limits(), change)
+
+  claim @game() == if result { (old self).game().after(change) } else { (old self).game() }
+  claim if (old self).has_room_for(change) and (pinned is none or old @newest is not none) {
+    result and @oldest.number == (old @oldest).number
+  }
+
   claim @keeps_from(pinned, old self)
   claim result or pinned is not none
 
@@ -66,8 +129,7 @@ pub fn Timeline.add(edit self, change: Record, bytes: [u8], pinned: Size?) -> Bo
     @end_frame(time)
   } else {
     if not @make_room(bytes.size, pinned) { return false }
-    @live.apply(change)
-    if not @is_starting_over { @history.add(bytes) }
+    @add_change(change, bytes)
   }
 
   true
@@ -75,18 +137,32 @@ pub fn Timeline.add(edit self, change: Record, bytes: [u8], pinned: Size?) -> Bo
 
 // Folds each frame that had been replaced on the screen by `time`, up to the frame `pinned`.
 pub fn Timeline.expire(edit self, time: Int, pinned: Size?) {
+  claim @game() == (old self).game() and (@oldest == old @oldest or @oldest.time <= time)
   claim @keeps_from(pinned, old self)
 
   while @oldest.number != pinned and @history.oldest_frame() is some(next) and next.time <= time {
+    decreases @history.frame_count
+
     @fold()
   }
 }
 
 fn Timeline.make_room(edit self, size: Size, pinned: Size?) -> Bool {
+  claim @game() == (old self).game()
+  claim if result {
+    @is_starting_over or @history.used() + size <= @history.capacity()
+  }
+
+  claim if old (@is_starting_over or @history.used() + size <= @history.capacity()) {
+    result and identical(self, old self)
+  }
+
   claim @keeps_from(pinned, old self)
   claim result or pinned is not none
 
   while not @is_starting_over and not @history.has_room(size) {
+    decreases @history.frame_count + Int(not @is_starting_over)
+
     if @history.is_empty() {
       @history.drop_open_frame()
       @is_starting_over = true
@@ -100,10 +176,33 @@ fn Timeline.make_room(edit self, size: Size, pinned: Size?) -> Bool {
   true
 }
 
+fn Timeline.add_change(edit self, change: Record, bytes: [u8]) {
+  proved require record.decode(bytes) == change, change is not :end_frame(_)
+  proved require @live.world.accepts(@limits(), change)
+  proved require @is_starting_over or @history.used() + bytes.size <= @history.capacity()
+
+  claim @game() == (old self).game().after(change)
+
+  proof if not @is_starting_over {
+    one_more_change(@past[@past.size - 1].world, @limits(), @history.open, bytes)
+  }
+
+  @live.apply(change)
+  if not @is_starting_over { @history.add(bytes) }
+}
+
 fn Timeline.end_frame(edit self, time: Time) {
-  frame = Frame { number: if @newest is some(last) { last.number + 1 } else { 0 }, time }
+  proved require @game().accepts(@limits(), :end_frame(time))
+  proved require @is_starting_over or @history.used() <= @history.capacity()
+
+  claim @game() == (old self).game().after(:end_frame(time))
+  claim @oldest == if old @is_starting_over { @newest } else { old @oldest }
+
+  number = if @newest is some(last) { last.number + 1 } else { 0 }
+  frame = Frame { number: Size.of(number) else panic("no game lasts for 2^56 frames"), time }
   @live.apply(:end_frame(time))
   @newest = frame
+  @past = proof_only(@past + [Shot { world: @live.world, time }])
   if @is_starting_over {
     @base.copy_from(@live)
     @oldest = frame
@@ -114,15 +213,32 @@ fn Timeline.end_frame(edit self, time: Time) {
 }
 
 fn Timeline.fold(edit self) {
-  frame = @history.oldest_frame() else panic("the history has a frame to fold")
+  proved require @history.frame_count > 0
+
+  claim @game() == (old self).game()
+  claim @oldest.number == (old @oldest).number + 1 and @oldest.time == (old @history).frames[0].time
+
+  frame = @history.oldest_frame() else never
   @history.unwrap(frame)
+  spec changes = @history.frames[0].changes
+  spec limits = @base.limits
+  spec last = changed(@base.world, limits, changes)
   var at: Size = 0
   while at < frame.end - frame.start {
+    invariant at <= changes.size and @base.limits == limits
+    invariant changed(@base.world, limits, changes[at..]) == last
+
+    proof if first_record(changes[at..]) is some(next) {
+      accepted_record_is_short(@base.world, limits, next)
+    }
+
     bytes = @history.change_at(frame, at)
-    @base.apply(record.decode(bytes) else panic("the history holds valid records"))
+    @base.apply(record.decode(bytes) else never)
+    prove changes[at..][bytes.size..] == changes[at + bytes.size..]
     at += bytes.size
   }
 
+  proof @base.stays_within_limits(:end_frame(0))
   @base.apply(:end_frame(frame.time))
   @history.drop_oldest(frame)
   @oldest = Frame { number: @oldest.number + 1, time: frame.time }

@@ -71,6 +71,11 @@ pub spec fn World.links_to(self, resource: Int) -> Int {
   @fields.count(content => content is some(:link(number)) and number == resource)
 }
 
+// Rule 3: there's every resource that a field links to, and no other.
+pub spec fn World.has_just_its_resources(self) -> Bool {
+  every number, contents in @resources { (contents is not none) == (@links_to(number) > 0) }
+}
+
 // A record is good if all that it names is there, and its result is within the limits.
 pub spec fn World.accepts(self, limits: SceneLimits, change: Record) -> Bool {
   names_what_is_there = match change {
@@ -145,6 +150,20 @@ pub spec fn World.gains(self, change: Record) -> Bool {
       @objects[object] and @field(object, field) is none and @resources[resource] is not none
     :resource(number, _) => @resources[number] is none
     :remove(_) | :end_frame(_) => false
+  }
+}
+
+pub proof fn accepted_record_is_short(world: World, limits: SceneLimits, change: Record) {
+  require world.accepts(limits, change)
+
+  claim change.size() <= limits.longest_record()
+
+  if change is :set(object, field, value) {
+    prove value.size <= field_bytes(world.after(change).fields)
+  }
+
+  if change is :resource(number, contents) {
+    prove contents.size <= resource_bytes(world.after(change).resources)
   }
 }
 
