@@ -82,3 +82,97 @@ pub proof fn one_more_change(start: World, limits: SceneLimits, earlier: [u8], b
     first_record(bytes) == change and bytes[change.size()..] == []
   }
 }
+
+// A frame, and how many bytes its records took.
+pub spec data Step { shot: Shot, size: Int }
+
+// Plays `bytes` up to the first end of a frame. It's none if there isn't one, or if any record on
+// the way is bad.
+pub spec fn next_frame(world: World, limits: SceneLimits, bytes: [u8]) -> Step? {
+  decreases bytes.size
+
+  claim if result is some(step) { 0 < step.size <= bytes.size }
+
+  change = try first_record(bytes)
+  if not world.accepts(limits, change) { return none }
+  next = world.after(change)
+  if change is :end_frame(time) {
+    return Step { shot: Shot { world: next, time }, size: change.size() }
+  }
+
+  rest = try next_frame(next, limits, bytes[change.size()..])
+  Step { shot: rest.shot, size: change.size() + rest.size }
+}
+
+// All the frames that `bytes` plays, or none unless it's nothing but whole, good frames.
+pub spec fn frames_in(world: World, limits: SceneLimits, bytes: [u8]) -> List<Shot>? {
+  decreases bytes.size
+
+  if bytes.is_empty() { return some([]) }
+  step = try next_frame(world, limits, bytes)
+  [step.shot] + try frames_in(step.shot.world, limits, bytes[step.size..])
+}
+
+// Some changes and the record that ends their frame play as that frame, whatever follows them.
+pub proof fn frame_plays(
+  world: World,
+  limits: SceneLimits,
+  changes: [u8],
+  ending: [u8],
+  rest: [u8],
+) {
+  require ending.size == record.end_frame_size
+  decreases changes.size
+
+  claim if changed(world, limits, changes) is some(last)
+      and last.without_unlinked_resources().fits(limits)
+      and decode(ending) is some(:end_frame(time)) {
+    next_frame(world, limits, changes + ending + rest) == Step {
+      shot: Shot { world: last.without_unlinked_resources(), time },
+      size: changes.size + ending.size,
+    }
+  }
+
+  if first_record(changes) is some(change) {
+    first_record_ignores_the_rest(changes, ending + rest)
+    prove changes + ending + rest == changes + (ending + rest)
+    prove (changes + ending + rest)[change.size()..] == changes[change.size()..] + ending + rest
+    frame_plays(world.after(change), limits, changes[change.size()..], ending, rest)
+  } else if changes.is_empty() and decode(ending) is not none {
+    prove ending[..ending.size] == ending and changes + ending + rest == ending + rest
+    first_record_ignores_the_rest(ending, rest)
+  }
+}
+
+proof fn frame_ignores_the_rest(world: World, limits: SceneLimits, bytes: [u8], rest: [u8]) {
+  decreases bytes.size
+
+  claim if next_frame(world, limits, bytes) is some(step) {
+    next_frame(world, limits, bytes + rest) == step
+  }
+
+  if first_record(bytes) is some(change) {
+    first_record_ignores_the_rest(bytes, rest)
+    prove (bytes + rest)[change.size()..] == bytes[change.size()..] + rest
+    frame_ignores_the_rest(world.after(change), limits, bytes[change.size()..], rest)
+  }
+}
+
+// `bytes` is one frame, which follows the others in `earlier`.
+pub proof fn one_more_frame(start: World, limits: SceneLimits, earlier: [u8], bytes: [u8]) {
+  decreases earlier.size
+
+  claim if frames_in(start, limits, earlier) is some(frames)
+      and next_frame(frames.last()?.world else start, limits, bytes) is some(step)
+      and step.size == bytes.size {
+    frames_in(start, limits, earlier + bytes) == frames + [step.shot]
+  }
+
+  if next_frame(start, limits, earlier) is some(first) {
+    frame_ignores_the_rest(start, limits, earlier, bytes)
+    prove (earlier + bytes)[first.size..] == earlier[first.size..] + bytes
+    one_more_frame(first.shot.world, limits, earlier[first.size..], bytes)
+  } else if earlier.is_empty() {
+    prove earlier + bytes == bytes and bytes[bytes.size..] == []
+  }
+}

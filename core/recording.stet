@@ -2,10 +2,10 @@
 
 import ./clip { Coverage, Header, Summary }
 import ./marks { Mark, Marks, Window }
-import ./record { Record }
+import ./record
 import ./scene { SceneLimits }
 import ./splitter { Outcome }
-import ./timeline { Frame, Timeline }
+import ./timeline { Excerpt, Frame, Timeline }
 
 // These decide how much memory a recorder takes, all of it when it's made.
 pub data Limits {
@@ -110,12 +110,15 @@ fn Recording.expire(edit self) {
   @timeline.expire(@marks.window.start(frame), frame.number)
 }
 
+// The frames of the next clip, if it were drained now.
+fn Recording.excerpt(self) -> Excerpt? {
+  mark = try @marks.of_next_clip().last()
+  @timeline.excerpt_until(mark.frame.number, @marks.window.end(mark.frame))
+}
+
 // The size of the next clip, if it were drained now.
 pub fn Recording.clip_size(self) -> Size? {
-  marks = @marks.of_next_clip()
-  var size = clip.overhead(u32(marks.size)) + @timeline.base.encoded_size()
-  _ = @each_piece(try marks.last(), piece => { size += piece.size() })
-  size
+  clip.overhead(u32(@marks.of_next_clip().size)) + (try @excerpt()).size
 }
 
 // Writes the next clip, with as much of its aftermath as there is, and forgets its marks.
@@ -125,9 +128,10 @@ pub fn Recording.drain(edit self, edit out: [u8]) -> Size fails DrainProblem {
     (old @marks).all() == (old @marks).of_next_clip() + @marks.all()
   }
 
-  size = @clip_size() else fail :unmarked
+  excerpt = @excerpt() else fail :unmarked
+  size = clip.overhead(u32(@marks.of_next_clip().size)) + excerpt.size
   if out.size < size { fail :too_small(size) }
-  @write_clip(edit out[..size])
+  @write_clip(excerpt, edit out[..size])
 
   @marks.remove_next_clip()
   @is_out_of_room = false
@@ -135,21 +139,13 @@ pub fn Recording.drain(edit self, edit out: [u8]) -> Size fails DrainProblem {
   size
 }
 
-fn Recording.write_clip(self, edit out: [u8]) {
+fn Recording.write_clip(self, excerpt: Excerpt, edit out: [u8]) {
   marks = @marks.of_next_clip()
   mark_count = u32(marks.size)
-  var at = clip.frames_start(mark_count)
-  at += @timeline.base.encode(edit out[at..])
-  last = @each_piece(marks[marks.size - 1], piece => {
-    end = at + piece.size()
-    match piece {
-      :record(change) => change.encode(edit out[at..end])
-      :bytes(bytes) => out[at..end].copy_from(bytes)
-    }
+  at = clip.frames_start(mark_count)
+  @timeline.encode(excerpt, edit out[at..at + excerpt.size])
 
-    at = end
-  })
-
+  last = excerpt.last
   summary = Summary {
     first: @timeline.oldest,
     last,
@@ -171,32 +167,4 @@ fn Recording.lead_in(self, first_mark: Mark) -> Coverage {
 fn Recording.aftermath(self, last_mark: Mark, last: Frame) -> Coverage {
   if @ends_aftermath(last, last_mark) { return :whole }
   if @is_out_of_room { :short_of_memory } else { :drained_early }
-}
-
-// Part of a clip's frames, which is either a record or some that are encoded already.
-type Piece = record(Record) | bytes([u8])
-
-fn Piece.size(self) -> Size {
-  match self {
-    :record(change) => change.size()
-    :bytes(bytes) => bytes.size
-  }
-}
-
-// Visits the stream from the oldest frame's end to the end of a mark's aftermath, or as near to
-// that as has been recorded, and returns its last frame.
-fn Recording.each_piece(self, last_mark: Mark, visit: fn(Piece)) -> Frame {
-  var frame = @timeline.oldest, stored = @timeline.history.oldest_frame()
-  visit(:record(:end_frame(frame.time)))
-
-  while not @ends_aftermath(frame, last_mark) and stored is some(next) {
-    (before_wrap, after_wrap) = @timeline.history.changes(next)
-    visit(:bytes(before_wrap))
-    visit(:bytes(after_wrap))
-    visit(:record(:end_frame(next.time)))
-    frame = Frame { number: frame.number + 1, time: next.time }
-    stored = @timeline.history.frame_after(next)
-  }
-
-  frame
 }

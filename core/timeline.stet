@@ -2,8 +2,13 @@
 
 must only panic explicitly
 
-import ./history { History }
-import ./playback { Game, Shot, changed, first_record, one_more_change }
+part excerpt
+
+import ./history { History, StoredFrame }
+import ./playback {
+  Game, Shot, Step, changed, first_record, frame_plays, frames_in, next_frame, one_more_change,
+  one_more_frame,
+}
 import ./record { Record, Time }
 import ./refusal { Refusal }
 import ./scene { Scene, SceneLimits }
@@ -47,7 +52,9 @@ pub type Timeline {
   } else {
     changed(@past[@past.size - 1].world, @limits(), @history.open) == @live.world
   }
-  claim every shot in @past { shot.world.has_just_its_resources() }
+  claim every shot in @past {
+    shot.world.has_just_its_resources() and shot.world.fits(@limits())
+  }
   claim every i, shot in @past {
     every k in 0..i { @past[k].time <= shot.time }
   }
