@@ -1,6 +1,5 @@
 // Keeps the last moments of a game's object changes in fixed memory, and saves them as clips.
 
-import ./core/clip
 import ./core/marks { Window }
 import ./core/recording { ClipState, DrainProblem, Limits, MarkProblem, Recording }
 import ./core/refusal { Refusal }
@@ -71,9 +70,7 @@ export fn Recorder.drain_early(edit self, edit out: [u8]) -> Size fails DrainPro
 }
 
 // A buffer of this size holds any clip of a recorder that has these limits.
-export fn max_clip_size(limits: Limits) -> Size {
-  clip.overhead(limits.marks) + limits.scene.largest_scene() + limits.history_bytes
-}
+export fn max_clip_size(limits: Limits) -> Size { limits.largest_clip() }
 
 // Explains a refusal, for a log.
 export fn describe_refusal(reason: Refusal) -> Str { reason.reason }

@@ -2,11 +2,15 @@
 //
 // The frames are a stream like the game's, whose first frame builds the whole starting scene.
 
+must only panic explicitly
+
 import crc
 import ./marks { Mark, Window }
+import ./playback { Shot, frames_in }
 import ./record { Time }
 import ./scene { SceneLimits }
 import ./timeline { Frame }
+import ./world { World }
 
 // Whether a clip has all that the window asked for, on one side of its marks.
 pub type Coverage = whole | short_of_memory | drained_early
@@ -42,12 +46,76 @@ pub fn frames_start(mark_count: u32) -> Size { header_size + Int(mark_count) * m
 // The size of everything in a clip but its frames.
 pub fn overhead(mark_count: u32) -> Size { frames_start(mark_count) + checksum_size }
 
+// What a clip shows.
+pub spec data Replay { header: Header, marks: List<Mark>, frames: List<Shot> }
+
+// What some bytes show, or none unless they're a sound clip. A recorder's claims and a player's
+// meet here.
+pub spec fn replay_in(bytes: [u8]) -> Replay? {
+  header = try header_in(bytes)
+  marks = try marks_in(bytes, header.mark_count)
+  stream = bytes[frames_start(header.mark_count)..bytes.size - checksum_size]
+  replay = Replay { header, marks, frames: try frames_in(World.empty(), header.limits, stream) }
+  if replay.is_consistent() { replay } else { none }
+}
+
+// Whether the frames are in order, and are those that the header and the marks name.
+pub spec fn Replay.is_consistent(self) -> Bool {
+  Summary { first, last, .. } = @header.summary
+  @frames.size == last.number - first.number + 1
+    and (every i, shot in @frames {
+      every k in 0..i { @frames[k].time <= shot.time }
+    })
+    and @has(first)
+    and @has(last)
+    and every mark in @marks { @has(mark.frame) }
+}
+
+pub spec fn Replay.has(self, frame: Frame) -> Bool {
+  @frames.get(frame.number - @header.summary.first.number)?.time == frame.time
+}
+
+pub spec fn header_in(bytes: [u8]) -> Header? {
+  opaque
+
+  claim if result is some(header) { bytes.size >= overhead(header.mark_count) }
+
+  end = bytes.size - checksum_size
+  if not overhead(0) <= bytes.size <= 1 << 48 { return none }
+  if bytes[..4] != magic or bytes.load_le32(4) != version { return none }
+  if bytes.load_le32(end) != crc.crc32(0, bytes[..end]) { return none }
+  header = try read_header(bytes[..header_size])
+  if bytes.size >= overhead(header.mark_count) { header } else { none }
+}
+
+pub spec fn marks_in(bytes: [u8], count: u32) -> List<Mark>? {
+  require bytes.size >= frames_start(count)
+
+  if any i in 0..count { mark_in(bytes, i) is none } { return none }
+  range_list(0, count).map(i => mark_in(bytes, i) else never)
+}
+
+spec fn mark_in(bytes: [u8], index: Int) -> Mark? {
+  require index >= 0, bytes.size >= header_size + (index + 1) * mark_size
+
+  at = header_size + index * mark_size
+  Mark { frame: try read_frame(bytes[at..at + 16]), tag: bytes.load_le32(at + 16) }
+}
+
 // Completes a clip whose frames are already in `out`, at `frames_start`.
 pub fn seal(edit out: [u8], header: Header, marks: [Mark]) {
   require marks.size == header.mark_count, out.size >= overhead(header.mark_count)
 
+  spec start = frames_start(header.mark_count)
+  claim header_in(out) == header and marks_in(out, header.mark_count) == marks
+  claim out[start..out.size - checksum_size] == (old out)[start..out.size - checksum_size]
+
   write_header(edit out[..header_size], header)
+  spec head = out[..header_size]
   for i, mark in marks {
+    invariant out[..header_size] == head and out[start..] == (old out)[start..]
+    invariant every done in 0..i { mark_in(out, done) == marks[done] }
+
     at = header_size + i * mark_size
     write_frame(edit out[at..at + 16], mark.frame)
     out.store_le32(at + 16, mark.tag)
@@ -55,11 +123,20 @@ pub fn seal(edit out: [u8], header: Header, marks: [Mark]) {
 
   end = out.size - checksum_size
   checksum = crc.crc32(0, out[..end])
+  spec body = out[..end]
   out.store_le32(end, checksum)
+  prove out[..end] == body and out[..header_size] == head
 }
 
 pub fn parse(bytes: [u8]) -> Clip fails BadClip {
   claim never panics
+  claim succeeds
+    == (header_in(bytes) is some(header) and marks_in(bytes, header.mark_count) is not none)
+  claim if succeeds {
+    header_in(bytes) == result.header
+      and marks_in(bytes, result.header.mark_count) == result.marks
+      and result.frames == bytes[frames_start(result.header.mark_count)..bytes.size - checksum_size]
+  }
 
   if not bytes.starts_with(magic) { fail :not_a_clip }
   if bytes.size < overhead(0) { fail :damaged }
@@ -82,7 +159,7 @@ pub fn parse(bytes: [u8]) -> Clip fails BadClip {
 fn write_header(edit out: [u8], header: Header) {
   require out.size == header_size
 
-  claim read_header(out) == header
+  claim read_header(out) == header and out[..4] == magic and out.load_le32(4) == version
 
   Header { limits, summary, mark_count } = header
   out[..4].copy_from(magic)

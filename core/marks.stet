@@ -36,6 +36,8 @@ pub fn Marks.new(window: Window, capacity: u32) -> Marks {
   Marks { window, slots: memory.resident(capacity, blank) }
 }
 
+pub spec fn Marks.capacity(self) -> Int { @slots.size }
+
 pub fn Marks.is_full(self) -> Bool { @count == @slots.size }
 
 pub fn Marks.all(self) -> [Mark] { @slots[..@count] }

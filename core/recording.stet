@@ -1,11 +1,15 @@
 // Decides which frames to keep for the marks, and turns those frames into clips.
 
-import ./clip { Coverage, Header, Summary }
+must only panic explicitly
+
+import ./clip { Coverage, Header, Replay, Summary, replay_in }
 import ./marks { Mark, Marks, Window }
+import ./playback { Game }
 import ./record
 import ./scene { SceneLimits }
 import ./splitter { Outcome }
 import ./timeline { Excerpt, Frame, Timeline }
+import ./world { World }
 
 // These decide how much memory a recorder takes, all of it when it's made.
 pub data Limits {
@@ -14,6 +18,10 @@ pub data Limits {
   history_bytes: u32,
   // How many marks can be waiting for their clips to be drained.
   marks: u32,
+}
+
+pub fn Limits.largest_clip(self) -> Size {
+  clip.overhead(@marks) + @scene.largest_scene() + @history_bytes
 }
 
 pub type MarkProblem = no_frame_yet | too_many_marks
@@ -28,7 +36,7 @@ pub type DrainProblem = unmarked | waiting | too_small(Size)
 // The next clip always begins at the timeline's oldest frame, since anything before its lead-in has
 // expired.
 pub type Recording {
-  limits: Limits,
+  pub readonly limits: Limits,
   timeline: Timeline,
   marks: Marks,
   refused_records: Size = 0,
@@ -41,8 +49,76 @@ pub type Recording {
   claim every i, mark in @marks.all() {
     every k in 0..i { @marks.all()[k].frame.number <= mark.frame.number }
   }
+  claim every mark in @marks.all() { @timeline.had(mark.frame) }
+  claim @timeline.limits() == @limits.scene
+    and @timeline.history.capacity() == @limits.history_bytes
+  claim @marks.capacity() == @limits.marks
+  claim every method {
+    @limits == old @limits and @marks.window == old @marks.window
+  }
+  // Nothing but a record changes what has been recorded, or costs a clip any of its lead-in.
+  claim every method except [offer] {
+    @game() == (old self).game() and (@has_lead_in() or not (old self).has_lead_in())
+  }
+
+// All that the game has recorded, including the frames that are long gone.
+pub spec fn Recording.game(self) -> Game { @timeline.game() }
+
+// The marks that haven't been drained, from the oldest.
+pub spec fn Recording.pending(self) -> [Mark] { @marks.all() }
+
+pub spec fn Recording.is_good(self, encoded: [u8]) -> Bool {
+  encoded.size <= record.max_size
+    and record.decode(encoded) is some(change)
+    and @game().accepts(@limits.scene, change)
+}
+
+// Whether the next clip has all of its lead-in, or if nothing is marked, would have after a mark.
+pub spec fn Recording.has_lead_in(self) -> Bool {
+  newest = @timeline.newest else return true
+  frame = @marks.all().first()?.frame else newest
+  @timeline.oldest.number == 0
+    or @timeline.oldest.time <= frame.time - 1000 * @marks.window.before_ms
+}
+
+// Whether `replay` is a true and honest clip of the next marks.
+pub spec fn Recording.is_next_clip(self, replay: Replay) -> Bool {
+  summary = replay.header.summary
+  Summary { first, last, window, .. } = summary
+  marks = @marks.of_next_clip()
+  past = @game().frames
+  if marks.is_empty() or not first.number <= last.number < past.size { return false }
+  (earliest, latest) = (marks[0].frame, marks[marks.size - 1].frame)
+  end = latest.time + 1000 * window.after_ms
+
+  // Rules 1 and 6: it has the game's own frames, with no gaps, and every mark is on one of them.
+  is_true = replay.frames == past[first.number..=last.number]
+    and replay.marks == marks
+    and (every mark in marks { first.number <= mark.frame.number <= last.number })
+    and window == @marks.window
+    and summary.refused_records == @refused_records
+
+  // Rule 5: an end is called whole exactly when it covers the window.
+  has_lead_in =
+    first.number == 0 or past[first.number].time <= earliest.time - 1000 * window.before_ms
+  is_honest = summary.lead_in == (if has_lead_in { :whole } else { :short_of_memory })
+    and if past[last.number].time >= end {
+      summary.aftermath is :whole
+    } else {
+      last.number == past.size - 1
+        and summary.aftermath == if @is_out_of_room { :short_of_memory } else { :drained_early }
+    }
+
+  is_true
+    and is_honest
+    and has_lead_in == @has_lead_in()
+    and every number in latest.number..last.number { past[number].time < end }
+}
 
 pub fn Recording.new(limits: Limits, window: Window) -> Recording {
+  claim result.game() == Game { frames: [], world: World.empty() } and result.pending().is_empty()
+  claim result.limits == limits and result.marks.window == window and result.has_lead_in()
+
   Recording {
     limits,
     timeline: Timeline.new(limits.scene, limits.history_bytes),
@@ -51,12 +127,29 @@ pub fn Recording.new(limits: Limits, window: Window) -> Recording {
 }
 
 pub fn Recording.has_resource(self, number: u32) -> Bool {
+  claim result == (@game().world.resources[number] is not none)
+
   @timeline.live.resource(number) is not none
 }
 
 pub fn Recording.offer(edit self, encoded: [u8]) -> Outcome {
   claim if result is :refused(_) { identical(self, old self) }
   claim identical(@marks, old @marks)
+
+  // Only a bad record is refused, and one that's accepted is recorded.
+  claim (result is not :refused(_)) == (old self).is_good(encoded)
+  claim if result is :accepted {
+    record.decode(encoded) is some(change) and @game() == (old self).game().after(change)
+  } else {
+    @game() == (old self).game()
+  }
+
+  // While the history has room, no record is held up, and no clip is shortened.
+  claim if record.decode(encoded) is some(change) and (old @timeline).has_room_for(change) {
+    result is not :drain_first
+      and @is_out_of_room == old @is_out_of_room
+      and (@has_lead_in() or not (old self).has_lead_in())
+  }
 
   // The game is only held up by a clip that it can drain.
   claim if result is :drain_first { @clip_state() is :ready }
@@ -87,6 +180,8 @@ pub fn Recording.mark(edit self, tag: u32) fails MarkProblem {
 }
 
 pub fn Recording.clip_state(self) -> ClipState {
+  claim (result is :unmarked) == @pending().is_empty()
+
   last = @marks.of_next_clip().last() else return :unmarked
   has_aftermath = @timeline.newest is some(newest) and @ends_aftermath(newest, last)
   if has_aftermath or @is_out_of_room { :ready } else { :waiting }
@@ -118,6 +213,9 @@ fn Recording.excerpt(self) -> Excerpt? {
 
 // The size of the next clip, if it were drained now.
 pub fn Recording.clip_size(self) -> Size? {
+  claim (result is none) == @pending().is_empty()
+  claim if result is some(size) { size <= @limits.largest_clip() }
+
   clip.overhead(u32(@marks.of_next_clip().size)) + (try @excerpt()).size
 }
 
@@ -126,6 +224,18 @@ pub fn Recording.drain(edit self, edit out: [u8]) -> Size fails DrainProblem {
   claim if fails { identical(self, old self) }
   claim if succeeds {
     (old @marks).all() == (old @marks).of_next_clip() + @marks.all()
+  }
+
+  // It can only fail if nothing is marked or `out` is too small, and it always frees some marks.
+  claim succeeds == ((old self).clip_size() is some(size) and size <= out.size)
+  claim if succeeds {
+    result == (old self).clip_size()
+      and @pending().size < (old self).pending().size
+      and not @is_out_of_room
+  }
+
+  claim if succeeds {
+    replay_in(out[..result]) is some(replay) and (old self).is_next_clip(replay)
   }
 
   excerpt = @excerpt() else fail :unmarked
@@ -140,6 +250,11 @@ pub fn Recording.drain(edit self, edit out: [u8]) -> Size fails DrainProblem {
 }
 
 fn Recording.write_clip(self, excerpt: Excerpt, edit out: [u8]) {
+  proved require @excerpt() == excerpt
+  proved require out.size == clip.overhead(u32(@marks.of_next_clip().size)) + excerpt.size
+
+  claim replay_in(out) is some(replay) and @is_next_clip(replay)
+
   marks = @marks.of_next_clip()
   mark_count = u32(marks.size)
   at = clip.frames_start(mark_count)
