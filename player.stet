@@ -1,124 +1,149 @@
 // Plays a clip back, a frame at a time, with nothing but the clip's own bytes.
 
-import ./core/clip { BadClip, Summary }
-import ./core/marks { Mark }
-import ./core/record
-import ./core/scene { Scene, SceneLimits, Value }
-import ./core/timeline { Frame }
+must only panic explicitly
 
-// Shows one frame of a clip. `played` is how many bytes of `stream` are in `scene`.
+import ./core/clip { BadClip, Replay, Summary, replay_in }
+import ./core/marks { Mark }
+import ./core/playback { frames_in }
+import ./core/reel { Reel }
+import ./core/scene { Value }
+import ./core/timeline { Frame }
+import ./core/world { World }
+
+// Shows one frame of a clip.
 pub type Player {
   about: Summary,
   mark_list: List<Mark>,
-  stream: List<u8>,
-  played: Size = 0,
-  scene: Scene,
+  reel: Reel,
   current: Frame,
+  // All that the clip shows, which the methods' claims are about.
+  pub readonly replay: ProofOnly<Replay>,
 }
+  claim @about == @replay.header.summary and @mark_list == @replay.marks
+  claim @replay.is_consistent() and @replay.has(@current)
+  claim @reel.scene.world == @replay.frames[@index()].world
+  claim frames_in(World.empty(), @reel.scene.limits, @reel.stream) == @replay.frames
+  claim frames_in(@reel.scene.world, @reel.scene.limits, @reel.rest())
+    == @replay.frames[@index() + 1..]
+  claim every method { @replay == old @replay }
+
+// Which of the clip's frames is being shown.
+pub spec fn Player.index(self) -> Int { @current.number - @about.first.number }
+
+pub spec fn Player.world(self) -> World { @replay.frames[@index()].world }
 
 // Copies a clip and shows its first frame. It checks every frame first, so playing can't fail.
 export fn Player.open(bytes: [u8]) -> Player fails BadClip {
+  claim succeeds == (replay_in(bytes) is not none)
+  claim if succeeds { replay_in(bytes) == result.replay and result.index() == 0 }
+
   parsed = clip.parse(bytes)
   summary = parsed.header.summary
-  var player = Player {
+  var reel = Reel.new(parsed.header.limits, parsed.frames)
+  times = reel.play_all() else fail :damaged
+  spec replay = Replay {
+    header: parsed.header,
+    marks: parsed.marks,
+    frames: frames_in(World.empty(), parsed.header.limits, parsed.frames) else never,
+  }
+
+  if not are_named_by(times, summary, parsed.marks) { fail :damaged }
+
+  reel.rewind()
+  _ = reel.play_frame()
+  Player {
     about: summary,
     mark_list: parsed.marks,
-    stream: parsed.frames,
-    scene: Scene.new(needed_limits(parsed.header.limits, parsed.frames.size)),
+    reel,
     current: summary.first,
-  }
-
-  if not player.is_sound() { fail :damaged }
-  player.rewind()
-  player
-}
-
-// A short clip can't fill a large scene, so its header can't make the player take much memory.
-fn needed_limits(limits: SceneLimits, stream_size: Size) -> SceneLimits {
-  SceneLimits {
-    objects: u32(min(Int(limits.objects), stream_size / record.create_size)),
-    fields: u32(min(Int(limits.fields), stream_size / record.set_size)),
-    field_bytes: u32(min(Int(limits.field_bytes), stream_size)),
-    resources: u32(min(Int(limits.resources), stream_size / record.resource_size)),
-    resource_bytes: u32(min(Int(limits.resource_bytes), stream_size)),
+    replay: proof_only(replay),
   }
 }
 
-// Plays the whole stream, and returns whether its frames are those that the header and marks name.
-fn Player.is_sound(edit self) -> Bool {
-  var times = List<Int>()
-  while @played < @stream.size { times.push(@play_frame() else return false) }
-
-  Summary { first, last, .. } = @about
+// Whether frames with these times are the ones that a clip's summary and marks name.
+fn are_named_by(times: [Int], summary: Summary, marks: [Mark]) -> Bool {
+  Summary { first, last, .. } = summary
   times.size == last.number - first.number + 1
     and times.is_sorted()
-    and ([first, last] + @mark_list.map(mark => mark.frame)).all(frame => {
-      times.get(frame.number - first.number) == frame.time
-    })
-}
-
-// Applies the next frame's records and returns its time, or none if one of them is bad.
-fn Player.play_frame(edit self) -> record.Time? {
-  loop {
-    rest = @stream[@played..]
-    encoded = try rest.slice(0, try record.announced_size(rest))
-    change = try record.decode(encoded)
-    if @scene.refusal(change) is not none { return none }
-    @scene.apply(change)
-    @played += encoded.size
-    if change is :end_frame(time) { return time }
-  }
+    and times.first() == first.time
+    and times.last() == last.time
+    and marks.all(mark => times.get(mark.frame.number - first.number) == mark.frame.time)
 }
 
 // Goes back to the clip's first frame.
 export fn Player.rewind(edit self) {
-  @scene.clear()
-  @played = 0
-  @show(@about.first.number)
+  claim @index() == 0
+
+  @reel.rewind()
+  @current = Frame { number: @about.first.number, time: @reel.play_frame() else never }
 }
 
 // Goes on to the next frame. After the last one, it returns false and stays there.
 export fn Player.next_frame(edit self) -> Bool {
-  if @played == @stream.size { return false }
-  @show(@current.number + 1)
+  claim result == ((old self).index() + 1 < @replay.frames.size)
+  claim @index() == (old self).index() + Int(result)
+
+  if @reel.is_at_end() { return false }
+  @current = Frame { number: @current.number + 1, time: @reel.play_frame() else never }
   true
 }
 
-fn Player.show(edit self, number: Size) {
-  @current = Frame { number, time: @play_frame() else panic("opening a clip checks its frames") }
+export fn Player.summary(self) -> Summary {
+  claim result == @replay.header.summary
+
+  @about
 }
 
-export fn Player.summary(self) -> Summary { @about }
-
 // The clip's marks, in the order that they were made.
-export fn Player.marks(self) -> [Mark] { @mark_list }
+export fn Player.marks(self) -> [Mark] {
+  claim result == @replay.marks
+
+  @mark_list
+}
 
 // The frame that's being shown.
-export fn Player.frame(self) -> Frame { @current }
+export fn Player.frame(self) -> Frame {
+  claim result.number == @replay.header.summary.first.number + @index()
+  claim result.time == @replay.frames[@index()].time
+
+  @current
+}
 
 // The numbers of this frame's objects, from the lowest.
 export fn Player.objects(self) -> List<u32> {
-  var numbers = List<u32>()
-  @scene.each_object(object => numbers.push(object))
-  numbers.sorted()
+  claim every number: u32 { result.has(number) == @world().objects[number] }
+
+  @reel.scene.object_numbers().sorted()
 }
 
 // The numbers of the fields that an object has been given, from the lowest.
 export fn Player.fields(self, object: u32) -> List<u16> {
-  var numbers = List<u16>()
-  @scene.each_field(object, (field, _) => numbers.push(field))
-  numbers.sorted()
+  claim every number: u16 {
+    result.has(number) == (@world().field(object, number) is not none)
+  }
+
+  @reel.scene.field_numbers(object).sorted()
 }
 
 // The numbers of this frame's resources, from the lowest.
 export fn Player.resources(self) -> List<u32> {
-  var numbers = List<u32>()
-  @scene.each_resource((resource, _) => numbers.push(resource))
-  numbers.sorted()
+  claim every number: u32 {
+    result.has(number) == (@world().resources[number] is not none)
+  }
+
+  @reel.scene.resource_numbers().sorted()
 }
 
 // A field's value, whose bytes last until the player moves to another frame.
-export fn Player.value(self, object: u32, field: u16) -> Value? { @scene.value(object, field) }
+export fn Player.value(self, object: u32, field: u16) -> Value? {
+  claim @world().field(object, field) == if result is some(value) { value.content() } else { none }
+
+  @reel.scene.value(object, field)
+}
 
 // A resource's contents, which last until the player moves to another frame.
-export fn Player.resource(self, number: u32) -> [u8]? { @scene.resource(number) }
+export fn Player.resource(self, number: u32) -> [u8]? {
+  claim result == @world().resources[number]
+
+  @reel.scene.resource(number)
+}

@@ -1,4 +1,5 @@
 import ./core/marks { Window }
+import ./core/scene { SceneLimits }
 import ./helpers { encoded }
 
 const most: u32 = 0xffff_ffff

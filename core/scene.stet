@@ -415,25 +415,67 @@ fn Scene.remove_first_field(edit self, owner: Slot, slot: Slot) {
   @fields.remove(slot)
 }
 
-pub fn Scene.each_resource(self, visit: fn(u32, [u8])) {
+// These three list the numbers that are in use, in no particular order.
+pub fn Scene.resource_numbers(self) -> List<u32> {
+  claim every number: u32 { result.has(number) == (@world.resources[number] is not none) }
+
+  var numbers = List<u32>()
   for slot in 0..@resources.capacity() {
-    if @resources.is_used(slot) { visit(@resources.number(slot), @resources.get(slot)) }
+    invariant every number: u32 {
+      numbers.has(number) == (@resources.slot_of(number) is some(at) and at < slot)
+    }
+
+    if @resources.is_used(slot) { numbers.push(@resources.number(slot)) }
   }
+
+  numbers
 }
 
-pub fn Scene.each_object(self, visit: fn(u32)) {
-  @objects.each(slot => visit(u32(@objects.key(slot))))
+pub fn Scene.object_numbers(self) -> List<u32> {
+  claim every number: u32 { result.has(number) == @world.objects[number] }
+
+  var numbers = List<u32>()
+  for slot in 0..@objects.capacity() {
+    invariant every number: u32 {
+      numbers.has(number) == (@objects.slots.get(number) is some(at) and at < slot)
+    }
+
+    if @objects.is_used(slot) { numbers.push(u32(@objects.key(slot))) }
+  }
+
+  numbers
 }
 
-pub fn Scene.each_field(self, object: u32, visit: fn(u16, Value)) {
-  owner = @objects.find(object) else return
+pub fn Scene.field_numbers(self, object: u32) -> List<u16> {
+  claim every number: u16 {
+    result.has(number) == (@world.field(object, number) is not none)
+  }
+
+  var numbers = List<u16>()
+  owner = @objects.find(object) else return numbers
+  proof @owns(owner, object)
   var next = @objects.get(owner).first_field
   while next is some(slot) {
     invariant if next is some(at) { @owners.has(owner, at) }
+    invariant every number: u16 {
+      numbers.has(number)
+        == (@fields.slots.get(u64(place_of(object, number))) is some(at)
+          and not @owners.reaches(next, at))
+    }
 
-    visit(field_number(@fields.key(slot)), @value_in(slot))
+    decreases @owners.left(next)
+
+    number = field_number(@fields.key(slot))
+    prove place_of(object, number) == @fields.key_of(slot)
+    prove every other: u16 {
+      if @fields.slots.get(u64(place_of(object, other))) is some(at) { @owners.has(owner, at) }
+    }
+
+    numbers.push(number)
     next = @fields.get(slot).next
   }
+
+  numbers
 }
 
 pub fn Scene.clear(edit self) {

@@ -221,13 +221,6 @@ pub fn Table.clear(edit self) {
   }
 }
 
-// Visits each slot that's in use, in no particular order.
-pub inline fn Table.each(self, visit: fn(Slot)) {
-  for slot in 0..@capacity() {
-    if @is_used(slot) { visit(slot) }
-  }
-}
-
 // Games mostly go through their objects in order, so each run of neighboring keys gets neighboring
 // buckets, which share cache lines. The runs themselves are scattered.
 fn bucket_of(key: u64, bucket_count: Size) -> Int {

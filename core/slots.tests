@@ -34,7 +34,10 @@ test "a table agrees with a Map, and is full exactly at its capacity" (steps: Li
     }
 
     var visited = List<u64>()
-    table.each(slot => visited.push(table.key(slot)))
+    for slot in 0..capacity {
+      if table.is_used(slot) { visited.push(table.key(slot)) }
+    }
+
     expect visited.sorted() == model.keys().sorted()
   }
 }

@@ -195,3 +195,23 @@ pub proof fn size_is_limited(world: World, limits: SceneLimits) {
   prove world.resources.sum(contents => resource_size(contents))
     == record.resource_size * resource_count(world.resources) + resource_bytes(world.resources)
 }
+
+pub proof fn change_adds_at_most_its_size(world: World, change: Record) {
+  claim world.after(change).encoded_size() <= world.encoded_size() + change.size()
+
+  if change is :create(object) | :remove(object) {
+    part_is_smaller(world.without_fields_of(object), world)
+  }
+
+  part_is_smaller(world.without_unlinked_resources(), world)
+}
+
+pub proof fn size_limits_contents(world: World) {
+  claim record.create_size * world.objects.count(is_there => is_there)
+      + record.set_size * field_count(world.fields)
+      + field_bytes(world.fields)
+      + record.resource_size * resource_count(world.resources)
+      + resource_bytes(world.resources)
+    <= world.encoded_size()
+  claim field_bytes(world.fields) >= 0 and resource_bytes(world.resources) >= 0
+}
