@@ -1,15 +1,39 @@
 // Keeps the last moments of a game's object changes in fixed memory, and saves them as clips.
 
+must only panic explicitly
+
+import ./core/clip { replay_in }
 import ./core/marks { Window }
+import ./core/record
 import ./core/recording { ClipState, DrainProblem, Limits, MarkProblem, Recording }
 import ./core/refusal { Refusal }
 import ./core/splitter { Progress, Splitter }
+import ./core/stream { Heard, hear, hear_a_little_more, size_needed }
+import ./core/world { accepted_record_is_short }
 import ./player
 
 // Records one game's stream. Use it from one thread at a time.
-pub type Recorder { splitter: Splitter, recording: Recording }
+pub type Recorder {
+  splitter: Splitter,
+  pub readonly recording: Recording,
+  // Every byte that a push has used.
+  pub readonly stream: ProofOnly<List<u8>> = proof_only([]),
+}
+  // What's recorded is the stream's good records, however it was divided among the pushes.
+  claim @recording.game() == @heard().game and @splitter.unfinished == @heard().unfinished
+  // The others are all counted, and one that's too long is counted as soon as its header has come.
+  claim @recording.refused_records
+    == @heard().bad_count + Int(size_needed(@heard().unfinished) > @splitter.longest_record())
+  claim @splitter.longest_record() == @recording.limits.scene.longest_record()
+  claim every method { @recording.limits == old @recording.limits }
+  claim every method except [push, step] { @stream == old @stream }
+
+pub spec fn Recorder.heard(self) -> Heard { hear(@recording.limits.scene, @stream) }
 
 export fn Recorder.new(limits: Limits, window: Window) -> Recorder {
+  claim result.stream.is_empty() and result.recording.pending().is_empty()
+  claim result.recording.limits == limits and result.recording.window() == window
+
   Recorder {
     splitter: Splitter.new(limits.scene.longest_record()),
     recording: Recording.new(limits, window),
@@ -20,9 +44,62 @@ export fn Recorder.new(limits: Limits, window: Window) -> Recorder {
 // outcome is `accepted`, the bytes from `used` on still have to be pushed.
 export fn Recorder.push(edit self, bytes: [u8]) -> Progress {
   claim never allocates
+  claim terminates
+  claim result.used <= bytes.size and @stream == old @stream + bytes[..result.used]
+  claim @recording.pending() == (old @recording).pending()
 
-  progress = @splitter.feed(bytes, encoded => @recording.offer(encoded))
+  // It stops early just for a bad record, which it passes, or for a clip that can be drained.
+  claim @recording.refused_records
+    == old @recording.refused_records + Int(result.outcome is :refused(_))
+  claim match result.outcome {
+    :accepted => result.used == bytes.size
+    :refused(_) => result.used > 0
+    :drain_first => @clip_state() is :ready
+  }
+
+  var used: Size = 0
+  while used < bytes.size {
+    invariant used <= bytes.size and @stream == old @stream + bytes[..used]
+    invariant @recording.pending() == (old @recording).pending()
+      and @recording.limits == old @recording.limits
+    invariant @recording.refused_records == old @recording.refused_records
+    decreases bytes.size - used
+
+    step = @step(bytes[used..])
+    used += step.used
+    if step.outcome is not :accepted { return Progress { used, outcome: step.outcome } }
+  }
+
+  Progress { used, outcome: :accepted }
+}
+
+// Takes the bytes up to the end of one record, or fewer.
+fn Recorder.step(edit self, bytes: [u8]) -> Progress {
+  require not bytes.is_empty()
+
+  claim result.used <= bytes.size and @stream == old @stream + bytes[..result.used]
+  claim @recording.pending() == (old @recording).pending()
+  claim @recording.refused_records
+    == old @recording.refused_records + Int(result.outcome is :refused(_))
+  claim if result.outcome is :drain_first {
+    @recording.clip_state() is :ready
+  } else {
+    result.used > 0
+  }
+
+  spec limits = @recording.limits.scene
+  spec was = @heard()
+  progress = @splitter.step(bytes, encoded => @recording.offer(encoded))
   if progress.outcome is :refused(_) { @recording.count_refusal() }
+  proof {
+    hear_a_little_more(limits, @stream, bytes[..progress.used])
+    begun = was.unfinished + bytes[..progress.used]
+    if record.decode(begun) is some(change) and was.game.accepts(limits, change) {
+      accepted_record_is_short(was.game.world, limits, change)
+    }
+  }
+
+  @stream = proof_only(@stream + bytes[..progress.used])
   progress
 }
 

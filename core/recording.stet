@@ -39,7 +39,7 @@ pub type Recording {
   pub readonly limits: Limits,
   timeline: Timeline,
   marks: Marks,
-  refused_records: Size = 0,
+  pub readonly refused_records: Size = 0,
   // A record is being held up by the next clip, whose aftermath therefore ends here.
   is_out_of_room: Bool = false,
 }
@@ -66,6 +66,8 @@ pub spec fn Recording.game(self) -> Game { @timeline.game() }
 
 // The marks that haven't been drained, from the oldest.
 pub spec fn Recording.pending(self) -> [Mark] { @marks.all() }
+
+pub spec fn Recording.window(self) -> Window { @marks.window }
 
 pub spec fn Recording.is_good(self, encoded: [u8]) -> Bool {
   encoded.size <= record.max_size
@@ -117,7 +119,10 @@ pub spec fn Recording.is_next_clip(self, replay: Replay) -> Bool {
 
 pub fn Recording.new(limits: Limits, window: Window) -> Recording {
   claim result.game() == Game { frames: [], world: World.empty() } and result.pending().is_empty()
-  claim result.limits == limits and result.marks.window == window and result.has_lead_in()
+  claim result.limits == limits
+    and result.marks.window == window
+    and result.has_lead_in()
+    and result.refused_records == 0
 
   Recording {
     limits,

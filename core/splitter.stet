@@ -5,6 +5,7 @@ must only panic explicitly
 import ./memory
 import ./record { announced_size, header_size }
 import ./refusal { Refusal }
+import ./stream { size_needed }
 
 pub type Outcome =
   // Everything was taken.
@@ -19,41 +20,47 @@ pub data Progress { used: Size, outcome: Outcome }
 
 // `partial[..filled]` is the start of a record whose end hasn't come yet. `to_skip` is what's still
 // to come of one that's too long to keep.
-pub type Splitter { partial: List<u8>, filled: Size = 0, to_skip: Size = 0 }
-  where header_size <= partial.size and filled <= partial.size
+pub type Splitter {
+  partial: List<u8>,
+  filled: Size = 0,
+  to_skip: Size = 0,
+  // All that has been used of that record, whether it's kept or not.
+  pub readonly unfinished: ProofOnly<List<u8>> = proof_only([]),
+} where header_size <= partial.size and filled <= partial.size
   claim @filled < (announced_size(@partial[..@filled]) else header_size) <= @partial.size
+  claim if @to_skip == 0 {
+    @unfinished == @partial[..@filled]
+  } else {
+    @filled == 0 and size_needed(@unfinished) == @unfinished.size + @to_skip > @partial.size
+  }
+
+pub spec fn Splitter.longest_record(self) -> Int { @partial.size }
 
 pub fn Splitter.new(longest_record: Size) -> Splitter {
   require longest_record >= header_size
 
+  claim result.longest_record() == longest_record and result.unfinished.is_empty()
+
   Splitter { partial: memory.resident(longest_record, u8(0)) }
 }
 
-// Passes each record that `bytes` completes to `offer`, until one isn't accepted. If the answer is
-// `drain_first`, the record's last bytes aren't counted as used, so feeding them offers it again.
-pub fn Splitter.feed(edit self, bytes: [u8], offer: fn([u8]) -> Outcome) -> Progress {
-  claim result.used <= bytes.size
-  claim if result.outcome is :accepted { result.used == bytes.size }
-
-  var used: Size = 0
-  while used < bytes.size {
-    step = @step(bytes[used..], offer)
-    used += step.used
-    if step.outcome is not :accepted { return Progress { used, outcome: step.outcome } }
-  }
-
-  Progress { used, outcome: :accepted }
-}
-
-fn Splitter.step(edit self, bytes: [u8], offer: fn([u8]) -> Outcome) -> Progress {
+// Uses some of the bytes, up to the end of one record, and passes that to `offer` if it's now
+// whole. If the answer is `drain_first`, none are counted as used, so giving them again offers it
+// again.
+pub fn Splitter.step(edit self, bytes: [u8], offer: fn([u8]) -> Outcome) -> Progress {
   require not bytes.is_empty()
 
   claim result.used <= bytes.size
   claim (result.used == 0) == (result.outcome is :drain_first)
 
+  spec begun = old @unfinished + bytes[..result.used]
+  claim begun.size <= size_needed(begun) and @longest_record() == (old self).longest_record()
+  claim @unfinished == if begun.size < size_needed(begun) { begun } else { [] }
+
   if @to_skip > 0 {
     used = min(@to_skip, bytes.size)
     @to_skip -= used
+    @unfinished = proof_only(if @to_skip > 0 { @unfinished + bytes[..used] } else { [] })
     return Progress { used, outcome: :accepted }
   }
 
@@ -70,24 +77,30 @@ fn Splitter.step(edit self, bytes: [u8], offer: fn([u8]) -> Outcome) -> Progress
 
 // Copies in as much as there is of a record's header, or else of its body.
 fn Splitter.gather(edit self, bytes: [u8], offer: fn([u8]) -> Outcome) -> Progress {
+  proved require @to_skip == 0
+
   wanted = announced_size(@partial[..@filled]) else header_size
   used = min(wanted - @filled, bytes.size)
   filled = @filled + used
   @partial[@filled..filled].copy_from(bytes[..used])
+  prove @partial[..filled] == @unfinished + bytes[..used]
 
   size = announced_size(@partial[..filled]) else header_size
   if size > @partial.size {
     (@filled, @to_skip) = (0, size - filled)
+    @unfinished = proof_only(@partial[..filled])
     return Progress { used, outcome: :refused(:too_long) }
   }
 
   if filled < size {
     @filled = filled
+    @unfinished = proof_only(@partial[..filled])
     return Progress { used, outcome: :accepted }
   }
 
   outcome = offer(@partial[..size])
   if outcome is :drain_first { return Progress { used: 0, outcome } }
   @filled = 0
+  @unfinished = proof_only([])
   Progress { used, outcome }
 }

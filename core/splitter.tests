@@ -6,6 +6,17 @@ type Answer = accept | refuse | wait_once
 
 fn with_header(body: [u8]) -> List<u8> { concat([[1, u8(body.size), 0, 0, 0], body]) }
 
+fn Splitter.feed(edit self, bytes: [u8], offer: fn([u8]) -> Outcome) -> Progress {
+  var used = 0
+  while used < bytes.size {
+    step = @step(bytes[used..], offer)
+    used += step.used
+    if step.outcome != :accepted { return Progress { used, outcome: step.outcome } }
+  }
+
+  Progress { used, outcome: :accepted }
+}
+
 test "each record is taken once, however the stream is cut" (
   records: List<(Body, Answer)>,
   chunk_size: ChunkSize,
