@@ -106,6 +106,7 @@ fn Recorder.step(edit self, bytes: [u8]) -> Progress {
 // Whether a link to this resource would be accepted now. If so, that holds until the frame ends.
 export fn Recorder.has_resource(self, number: u32) -> Bool {
   claim never allocates
+  claim result == (@heard().game.world.resources[number] is not none)
 
   @recording.has_resource(number)
 }
@@ -114,11 +115,23 @@ export fn Recorder.has_resource(self, number: u32) -> Bool {
 export fn Recorder.mark(edit self, tag: u32) fails MarkProblem {
   claim never allocates
 
+  spec frames = old @heard().game.frames
+  spec waiting = old @recording.pending()
+  claim fails == (frames.is_empty() or waiting.size == @recording.limits.marks)
+  claim if fails { identical(self, old self) }
+  claim if succeeds {
+    @recording.pending().last() is some(mark)
+      and @recording.pending() == waiting + [mark]
+      and mark.tag == tag
+      and mark.frame.number == frames.size - 1
+  }
+
   @recording.mark(tag)
 }
 
 export fn Recorder.clip_state(self) -> ClipState {
   claim never allocates
+  claim result == @recording.clip_state()
 
   @recording.clip_state()
 }
@@ -126,6 +139,8 @@ export fn Recorder.clip_state(self) -> ClipState {
 // The size that the next clip has until the next push or mark, or none if nothing is marked.
 export fn Recorder.clip_size(self) -> Size? {
   claim never allocates
+  claim (result is none) == @recording.pending().is_empty()
+  claim if result is some(size) { size <= max_clip_size(@recording.limits) }
 
   @recording.clip_size()
 }
@@ -134,6 +149,12 @@ export fn Recorder.clip_size(self) -> Size? {
 // the clip is still there.
 export fn Recorder.drain(edit self, edit out: [u8]) -> Size fails DrainProblem {
   claim never allocates
+  claim succeeds
+    == old (@clip_state() is :ready and @clip_size() is some(size) and size <= out.size)
+  claim if fails { identical(self, old self) } else { @has_drained(old self, out[..result]) }
+  claim if succeeds {
+    replay_in(out[..result])?.header.summary.aftermath != :drained_early
+  }
 
   if @clip_state() is :waiting { fail :waiting }
   @recording.drain(edit out)
@@ -142,8 +163,18 @@ export fn Recorder.drain(edit self, edit out: [u8]) -> Size fails DrainProblem {
 // Drains the next clip without waiting for the rest of its aftermath, as when the game is quitting.
 export fn Recorder.drain_early(edit self, edit out: [u8]) -> Size fails DrainProblem {
   claim never allocates
+  claim succeeds == old (@clip_size() is some(size) and size <= out.size)
+  claim if fails { identical(self, old self) } else { @has_drained(old self, out[..result]) }
 
   @recording.drain(edit out)
+}
+
+// Whether `bytes` is the clip that was next, and just that clip's marks have left the queue.
+pub spec fn Recorder.has_drained(self, earlier: Recorder, bytes: [u8]) -> Bool {
+  earlier.clip_size() == bytes.size
+    and replay_in(bytes) is some(clip)
+    and earlier.recording.is_next_clip(clip)
+    and earlier.recording.pending() == clip.marks + @recording.pending()
 }
 
 // A buffer of this size holds any clip of a recorder that has these limits.

@@ -93,11 +93,12 @@ pub spec fn Recording.is_next_clip(self, replay: Replay) -> Bool {
   (earliest, latest) = (marks[0].frame, marks[marks.size - 1].frame)
   end = latest.time + 1000 * window.after_ms
 
-  // Rules 1 and 6: it has the game's own frames, with no gaps, and every mark is on one of them.
+  // Rules 1, 3 and 6: it has the game's own frames, with no gaps, and every mark is on one of them.
   is_true = replay.frames == past[first.number..=last.number]
     and replay.marks == marks
     and (every mark in marks { first.number <= mark.frame.number <= last.number })
     and window == @marks.window
+    and (every shot in replay.frames { shot.world.has_just_its_resources() })
     and summary.refused_records == @refused_records
 
   // Rule 5: an end is called whole exactly when it covers the window.
@@ -156,6 +157,9 @@ pub fn Recording.offer(edit self, encoded: [u8]) -> Outcome {
       and (@has_lead_in() or not (old self).has_lead_in())
   }
 
+  // Nor is a clip that's ready.
+  claim if old (@clip_state() is :ready and @has_lead_in()) { @has_lead_in() }
+
   // The game is only held up by a clip that it can drain.
   claim if result is :drain_first { @clip_state() is :ready }
 
@@ -186,6 +190,10 @@ pub fn Recording.mark(edit self, tag: u32) fails MarkProblem {
 
 pub fn Recording.clip_state(self) -> ClipState {
   claim (result is :unmarked) == @pending().is_empty()
+  claim if @marks.of_next_clip().last() is some(mark) {
+    end = mark.frame.time + 1000 * @window().after_ms
+    (result is :ready) == (@is_out_of_room or any shot in @game().frames { shot.time >= end })
+  }
 
   last = @marks.of_next_clip().last() else return :unmarked
   has_aftermath = @timeline.newest is some(newest) and @ends_aftermath(newest, last)

@@ -109,13 +109,6 @@ pub spec fn resource_bytes(resources: [List<u8>?]) -> Int {
   resources.sum(contents => contents?.size else 0)
 }
 
-// Rule 2: a number that's created has no fields, whatever it had before, and nothing else changes.
-pub proof fn a_reused_number_has_no_fields(world: World, object: u32, other: u32, field: u16) {
-  spec next = world.after(:create(object))
-  claim next.objects[object] and next.field(object, field) is none
-  claim other == object or next.field(other, field) == world.field(other, field)
-}
-
 // Whether each value and resource is short enough to be written as a record.
 pub spec fn World.can_be_encoded(self) -> Bool {
   (every content in @fields { field_size(content) <= record.max_size })
