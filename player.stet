@@ -34,6 +34,8 @@ pub spec fn Player.world(self) -> World { @replay.frames[@index()].world }
 
 // Copies a clip and shows its first frame. It checks every frame first, so playing can't fail.
 export fn Player.open(bytes: [u8]) -> Player fails BadClip {
+  claim never panics
+  claim terminates
   claim succeeds == (replay_in(bytes) is not none)
   claim if succeeds { replay_in(bytes) == result.replay and result.index() == 0 }
 
@@ -72,6 +74,8 @@ fn are_named_by(times: [Int], summary: Summary, marks: [Mark]) -> Bool {
 
 // Goes back to the clip's first frame.
 export fn Player.rewind(edit self) {
+  claim never panics
+  claim terminates
   claim @index() == 0
 
   @reel.rewind()
@@ -80,6 +84,8 @@ export fn Player.rewind(edit self) {
 
 // Goes on to the next frame. After the last one, it returns false and stays there.
 export fn Player.next_frame(edit self) -> Bool {
+  claim never panics
+  claim terminates
   claim result == ((old self).index() + 1 < @replay.frames.size)
   claim @index() == (old self).index() + Int(result)
 
@@ -111,6 +117,8 @@ export fn Player.frame(self) -> Frame {
 
 // The numbers of this frame's objects, from the lowest.
 export fn Player.objects(self) -> List<u32> {
+  claim never panics
+  claim terminates
   claim every number: u32 { result.has(number) == @world().objects[number] }
 
   @reel.scene.object_numbers().sorted()
@@ -118,6 +126,8 @@ export fn Player.objects(self) -> List<u32> {
 
 // The numbers of the fields that an object has been given, from the lowest.
 export fn Player.fields(self, object: u32) -> List<u16> {
+  claim never panics
+  claim terminates
   claim every number: u16 {
     result.has(number) == (@world().field(object, number) is not none)
   }
@@ -127,6 +137,8 @@ export fn Player.fields(self, object: u32) -> List<u16> {
 
 // The numbers of this frame's resources, from the lowest.
 export fn Player.resources(self) -> List<u32> {
+  claim never panics
+  claim terminates
   claim every number: u32 {
     result.has(number) == (@world().resources[number] is not none)
   }
@@ -136,6 +148,8 @@ export fn Player.resources(self) -> List<u32> {
 
 // A field's value, whose bytes last until the player moves to another frame.
 export fn Player.value(self, object: u32, field: u16) -> Value? {
+  claim never panics
+  claim terminates
   claim @world().field(object, field) == if result is some(value) { value.content() } else { none }
 
   @reel.scene.value(object, field)
@@ -143,6 +157,8 @@ export fn Player.value(self, object: u32, field: u16) -> Value? {
 
 // A resource's contents, which last until the player moves to another frame.
 export fn Player.resource(self, number: u32) -> [u8]? {
+  claim never panics
+  claim terminates
   claim result == @world().resources[number]
 
   @reel.scene.resource(number)

@@ -3,6 +3,7 @@
 must only panic explicitly
 
 import ./core/clip { replay_in }
+import ./core/counter { count_up }
 import ./core/marks { Window }
 import ./core/record
 import ./core/recording { ClipState, DrainProblem, Limits, MarkProblem, Recording }
@@ -31,6 +32,8 @@ pub type Recorder {
 pub spec fn Recorder.heard(self) -> Heard { hear(@recording.limits.scene, @stream) }
 
 export fn Recorder.new(limits: Limits, window: Window) -> Recorder {
+  claim never panics
+  claim terminates
   claim result.stream.is_empty() and result.recording.pending().is_empty()
   claim result.recording.limits == limits and result.recording.window() == window
 
@@ -44,6 +47,7 @@ export fn Recorder.new(limits: Limits, window: Window) -> Recorder {
 // outcome is `accepted`, the bytes from `used` on still have to be pushed.
 export fn Recorder.push(edit self, bytes: [u8]) -> Progress {
   claim never allocates
+  claim never panics except [count_up]
   claim terminates
   claim result.used <= bytes.size and @stream == old @stream + bytes[..result.used]
   claim @recording.pending() == (old @recording).pending()
@@ -106,6 +110,8 @@ fn Recorder.step(edit self, bytes: [u8]) -> Progress {
 // Whether a link to this resource would be accepted now. If so, that holds until the frame ends.
 export fn Recorder.has_resource(self, number: u32) -> Bool {
   claim never allocates
+  claim never panics
+  claim terminates
   claim result == (@heard().game.world.resources[number] is not none)
 
   @recording.has_resource(number)
@@ -114,6 +120,8 @@ export fn Recorder.has_resource(self, number: u32) -> Bool {
 // Asks for a clip around the last frame that has ended. The clip gives the tag back.
 export fn Recorder.mark(edit self, tag: u32) fails MarkProblem {
   claim never allocates
+  claim never panics
+  claim terminates
 
   spec frames = old @heard().game.frames
   spec waiting = old @recording.pending()
@@ -131,6 +139,8 @@ export fn Recorder.mark(edit self, tag: u32) fails MarkProblem {
 
 export fn Recorder.clip_state(self) -> ClipState {
   claim never allocates
+  claim never panics
+  claim terminates
   claim result == @recording.clip_state()
 
   @recording.clip_state()
@@ -139,6 +149,8 @@ export fn Recorder.clip_state(self) -> ClipState {
 // The size that the next clip has until the next push or mark, or none if nothing is marked.
 export fn Recorder.clip_size(self) -> Size? {
   claim never allocates
+  claim never panics
+  claim terminates
   claim (result is none) == @recording.pending().is_empty()
   claim if result is some(size) { size <= max_clip_size(@recording.limits) }
 
@@ -149,6 +161,8 @@ export fn Recorder.clip_size(self) -> Size? {
 // the clip is still there.
 export fn Recorder.drain(edit self, edit out: [u8]) -> Size fails DrainProblem {
   claim never allocates
+  claim never panics
+  claim terminates
   claim succeeds
     == old (@clip_state() is :ready and @clip_size() is some(size) and size <= out.size)
   claim if fails { identical(self, old self) } else { @has_drained(old self, out[..result]) }
@@ -163,6 +177,8 @@ export fn Recorder.drain(edit self, edit out: [u8]) -> Size fails DrainProblem {
 // Drains the next clip without waiting for the rest of its aftermath, as when the game is quitting.
 export fn Recorder.drain_early(edit self, edit out: [u8]) -> Size fails DrainProblem {
   claim never allocates
+  claim never panics
+  claim terminates
   claim succeeds == old (@clip_size() is some(size) and size <= out.size)
   claim if fails { identical(self, old self) } else { @has_drained(old self, out[..result]) }
 

@@ -3,6 +3,7 @@
 must only panic explicitly
 
 import ./clip { Coverage, Header, Replay, Summary, replay_in }
+import ./counter { count_up }
 import ./marks { Mark, Marks, Window }
 import ./playback { Game }
 import ./record
@@ -174,7 +175,7 @@ pub fn Recording.offer(edit self, encoded: [u8]) -> Outcome {
   :accepted
 }
 
-pub fn Recording.count_refusal(edit self) { @refused_records += 1 }
+pub fn Recording.count_refusal(edit self) { @refused_records = count_up(@refused_records) }
 
 pub fn Recording.mark(edit self, tag: u32) fails MarkProblem {
   claim fails == old (@timeline.newest is none or @marks.is_full())

@@ -4,6 +4,7 @@ must only panic explicitly
 
 part excerpt
 
+import ./counter { count_up }
 import ./history { History, StoredFrame }
 import ./playback {
   Game, Shot, Step, changed, first_record, frame_plays, frames_in, next_frame, one_more_change,
@@ -205,8 +206,7 @@ fn Timeline.end_frame(edit self, time: Time) {
   claim @game() == (old self).game().after(:end_frame(time))
   claim @oldest == if old @is_starting_over { @newest } else { old @oldest }
 
-  number = if @newest is some(last) { last.number + 1 } else { 0 }
-  frame = Frame { number: Size.of(number) else panic("no game lasts for 2^56 frames"), time }
+  frame = Frame { number: if @newest is some(last) { count_up(last.number) } else { 0 }, time }
   @live.apply(:end_frame(time))
   @newest = frame
   @past = proof_only(@past + [Shot { world: @live.world, time }])
