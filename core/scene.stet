@@ -406,6 +406,7 @@ fn Scene.remove_first_field(edit self, owner: Slot, slot: Slot) {
 
   claim @world == (old @world).with_field((old @fields).key_of(slot), none)
   claim identical(@objects.slots, old @objects.slots)
+  claim 0 <= @fields.slots.size() < old @fields.slots.size()
 
   @unlink(slot)
   @objects.set(owner, Object { first_field: @fields.get(slot).next })
