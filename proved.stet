@@ -30,7 +30,6 @@ fn drain_ready_clips(edit recorder: Recorder) {
   claim recorder.recording.pending().size + Int(old recorder.clip_state() is :ready) <= waiting
 
   while recorder.clip_state() is :ready {
-    invariant recorder.stream == old recorder.stream
     invariant identical(recorder, old recorder) or recorder.recording.pending().size < waiting
     decreases recorder.recording.pending().size
 

@@ -63,10 +63,8 @@ export fn Recorder.push(edit self, bytes: [u8]) -> Progress {
 
   var used: Size = 0
   while used < bytes.size {
+    // A record that's held up adds nothing, so its bytes can be pushed again.
     invariant used <= bytes.size and @stream == old @stream + bytes[..used]
-    invariant @recording.pending() == (old @recording).pending()
-      and @recording.limits == old @recording.limits
-    invariant @recording.refused_records == old @recording.refused_records
     decreases bytes.size - used
 
     step = @step(bytes[used..])

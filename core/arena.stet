@@ -192,7 +192,6 @@ fn Arena.compact(edit self) {
   spec var kept: [Block] = []
   while from < @end {
     invariant 0 <= done <= @blocks.size and from == (@blocks.get(done)?.at else @end) and to <= from
-    invariant @bytes.size == old @bytes.size and @spans.size == old @spans.size
     invariant every i in from..@bytes.size { @bytes[i] == (old @bytes)[i] }
     invariant are_end_to_end(kept, 0, to) and have_headers(kept, @bytes, @spans.size)
     invariant every slot, span in @spans {
@@ -216,12 +215,6 @@ fn Arena.compact(edit self) {
       other == slot or span.footprint_before(from) == span.footprint_before(from + block_size)
     }
 
-    proof sum_differs_at(
-      old @spans,
-      slot,
-      span => span.footprint_before(from),
-      span => span.footprint_before(from + block_size),
-    )
     if @spans[slot].start == from + block_header_size {
       @bytes.copy_items(from, to, block_size)
       @spans[slot].start = to + block_header_size

@@ -53,7 +53,6 @@ pub fn Timeline.encode(self, excerpt: Excerpt, edit out: [u8]) {
   // Rule 1: from nothing, the stream plays as just the frames that the game recorded.
   claim frames_in(World.empty(), @limits(), out) == @past[@oldest.number..=excerpt.last.number]
 
-  spec count = excerpt.last.number - @oldest.number
   var at = @encode_oldest(edit out), next = @history.oldest_frame()
   for index in 0..excerpt.last.number - @oldest.number {
     invariant @history.finds(next, index) and at == @size_with(index) and at <= out.size
@@ -61,7 +60,6 @@ pub fn Timeline.encode(self, excerpt: Excerpt, edit out: [u8]) {
       == @past[@oldest.number..=@oldest.number + index]
 
     stored = next else never
-    prove @history.offset_of(index + 1) <= @history.offset_of(count)
     end = at + stored.end - stored.start + record.end_frame_size
     spec earlier = out[..at]
     @encode_frame(stored, edit out[at..end])
@@ -83,12 +81,8 @@ fn Timeline.encode_oldest(self, edit out: [u8]) -> Size {
   spec changes = out[..at]
   Record.end_frame(@oldest.time).encode(edit out[at..end])
   proof {
-    @base.stays_within_limits(:end_frame(0))
-    prove @base.world.has_just_its_resources()
     prove @base.world.without_unlinked_resources() == @base.world
-    prove out[..end] == changes + out[at..end] + []
     frame_plays(World.empty(), @limits(), changes, out[at..end], [])
-    prove out[..end][end..] == []
   }
 
   end

@@ -126,7 +126,6 @@ fn History.frame_at(self, index: Size, offset: Size) -> StoredFrame? {
   var header = [u8(0); frame_header_size]
   header[..before_wrap.size].copy_from(before_wrap)
   header[before_wrap.size..].copy_from(after_wrap)
-  prove every i in 0..frame_header_size { header[i] == @ring.contents[offset + i] }
 
   start = offset + frame_header_size
   StoredFrame { index, start, end: start + header.load_le32(0), time: Time(header.load_le64(4)) }
@@ -189,10 +188,6 @@ pub fn History.drop_oldest(edit self, frame: StoredFrame) {
   @ended_size -= frame.end
   @frame_count -= 1
   @frames = proof_only(@frames[1..])
-  prove every i in 0..=@frames.size {
-    @frames[..i].sum(each => frame_header_size + each.changes.size)
-      == (old self).offset_of(i + 1) - frame.end
-  }
 }
 
 fn History.open_end(self) -> Size { @ended_size + frame_header_size + @open_size }

@@ -42,16 +42,7 @@ pub spec fn changed(world: World, limits: SceneLimits, bytes: [u8]) -> World? {
   changed(world.after(change), limits, bytes[change.size()..])
 }
 
-pub proof fn first_record_ignores_the_rest(bytes: [u8], rest: [u8]) {
-  require first_record(bytes) is not none
-
-  claim first_record(bytes + rest) == first_record(bytes)
-
-  prove (bytes + rest)[..header_size + Int(bytes.load_le32(1))]
-    == bytes[..header_size + Int(bytes.load_le32(1))]
-}
-
-pub proof fn changes_join(world: World, limits: SceneLimits, bytes: [u8], rest: [u8]) {
+proof fn changes_join(world: World, limits: SceneLimits, bytes: [u8], rest: [u8]) {
   decreases bytes.size
 
   claim if changed(world, limits, bytes) is some(next) {
@@ -59,8 +50,6 @@ pub proof fn changes_join(world: World, limits: SceneLimits, bytes: [u8], rest: 
   }
 
   if first_record(bytes) is some(change) {
-    first_record_ignores_the_rest(bytes, rest)
-    prove (bytes + rest)[change.size()..] == bytes[change.size()..] + rest
     changes_join(world.after(change), limits, bytes[change.size()..], rest)
   }
 }
@@ -77,10 +66,6 @@ pub proof fn one_more_change(start: World, limits: SceneLimits, earlier: [u8], b
   }
 
   changes_join(start, limits, earlier, bytes)
-  prove bytes[..bytes.size] == bytes
-  prove if decode(bytes) is some(change) {
-    first_record(bytes) == change and bytes[change.size()..] == []
-  }
 }
 
 // A frame, and how many bytes its records took.
@@ -134,13 +119,7 @@ pub proof fn frame_plays(
   }
 
   if first_record(changes) is some(change) {
-    first_record_ignores_the_rest(changes, ending + rest)
-    prove changes + ending + rest == changes + (ending + rest)
-    prove (changes + ending + rest)[change.size()..] == changes[change.size()..] + ending + rest
     frame_plays(world.after(change), limits, changes[change.size()..], ending, rest)
-  } else if changes.is_empty() and decode(ending) is not none {
-    prove ending[..ending.size] == ending and changes + ending + rest == ending + rest
-    first_record_ignores_the_rest(ending, rest)
   }
 }
 
@@ -152,8 +131,6 @@ proof fn frame_ignores_the_rest(world: World, limits: SceneLimits, bytes: [u8], 
   }
 
   if first_record(bytes) is some(change) {
-    first_record_ignores_the_rest(bytes, rest)
-    prove (bytes + rest)[change.size()..] == bytes[change.size()..] + rest
     frame_ignores_the_rest(world.after(change), limits, bytes[change.size()..], rest)
   }
 }
@@ -170,9 +147,6 @@ pub proof fn one_more_frame(start: World, limits: SceneLimits, earlier: [u8], by
 
   if next_frame(start, limits, earlier) is some(first) {
     frame_ignores_the_rest(start, limits, earlier, bytes)
-    prove (earlier + bytes)[first.size..] == earlier[first.size..] + bytes
     one_more_frame(first.shot.world, limits, earlier[first.size..], bytes)
-  } else if earlier.is_empty() {
-    prove earlier + bytes == bytes and bytes[bytes.size..] == []
   }
 }

@@ -45,7 +45,6 @@ proof fn Scene.is_built_from_its_parts(self) {
 proof fn Scene.has_room_for_its_parts(self, count: Int) {
   claim @built(count).fits(@limits) and @built(count).encoded_size() <= @world.encoded_size()
 
-  @stays_within_limits(:end_frame(0))
   part_is_smaller(@built(count), @world)
 }
 

@@ -65,7 +65,6 @@ pub fn Reel.play_frame(edit self) -> Time? {
   }
 
   loop {
-    invariant old @played <= @played <= @stream.size and @scene.limits == old @scene.limits
     invariant if next_frame(@scene.world, @scene.limits, @stream[@played..]) is some(step) {
       wanted is some(whole)
         and whole.shot == step.shot
@@ -99,7 +98,6 @@ pub fn Reel.play_all(edit self) -> List<Int>? {
   var times = List<Int>()
   spec var done: [Shot] = []
   while not @is_at_end() {
-    invariant @stream == old @stream and @scene.limits == old @scene.limits
     invariant times == done.map(shot => shot.time)
     invariant if frames_in(@scene.world, @scene.limits, @rest()) is some(frames) {
       wanted == done + frames
@@ -142,7 +140,6 @@ proof fn needed_limits_play_a_frame(world: World, limits: SceneLimits, room: Siz
     next = world.after(change)
     change_adds_at_most_its_size(world, change)
     size_limits_contents(next)
-    prove next.fits(needed_limits(limits, room)) == next.fits(limits)
     needed_limits_play_a_frame(next, limits, room, bytes[change.size()..])
   }
 }

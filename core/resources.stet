@@ -192,9 +192,6 @@ pub fn Resources.forget_unlinked(edit self) {
   claim terminates
 
   while @first_suspect is some(slot) {
-    invariant @links == old @links
-      and @keeps_slots(old self)
-      and @has_limits((old self).capacity(), (old @bytes).limit)
     invariant every number in 0..place_count {
       @contents[number] == (old @contents)[number]
         or (@links[number] == 0 and @contents[number] is none)

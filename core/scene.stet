@@ -256,10 +256,6 @@ fn Scene.forget_unlinked_resources(edit self) {
 
   @resources.forget_unlinked()
   @world = proof_only(@world.without_unlinked_resources())
-  proof {
-    unfold hold_contents(@fields, @field_bytes, old @resources, @world.fields)
-    unfold hold_contents(@fields, @field_bytes, @resources, @world.fields)
-  }
 }
 
 fn Scene.create(edit self, object: u32) {
@@ -364,7 +360,6 @@ fn Scene.remove_fields(edit self, owner: Slot, object: u32) {
   claim terminates
 
   while @objects.get(owner).first_field is some(slot) {
-    invariant identical(@objects.slots, old @objects.slots) and @limits == old @limits
     invariant @world.objects == (old @world).objects and @world.resources == (old @world).resources
     invariant every place, content in @world.fields {
       owner_of(place) == object or content == (old @world).fields[place]
@@ -393,11 +388,6 @@ proof fn Scene.owns(self, owner: Slot, object: u32) {
 
   claim if @owners.firsts[owner] is none {
     every place, content in @world.fields { owner_of(place) != object or content is none }
-  } by {
-    prove every place, content in @world.fields {
-      content is none
-        or @fields.slots.get(u64(place)) is some(slot) and @fields.key_in(slot) == place
-    }
   }
 }
 

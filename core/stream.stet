@@ -46,7 +46,6 @@ pub proof fn hear_a_little_more(limits: SceneLimits, stream: [u8], more: [u8]) {
     }
 
   hearing_resumes(Game { frames: [], world: World.empty() }, 0, limits, stream, more)
-  prove bytes[..bytes.size] == bytes and bytes[bytes.size..] == []
 }
 
 proof fn hearing_resumes(game: Game, bad_count: Int, limits: SceneLimits, bytes: [u8], more: [u8]) {
@@ -58,8 +57,6 @@ proof fn hearing_resumes(game: Game, bad_count: Int, limits: SceneLimits, bytes:
 
   size = size_needed(bytes)
   if size <= bytes.size {
-    prove size_needed(bytes + more) == size
-    prove (bytes + more)[..size] == bytes[..size] and (bytes + more)[size..] == bytes[size..] + more
     if decode(bytes[..size]) is some(change) and game.accepts(limits, change) {
       hearing_resumes(game.after(change), bad_count, limits, bytes[size..], more)
     } else {

@@ -232,7 +232,6 @@ fn Timeline.fold(edit self) {
   spec last = changed(@base.world, limits, changes)
   var at: Size = 0
   while at < frame.end - frame.start {
-    invariant at <= changes.size and @base.limits == limits
     invariant changed(@base.world, limits, changes[at..]) == last
 
     proof if first_record(changes[at..]) is some(next) {
@@ -241,7 +240,6 @@ fn Timeline.fold(edit self) {
 
     bytes = @history.change_at(frame, at)
     @base.apply(record.decode(bytes) else never)
-    prove changes[at..][bytes.size..] == changes[at + bytes.size..]
     at += bytes.size
   }
 

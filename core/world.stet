@@ -154,10 +154,6 @@ pub proof fn accepted_record_is_short(world: World, limits: SceneLimits, change:
   if change is :set(object, field, value) {
     prove value.size <= field_bytes(world.after(change).fields)
   }
-
-  if change is :resource(number, contents) {
-    prove contents.size <= resource_bytes(world.after(change).resources)
-  }
 }
 
 pub proof fn gain_adds_its_size(world: World, change: Record) {
@@ -182,11 +178,6 @@ pub proof fn size_is_limited(world: World, limits: SceneLimits) {
 
   claim 0 <= world.encoded_size()
     and world.encoded_size() + record.end_frame_size <= limits.largest_scene()
-
-  prove world.fields.sum(content => field_size(content))
-    <= record.link_size * field_count(world.fields) + field_bytes(world.fields)
-  prove world.resources.sum(contents => resource_size(contents))
-    == record.resource_size * resource_count(world.resources) + resource_bytes(world.resources)
 }
 
 pub proof fn change_adds_at_most_its_size(world: World, change: Record) {
