@@ -57,9 +57,11 @@ pub type Recording {
   claim every method {
     @limits == old @limits and @marks.window == old @marks.window
   }
-  // Nothing but a record changes what has been recorded, or costs a clip any of its lead-in.
+  // Nothing but a record changes what has been recorded, or shortens a clip at either end.
   claim every method except [offer] {
-    @game() == (old self).game() and (@has_lead_in() or not (old self).has_lead_in())
+    @game() == (old self).game()
+      and (@has_lead_in() or not (old self).has_lead_in())
+      and (old @is_out_of_room or not @is_out_of_room)
   }
 
 // All that the game has recorded, including the frames that are long gone.
@@ -124,6 +126,7 @@ pub fn Recording.new(limits: Limits, window: Window) -> Recording {
   claim result.limits == limits
     and result.marks.window == window
     and result.has_lead_in()
+    and not result.is_out_of_room
     and result.refused_records == 0
 
   Recording {
@@ -153,12 +156,11 @@ pub fn Recording.offer(edit self, encoded: [u8]) -> Outcome {
 
   // While the history has room, no record is held up, and no clip is shortened.
   claim if record.decode(encoded) is some(change) and (old @timeline).has_room_for(change) {
-    result is not :drain_first
-      and @is_out_of_room == old @is_out_of_room
-      and (@has_lead_in() or not (old self).has_lead_in())
+    result is not :drain_first and (@has_lead_in() or not (old self).has_lead_in())
   }
 
-  // Nor is a clip that's ready.
+  // An aftermath is only cut by a record that's held up, and a clip that's ready keeps its lead-in.
+  claim @is_out_of_room == (old @is_out_of_room or result is :drain_first)
   claim if old (@clip_state() is :ready and @has_lead_in()) { @has_lead_in() }
 
   // The game is only held up by a clip that it can drain.

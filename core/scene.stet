@@ -12,8 +12,8 @@ import ./refusal { Refusal }
 import ./resources { Resources }
 import ./slots { Table }
 import ./world {
-  Content, World, field_bytes, field_count, number_count, owner_of, gain_adds_its_size,
-  part_is_smaller, size_is_limited, place_count, place_of,
+  Content, World, field_bytes, field_count, gain_adds_its_size, number_count, owner_of,
+  part_is_smaller, place_count, place_of, size_is_limited,
 }
 
 // The most that a scene can hold at once.
@@ -243,7 +243,7 @@ pub fn Scene.apply(edit self, change: Record) {
       @resources.put(resource, contents)
       @world = proof_only(@world.after(change))
     }
-    :end_frame(_) => { @forget_unlinked_resources() }
+    :end_frame(_) => @forget_unlinked_resources()
   }
 }
 
