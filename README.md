@@ -64,11 +64,11 @@ thread at a time.
 
 ## Memory and speed
 A frame takes as many bytes of `history_bytes` as it did in the stream. On top of that, a recorder
-takes about 80 bytes for each object, 150 for each field, 170 for each resource, and up to five times
+takes about 80 bytes for each object, 150 for each field or resource, and up to five times
 `field_bytes` and `resource_bytes`. It takes all of it when it's made, and writes to every page, so
-the process doesn't grow later. Make it while the game loads, since that takes about 0.5 ms a MiB. If
-the machine can't supply it, or a player's, the process aborts (dist/c/replay_rt.h has `replay_TRY`,
-to carry on).
+the process doesn't grow later. That takes about 0.1 s for 256 MiB, so make it while the game loads.
+If the machine can't supply it, or a player's, the process aborts (dist/c/replay_rt.h has
+`replay_TRY`, to carry on).
 
 hosts/cpp/load.cpp moves 10,000 objects in every frame, at 60 frames a second. On a recent x86-64
 server a frame took 0.35 ms, and the worst under 3. Its clip of 12 seconds, which is 162 MiB, took
@@ -101,23 +101,47 @@ In a clip, a frame is named by its number and its time (two u64s).
 | last | the CRC-32 of everything before it (u32) |
 
 ## What's proved
-- Pushing, marking and draining never allocate, apart from the vectors in replay.hpp.
-- A marked frame is never folded away before its clip is drained, however short memory is.
+These hold for any stream, limits and order of calls. They're measured against a model of what
+records mean (core/world.stet, playback.stet and stream.stet), which is never built. The claims to
+read first are in proved.stet, replay.stet and player.stet.
+
+**Recording**
+- What's recorded is just the stream's good records, however it's divided among the pushes. A record
+  is good if it's well formed, names only what's there, keeps the scene within its limits, and
+  doesn't turn the clock back. Each other one is reported and counted, and changes no scene, frame
+  or mark.
+- A push only stops early for a bad record, or for a clip that's ready. Draining that clip into a
+  buffer of its size can't fail, and a loop that pushes and drains always gets through its bytes.
 - A mark is only refused if no frame has ended or the queue is full. It then stays queued until it's
-  drained. The marks that are drained together are the oldest one, and each later one up to the first
-  whose window doesn't overlap the one before it. Writing them and their frames is only tested.
-- A record that's refused changes no scene, frame or mark, and nor does a drain that fails.
-- When a record is held up by `drain_first`, a clip is ready.
-- A record that the library writes reads back the same, and so does a clip's header.
-- No bytes can cause a panic in cutting the stream into records, in decoding one, or in reading a
-  clip's header and marks.
+  drained. The marks that are drained together are the oldest one, and each later one that's queued,
+  up to the first whose window doesn't overlap the one before it. A drain that fails changes nothing.
+
+**Clips**
+- Every drained clip fits in `max_clip_size`, and opens in a player. It has its marks, and an
+  unbroken run of the game's frames that includes each marked one.
+- In each frame, the player gives exactly the time, objects, fields and resources that the game
+  recorded.
+- An object has only the fields that it has been given since it was last created.
+- A frame has every resource that its fields link to, and no other.
+- A clip calls its lead-in or its aftermath `whole` exactly when it covers that side of the window.
+  An end is only `short_of_memory` after a record has found no room in the history.
+- A player opens any bytes that are a sound clip, and refuses all others.
+
+**Crashes and memory**
+- Every call ends, and none can panic, unless a count of frames or of refusals passes 2^56. The build
+  still has run-time guards, but they're proved never to fail. Running out of memory isn't covered.
+- Pushing, marking and draining never allocate, apart from the vectors in replay.hpp.
 
 ## What's only tested
-Random games are compared with a model that remembers every frame. That tests that each frame of a
-clip has exactly the recorded values and the resources in use, that a reused number starts with no
-fields, that the right records are refused, and that a clip covers its window or says that it
-doesn't, and only lacks frames that didn't fit.
+Random games are compared with a second model, which shares no code with the library or its claims.
+That tests that a clip begins no earlier than it has to, and lacks only the frames that didn't fit.
 
-The scene, the ring of frames and the player have their indexes checked at run time, and a failed
-check would abort the game. They're tested with damaged streams and clips. test/hosts.sh tests the
-C++ side, on Linux with gcc only.
+Other tests check:
+- that the bytes are laid out as the tables above say. The claims read records and headers with the
+  library's own decoders, which are only proved to agree with its encoders.
+- which reason is given for a refused record or clip, and that the player's lists are in order.
+- that damage spoils a clip's checksum. Damage that leaves a sound clip can't be noticed.
+- that a recorder's memory is all resident from the start, and doesn't grow in five minutes of a
+  game (hosts/cpp/memory.cpp). The system may still swap it out.
+- the C++ side, on Linux with gcc only (test/hosts.sh). The loop that's proved is a copy of the one
+  in replay.hpp.

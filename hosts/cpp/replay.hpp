@@ -115,7 +115,8 @@ class Recorder {
   Recorder& operator=(const Recorder&) = delete;
 
   // Pushes all of the bytes. Calls save(Clip) with each clip that's ready, and
-  // on_refusal(replay_Refusal) for each record that's left out.
+  // on_refusal(replay_Refusal) for each record that's left out. proved.stet has a copy of this loop,
+  // which is proved to end, so change them together.
   template <class Save, class OnRefusal>
   void push(replay_Bytes bytes, Save&& save, OnRefusal&& on_refusal) {
     do {
