@@ -62,6 +62,7 @@ pub type Recording {
     @game() == (old self).game()
       and (@has_lead_in() or not (old self).has_lead_in())
       and (old @is_out_of_room or not @is_out_of_room)
+      and @timeline.is_overflowing() == (old @timeline).is_overflowing()
   }
 
 // All that the game has recorded, including the frames that are long gone.
@@ -156,7 +157,9 @@ pub fn Recording.offer(edit self, encoded: [u8]) -> Outcome {
 
   // While the history has room, no record is held up, and no clip is shortened.
   claim if record.decode(encoded) is some(change) and (old @timeline).has_room_for(change) {
-    result is not :drain_first and (@has_lead_in() or not (old self).has_lead_in())
+    result is not :drain_first
+      and not @timeline.is_overflowing()
+      and (@has_lead_in() or not (old self).has_lead_in())
   }
 
   // An aftermath is only cut by a record that's held up, and a clip that's ready keeps its lead-in.

@@ -79,10 +79,13 @@ pub spec fn Timeline.had(self, frame: Frame) -> Bool {
   frame.number < @past.size and @past[frame.number].time == frame.time
 }
 
+// Whether the open frame has outgrown the whole history.
+pub spec fn Timeline.is_overflowing(self) -> Bool { @is_starting_over and @newest is not none }
+
 // Whether a record can be added without giving up any frame.
 pub spec fn Timeline.has_room_for(self, change: Record) -> Bool {
   size = if change is :end_frame(_) { 0 } else { change.size() }
-  @newest is none or (not @is_starting_over and @history.used() + size <= @history.capacity())
+  @newest is none or (not @is_overflowing() and @history.used() + size <= @history.capacity())
 }
 
 // Whether a frame has ended, and hasn't been folded away.
@@ -125,8 +128,10 @@ pub fn Timeline.add(edit self, change: Record, bytes: [u8], pinned: Size?) -> Bo
 
   claim @game() == if result { (old self).game().after(change) } else { (old self).game() }
   claim if (old self).has_room_for(change) and (pinned is none or old @newest is not none) {
-    result and @oldest.number == (old @oldest).number
+    result and @oldest.number == (old @oldest).number and not @is_overflowing()
   }
+
+  claim if result and change is :end_frame(_) { not @is_overflowing() }
 
   claim @keeps_from(pinned, old self)
   claim result or pinned is not none
