@@ -174,6 +174,18 @@ test "a frame that's larger than the history is still recorded, as the start of 
   expect shown.summary().lead_in == :short_of_memory
 }
 
+test "a record that can't fit ends a clip's aftermath, and leaves its lead-in whole" {
+  last = each(20, 21)
+  var recorder = counted_to(20, history_bytes: 200)
+  recorder.mark(0)
+  recorder.count(21, last)
+  stream = encoded([:set(1, 1, List.filled(250, u8(7)))]) + counting_frame(last + 1)
+  progress = recorder.push(stream)
+  expect progress.outcome == :drain_first
+  expect recorder.next_clip() == "whole 16 [20] {last} short_of_memory"
+  expect recorder.push(stream[progress.used..]).outcome == :accepted
+}
+
 test "a refused record is left out, and later clips say so" {
   var recorder = counted_to(20)
   expect recorder.push([9, 1, 0, 0, 0, 0]).outcome == :refused(:malformed)
