@@ -166,6 +166,9 @@ pub fn Recording.offer(edit self, encoded: [u8]) -> Outcome {
   claim @is_out_of_room == (old @is_out_of_room or result is :drain_first)
   claim if old (@clip_state() is :ready and @has_lead_in()) { @has_lead_in() }
 
+  // No frame is given up for a record that isn't then recorded.
+  claim if result is not :accepted { identical(@timeline, old @timeline) }
+
   // The game is only held up by a clip that it can drain.
   claim if result is :drain_first { @clip_state() is :ready }
 

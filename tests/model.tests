@@ -133,6 +133,12 @@ fn Game.has_aftermath(self) -> Bool {
   @merged_marks().all(mark => @frames.any(frame => frame.time >= mark.time + @after))
 }
 
+// The room for all that has been accepted since a frame, and for the end of any that's still open.
+fn Game.room_needed_from(self, frame: Int) -> Int {
+  is_open = @frames.last()?.sent != @sent
+  @sent - @frames[frame].sent + (if is_open { 13 } else { 0 })
+}
+
 // Drains a clip and judges it. `held_up` is the size of a record that's waiting for the room.
 fn Game.drain(edit self, held_up: Int? = none) {
   var out = List.filled(@recorder.clip_size() else panic("no clip"), u8(0))
@@ -166,7 +172,7 @@ fn Game.drain(edit self, held_up: Int? = none) {
     expect first == (wanted_first else 0)
   } else {
     expect summary.lead_in == :short_of_memory and first > (wanted_first else 0)
-    expect @sent - @frames[first - 1].sent + (held_up else 0) + 13 > @limits.history_bytes
+    expect @room_needed_from(first - 1) > @limits.history_bytes
   }
 
   if @frames[latest.frame..].find_where(frame => frame.time >= latest.time + @after) is some(n) {
@@ -176,8 +182,10 @@ fn Game.drain(edit self, held_up: Int? = none) {
     expect summary.aftermath == if is_early { :drained_early } else { :short_of_memory }
   }
 
+  // A clip that's still waiting gives up its lead-in if that lets the game go on.
   if held_up is some(waiting) {
-    expect @sent - @frames[first].sent + waiting + 13 > @limits.history_bytes
+    kept = if @has_aftermath() { first } else { earliest.frame }
+    expect @sent - @frames[kept].sent + waiting + 13 > @limits.history_bytes
   }
 
   @marks.remove_range(0, merged.size)
