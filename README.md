@@ -58,9 +58,10 @@ thread at a time.
   it's gone. Sending one that's there replaces its contents.
 - **A record that's refused** is left out, because it's malformed, names something that isn't there,
   or would pass a limit. The push says why, and later clips say how many there have been.
-- **When memory runs short,** the oldest frames go first. If only the marked frame is left to give
-  up, the aftermath is cut instead, and the push stops with `drain_first` until the clip is drained,
-  which replay.hpp does for you. The clip's summary says `short_of_memory` for each end that was cut.
+- **When memory runs short,** the oldest frames go first. If a record wouldn't fit even without all
+  the frames before the mark, none are given up for it. The aftermath is cut instead, and the push
+  stops with `drain_first` until the clip is drained, which replay.hpp does for you. The clip's
+  summary says `short_of_memory` for each end that was cut.
 
 ## Memory and speed
 A frame takes as many bytes of `history_bytes` as it did in the stream. On top of that, a recorder

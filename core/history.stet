@@ -73,6 +73,23 @@ pub fn History.has_room(self, size: Size) -> Bool {
   @open_end() + size <= @ring.capacity
 }
 
+// Whether there would be that room, once the oldest `count` frames had been dropped.
+pub fn History.has_room_without(self, count: Size, size: Size) -> Bool {
+  proved require count <= @frames.size
+  claim result == (@used() - @offset_of(count) + size <= @capacity())
+
+  shortfall = @open_end() + size - @ring.capacity
+  var freed: Size = 0
+  for index in 0..count {
+    invariant freed == @offset_of(index)
+
+    if freed >= shortfall { return true }
+    freed = (@frame_at(index, freed) else never).end
+  }
+
+  freed >= shortfall
+}
+
 pub fn History.add(edit self, change: [u8]) {
   proved require @used() + change.size <= @capacity()
   claim @frames == old @frames and @open == old @open + change

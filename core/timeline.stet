@@ -88,6 +88,17 @@ pub spec fn Timeline.has_room_for(self, change: Record) -> Bool {
   @newest is none or (not @is_overflowing() and @history.used() + size <= @history.capacity())
 }
 
+// Whether the open frame could gain `size` bytes, and end, if the timeline began at frame `first`.
+pub spec fn Timeline.could_fit(self, size: Int, first: Int) -> Bool {
+  @has_frame(first) and not @is_starting_over and size <= @room_from(first)
+}
+
+spec fn Timeline.room_from(self, first: Int) -> Int {
+  require @has_frame(first)
+
+  @history.capacity() - @history.used() + @history.offset_of(first - @oldest.number)
+}
+
 // Whether a frame has ended, and hasn't been folded away.
 pub spec fn Timeline.has_frame(self, number: Int) -> Bool {
   @newest is some(newest) and @oldest.number <= number <= newest.number
@@ -122,11 +133,12 @@ pub fn Timeline.refusal(self, change: Record) -> Refusal? {
 }
 
 // Adds a record that has no refusal, whose encoding is `bytes`, and folds old frames to make room
-// for it. Returns false, without adding it, if that would lose the frame numbered `pinned`.
+// for it. Returns false, and changes nothing, if that would lose the frame numbered `pinned`.
 pub fn Timeline.add(edit self, change: Record, bytes: [u8], pinned: Size?) -> Bool {
   proved require record.decode(bytes) == change, @game().accepts(@limits(), change)
+  proved require if pinned is some(first) { @has_frame(first) }
 
-  claim @game() == if result { (old self).game().after(change) } else { (old self).game() }
+  claim if result { @game() == (old self).game().after(change) } else { identical(self, old self) }
   claim if (old self).has_room_for(change) and (pinned is none or old @newest is not none) {
     result and @oldest.number == (old @oldest).number and not @is_overflowing()
   }
@@ -136,15 +148,16 @@ pub fn Timeline.add(edit self, change: Record, bytes: [u8], pinned: Size?) -> Bo
   claim @keeps_from(pinned, old self)
   claim result or pinned is not none
 
-  if change is :end_frame(time) {
-    if not @make_room(0, pinned) { return false }
-    if @is_starting_over and pinned is not none { return false }
-    @end_frame(time)
-  } else {
-    if not @make_room(bytes.size, pinned) { return false }
-    @add_change(change, bytes)
+  size = if change is :end_frame(_) { 0 } else { bytes.size }
+  if pinned is some(first) {
+    // Folding can't be undone, so this asks first whether it would be enough.
+    if @is_starting_over or not @history.has_room_without(first - @oldest.number, size) {
+      return false
+    }
   }
 
+  @make_room(size)
+  if change is :end_frame(time) { @end_frame(time) } else { @add_change(change, bytes) }
   true
 }
 
@@ -160,33 +173,32 @@ pub fn Timeline.expire(edit self, time: Int, pinned: Size?) {
   }
 }
 
-fn Timeline.make_room(edit self, size: Size, pinned: Size?) -> Bool {
+// Folds as few frames as it can. If even all of them aren't enough, the open frame starts over.
+fn Timeline.make_room(edit self, size: Size) {
   claim @game() == (old self).game()
-  claim if result {
-    @is_starting_over or @history.used() + size <= @history.capacity()
-  }
-
+  claim @is_starting_over or @history.used() + size <= @history.capacity()
   claim if old (@is_starting_over or @history.used() + size <= @history.capacity()) {
-    result and identical(self, old self)
+    identical(self, old self)
   }
 
-  claim @keeps_from(pinned, old self)
-  claim result or pinned is not none
+  claim every first: Size {
+    if (old self).could_fit(size, first) { @could_fit(size, first) }
+  }
 
   while not @is_starting_over and not @history.has_room(size) {
+    invariant every first: Size {
+      if (old self).could_fit(size, first) { @could_fit(size, first) }
+    }
+
     decreases @history.frame_count + Int(not @is_starting_over)
 
     if @history.is_empty() {
       @history.drop_open_frame()
       @is_starting_over = true
-    } else if @oldest.number == pinned {
-      return false
     } else {
       @fold()
     }
   }
-
-  true
 }
 
 fn Timeline.add_change(edit self, change: Record, bytes: [u8]) {
@@ -229,6 +241,9 @@ fn Timeline.fold(edit self) {
 
   claim @game() == (old self).game()
   claim @oldest.number == (old @oldest).number + 1 and @oldest.time == (old @history).frames[0].time
+  claim every first: Size {
+    if @has_frame(first) { @room_from(first) == (old self).room_from(first) }
+  }
 
   frame = @history.oldest_frame() else never
   @history.unwrap(frame)
