@@ -126,6 +126,10 @@ read first are in proved.stet, replay.stet and player.stet.
 - A frame has every resource that its fields link to, and no other.
 - A clip calls its lead-in or its aftermath `whole` exactly when it covers that side of the window.
   An end is only `short_of_memory` after a record has found no room in the history.
+- A clip goes no further than the frame at each edge of its window.
+- A frame is only given up once it's too old for any clip, or for a record that's then recorded, and
+  whose frame so far wouldn't fit with it. A clip that's ready gives up none. One that's waiting only
+  holds up a record that wouldn't fit even without its lead-in.
 - A player opens any bytes that are a sound clip, and refuses all others.
 
 **Crashes and memory**
@@ -135,7 +139,7 @@ read first are in proved.stet, replay.stet and player.stet.
 
 ## What's only tested
 Random games are compared with a second model, which shares no code with the library or its claims.
-That tests that a clip begins no earlier than it has to, and lacks only the frames that didn't fit.
+That tests that a frame takes no more of the history than it took of the stream.
 
 Other tests check:
 - that the bytes are laid out as the tables above say. The claims read records and headers with the

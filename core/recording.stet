@@ -9,7 +9,7 @@ import ./playback { Game }
 import ./record
 import ./scene { SceneLimits }
 import ./splitter { Outcome }
-import ./timeline { Excerpt, Frame, Timeline }
+import ./timeline { Excerpt, Frame, Timeline, added_by }
 import ./world { World }
 
 // These decide how much memory a recorder takes, all of it when it's made.
@@ -51,6 +51,8 @@ pub type Recording {
     every k in 0..i { @marks.all()[k].frame.number <= mark.frame.number }
   }
   claim every mark in @marks.all() { @timeline.had(mark.frame) }
+  // Expired frames are always folded, so a clip begins no earlier than it has to.
+  claim not @has_expired(@timeline.oldest.number)
   claim @timeline.limits() == @limits.scene
     and @timeline.history.capacity() == @limits.history_bytes
   claim @marks.capacity() == @limits.marks
@@ -63,6 +65,9 @@ pub type Recording {
       and (@has_lead_in() or not (old self).has_lead_in())
       and (old @is_out_of_room or not @is_out_of_room)
       and @timeline.is_overflowing() == (old @timeline).is_overflowing()
+      and every number: Size {
+        if (old @timeline).has_frame(number) { @timeline.has_frame(number) or @has_expired(number) }
+      }
   }
 
 // All that the game has recorded, including the frames that are long gone.
@@ -87,6 +92,16 @@ pub spec fn Recording.has_lead_in(self) -> Bool {
     or @timeline.oldest.time <= frame.time - 1000 * @marks.window.before_ms
 }
 
+// Whether a frame had left the screen when the next clip's window began, or if nothing is marked,
+// when that of a new mark would begin.
+spec fn Recording.has_expired(self, number: Size) -> Bool {
+  newest = @timeline.newest else return false
+  frame = @marks.all().first()?.frame else newest
+  number < frame.number
+    and @game().frames.get(number + 1) is some(next)
+    and next.time <= frame.time - 1000 * @marks.window.before_ms
+}
+
 // Whether `replay` is a true and honest clip of the next marks.
 pub spec fn Recording.is_next_clip(self, replay: Replay) -> Bool {
   summary = replay.header.summary
@@ -95,7 +110,7 @@ pub spec fn Recording.is_next_clip(self, replay: Replay) -> Bool {
   past = @game().frames
   if marks.is_empty() or not first.number <= last.number < past.size { return false }
   (earliest, latest) = (marks[0].frame, marks[marks.size - 1].frame)
-  end = latest.time + 1000 * window.after_ms
+  (start, end) = (earliest.time - 1000 * window.before_ms, latest.time + 1000 * window.after_ms)
 
   // Rules 1, 3 and 6: it has the game's own frames, with no gaps, and every mark is on one of them.
   is_true = replay.frames == past[first.number..=last.number]
@@ -106,8 +121,7 @@ pub spec fn Recording.is_next_clip(self, replay: Replay) -> Bool {
     and summary.refused_records == @refused_records
 
   // Rule 5: an end is called whole exactly when it covers the window.
-  has_lead_in =
-    first.number == 0 or past[first.number].time <= earliest.time - 1000 * window.before_ms
+  has_lead_in = first.number == 0 or past[first.number].time <= start
   is_honest = summary.lead_in == (if has_lead_in { :whole } else { :short_of_memory })
     and if past[last.number].time >= end {
       summary.aftermath is :whole
@@ -119,6 +133,8 @@ pub spec fn Recording.is_next_clip(self, replay: Replay) -> Bool {
   is_true
     and is_honest
     and has_lead_in == @has_lead_in()
+    and first == @timeline.oldest
+    and (every number in first.number + 1..=earliest.number { past[number].time > start })
     and every number in latest.number..last.number { past[number].time < end }
 }
 
@@ -162,12 +178,27 @@ pub fn Recording.offer(edit self, encoded: [u8]) -> Outcome {
       and (@has_lead_in() or not (old self).has_lead_in())
   }
 
-  // An aftermath is only cut by a record that's held up, and a clip that's ready keeps its lead-in.
+  // An aftermath is only cut by a record that's held up, and a clip that's ready loses nothing.
   claim @is_out_of_room == (old @is_out_of_room or result is :drain_first)
-  claim if old (@clip_state() is :ready and @has_lead_in()) { @has_lead_in() }
+  claim if old @clip_state() is :ready { @timeline.oldest == (old @timeline).oldest }
 
   // No frame is given up for a record that isn't then recorded.
   claim if result is not :accepted { identical(@timeline, old @timeline) }
+
+  // A clip that's still waiting only holds up a record if giving up its lead-in wouldn't help.
+  claim if record.decode(encoded) is some(change)
+      and result is :drain_first
+      and (old self).clip_state() is :waiting {
+    not (old @timeline).could_fit(added_by(change), @pending()[0].frame.number)
+  }
+
+  // A frame is only given up if it has expired, or the record couldn't fit with it.
+  claim every number: Size {
+    if record.decode(encoded) is some(change)
+        and (old @timeline).could_fit(added_by(change), number) {
+      @timeline.has_frame(number) or @has_expired(number)
+    }
+  }
 
   // The game is only held up by a clip that it can drain.
   claim if result is :drain_first { @clip_state() is :ready }
@@ -179,7 +210,7 @@ pub fn Recording.offer(edit self, encoded: [u8]) -> Outcome {
     return :drain_first
   }
 
-  if change is :end_frame(_) { @expire() }
+  if change is :end_frame(_) { expire(edit @timeline, @marks) }
   :accepted
 }
 
@@ -222,9 +253,9 @@ fn Recording.pinned_frame(self) -> Size? {
 }
 
 // Folds the frames that are before the lead-in of every mark, even one that's made next.
-fn Recording.expire(edit self) {
-  frame = @marks.all().first()?.frame else (@timeline.newest else return)
-  @timeline.expire(@marks.window.start(frame), frame.number)
+fn expire(edit timeline: Timeline, marks: Marks) {
+  frame = marks.all().first()?.frame else (timeline.newest else return)
+  timeline.expire(marks.window.start(frame), frame.number)
 }
 
 // The frames of the next clip, if it were drained now.
@@ -267,7 +298,7 @@ pub fn Recording.drain(edit self, edit out: [u8]) -> Size fails DrainProblem {
 
   @marks.remove_next_clip()
   @is_out_of_room = false
-  @expire()
+  expire(edit @timeline, @marks)
   size
 }
 

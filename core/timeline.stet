@@ -84,8 +84,12 @@ pub spec fn Timeline.is_overflowing(self) -> Bool { @is_starting_over and @newes
 
 // Whether a record can be added without giving up any frame.
 pub spec fn Timeline.has_room_for(self, change: Record) -> Bool {
-  size = if change is :end_frame(_) { 0 } else { change.size() }
-  @newest is none or (not @is_overflowing() and @history.used() + size <= @history.capacity())
+  @newest is none or @could_fit(added_by(change), @oldest.number)
+}
+
+// How much a record adds to the history, which always keeps room for the open frame's end.
+pub spec fn added_by(change: Record) -> Int {
+  if change is :end_frame(_) { 0 } else { change.size() }
 }
 
 // Whether the open frame could gain `size` bytes, and end, if the timeline began at frame `first`.
@@ -145,8 +149,12 @@ pub fn Timeline.add(edit self, change: Record, bytes: [u8], pinned: Size?) -> Bo
 
   claim if result and change is :end_frame(_) { not @is_overflowing() }
 
-  claim @keeps_from(pinned, old self)
-  claim result or pinned is not none
+  claim @keeps_from(pinned, old self) and @oldest.number >= (old @oldest).number
+  claim result
+    == if pinned is some(first) { (old self).could_fit(added_by(change), first) } else { true }
+  claim every first: Size {
+    if (old self).could_fit(added_by(change), first) { @has_frame(first) }
+  }
 
   size = if change is :end_frame(_) { 0 } else { bytes.size }
   if pinned is some(first) {
@@ -164,7 +172,10 @@ pub fn Timeline.add(edit self, change: Record, bytes: [u8], pinned: Size?) -> Bo
 // Folds each frame that had been replaced on the screen by `time`, up to the frame `pinned`.
 pub fn Timeline.expire(edit self, time: Int, pinned: Size?) {
   claim @game() == (old self).game() and (@oldest == old @oldest or @oldest.time <= time)
-  claim @keeps_from(pinned, old self)
+  claim @keeps_from(pinned, old self) and @oldest.number >= (old @oldest).number
+  claim if @past.get(@oldest.number + 1) is some(next) {
+    next.time > time or @oldest.number == pinned
+  }
 
   while @oldest.number != pinned and @history.oldest_frame() is some(next) and next.time <= time {
     decreases @history.frame_count
@@ -175,7 +186,7 @@ pub fn Timeline.expire(edit self, time: Int, pinned: Size?) {
 
 // Folds as few frames as it can. If even all of them aren't enough, the open frame starts over.
 fn Timeline.make_room(edit self, size: Size) {
-  claim @game() == (old self).game()
+  claim @game() == (old self).game() and @oldest.number >= (old @oldest).number
   claim @is_starting_over or @history.used() + size <= @history.capacity()
   claim if old (@is_starting_over or @history.used() + size <= @history.capacity()) {
     identical(self, old self)
