@@ -121,7 +121,7 @@ read first are in proved.stet, replay.stet and player.stet.
 - Every drained clip fits in `max_clip_size`, and opens in a player. It has its marks, and an
   unbroken run of the game's frames that includes each marked one.
 - In each frame, the player gives exactly the time, objects, fields and resources that the game
-  recorded.
+  recorded. Its lists of them are in order.
 - An object has only the fields that it has been given since it was last created.
 - A frame has every resource that its fields link to, and no other.
 - A clip calls its lead-in or its aftermath `whole` exactly when it covers that side of the window.
@@ -144,7 +144,7 @@ That tests that a frame takes no more of the history than it took of the stream.
 Other tests check:
 - that the bytes are laid out as the tables above say. The claims read records and headers with the
   library's own decoders, which are only proved to agree with its encoders.
-- which reason is given for a refused record or clip, and that the player's lists are in order.
+- which reason is given for a refused record or clip, and that the player's lists have no repeats.
 - that damage spoils a clip's checksum. Damage that leaves a sound clip can't be noticed.
 - that a recorder's memory is all resident from the start, and doesn't grow in five minutes of a
   game (hosts/cpp/memory.cpp). The system may still swap it out.

@@ -120,6 +120,7 @@ export fn Player.objects(self) -> List<u32> {
   claim never panics
   claim terminates
   claim every number: u32 { result.has(number) == @world().objects[number] }
+  claim result.is_sorted()
 
   @reel.scene.object_numbers().sorted()
 }
@@ -132,6 +133,8 @@ export fn Player.fields(self, object: u32) -> List<u16> {
     result.has(number) == (@world().field(object, number) is not none)
   }
 
+  claim result.is_sorted()
+
   @reel.scene.field_numbers(object).sorted()
 }
 
@@ -142,6 +145,8 @@ export fn Player.resources(self) -> List<u32> {
   claim every number: u32 {
     result.has(number) == (@world().resources[number] is not none)
   }
+
+  claim result.is_sorted()
 
   @reel.scene.resource_numbers().sorted()
 }

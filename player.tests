@@ -51,6 +51,19 @@ test "a clip plays to its end, and again after a rewind" {
   }
 }
 
+test "each list has its numbers once, from the lowest, whatever order they came in" (
+  numbers: List<u16>,
+) {
+  stream = numbers.flat_map(n => encoded([:create(n), :resource(n, "")]))
+    + encoded([:create(0)])
+    + numbers.flat_map(n => encoded([:link(0, n, n)]))
+  player = Player.open(clip_of(stream + encoded([:end_frame(50), :end_frame(60)])))
+
+  wanted = Set.of(numbers).keys().sorted()
+  expect player.fields(0) == wanted and player.resources() == wanted.map(n => u32(n))
+  expect player.objects() == Set.of(numbers + [0]).keys().sorted().map(n => u32(n))
+}
+
 test "a clip whose frames aren't what its header says is refused" {
   stream = each(
     encoded([]),
