@@ -14,18 +14,30 @@ replay_Limits small_limits() {
   return limits;
 }
 
+struct DiskFull {};
+
 // A recorder, and all that has come out of it.
 struct Session {
   replay::Recorder recorder{small_limits(), window};
   replay::Stream stream;
   std::vector<replay::Clip> clips;
   std::vector<replay_Refusal> refusals;
+  // How many more callbacks return before one throws. None does if it's negative.
+  int calls_until_throw = -1;
 
-  void push() {
+  void maybe_throw() {
+    if (calls_until_throw-- == 0) throw DiskFull{};
+  }
+
+  // Returns false if a callback threw.
+  bool push() try {
     recorder.push(
-        stream.bytes(), [&](replay::Clip clip) { clips.push_back(std::move(clip)); },
-        [&](replay_Refusal reason) { refusals.push_back(reason); });
+        stream.bytes(), [&](replay::Clip clip) { clips.push_back(std::move(clip)), maybe_throw(); },
+        [&](replay_Refusal reason) { refusals.push_back(reason), maybe_throw(); });
     stream.clear();
+    return true;
+  } catch (DiskFull) {
+    return false;
   }
 
   void finish() {
@@ -105,6 +117,21 @@ void a_push_goes_on_after_a_clip_that_held_it_up() {
   CHECK(later.get<int>(1, 0) == 100 && later.summary().lead_in == replay_Coverage_short_of_memory);
 }
 
+void a_save_that_throws_doesnt_repeat_a_frame() {
+  Session game;
+  game.stream.end_frame(0);
+  game.push();
+  CHECK(game.recorder.mark(1));
+
+  game.calls_until_throw = 0;
+  game.stream.end_frame(20'000);
+  CHECK(!game.push());
+  game.stream.end_frame(40'000);
+  CHECK(game.push() && game.recorder.mark(2));
+  game.finish();
+  CHECK(replay::Player(replay::bytes_of(game.clips.at(1))).summary().last.number == 2);
+}
+
 void a_bad_clip_throws() {
   try {
     replay::Player player(replay::bytes_of("RPLY"));
@@ -120,5 +147,6 @@ int main() {
   every_kind_of_record_comes_back();
   a_push_goes_on_after_a_refusal();
   a_push_goes_on_after_a_clip_that_held_it_up();
+  a_save_that_throws_doesnt_repeat_a_frame();
   a_bad_clip_throws();
 }
