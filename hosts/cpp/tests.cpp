@@ -1,4 +1,7 @@
 // Tests of what only shows from C++. The library's rules are tested beside its source.
+#include <random>
+#include <string>
+
 #include "check.hpp"
 #include "replay.hpp"
 
@@ -132,6 +135,60 @@ void a_save_that_throws_doesnt_repeat_a_frame() {
   CHECK(replay::Player(replay::bytes_of(game.clips.at(1))).summary().last.number == 2);
 }
 
+// Everything that a clip's frames show.
+std::string contents_of(const replay::Clip& clip) {
+  using std::to_string;
+  replay::Player player(replay::bytes_of(clip));
+  std::string text;
+  do {
+    text += "\nframe " + to_string(player.frame().number) + " at " + to_string(player.frame().time);
+    for (uint32_t object : player.objects()) {
+      text += " object " + to_string(object);
+      for (uint16_t field : player.fields(object)) {
+        text += " " + to_string(field) + "=" + to_string(player.get<int>(object, field).value());
+      }
+    }
+  } while (player.next_frame());
+  return text;
+}
+
+// Pushes several frames at a time, with some records that are refused and some that are held up.
+void play_at_random(Session& game, unsigned seed) {
+  std::mt19937 random(seed);
+  uint64_t time = 0;
+  for (int batch = 0; batch < 8; batch++) {
+    for (int n = 0; n < 100; n++) {
+      uint32_t object = random() % 3, kind = random() % 40;
+      if (kind < 6) game.stream.create(object);
+      else if (kind < 7) game.stream.remove(object);
+      else if (kind < 8) game.stream.set_bytes(object, 0, replay::bytes_of(std::string(99, 'x')));
+      else if (kind < 30) game.stream.set(object, random() % 2, n);
+      else game.stream.end_frame(time += random() % 1000);
+    }
+
+    while (!game.push()) {}
+    CHECK(game.recorder.mark(0));
+  }
+
+  game.finish();
+}
+
+void whichever_callback_throws_the_same_game_is_recorded() {
+  for (unsigned seed = 0; seed < 5; seed++) {
+    Session calm;
+    play_at_random(calm, seed);
+    for (size_t call = 0; call < calm.clips.size() + calm.refusals.size(); call++) {
+      Session upset;
+      upset.calls_until_throw = static_cast<int>(call);
+      play_at_random(upset, seed);
+      CHECK(upset.refusals == calm.refusals && upset.clips.size() == calm.clips.size());
+      for (size_t i = 0; i < calm.clips.size(); i++) {
+        CHECK(contents_of(upset.clips[i]) == contents_of(calm.clips[i]));
+      }
+    }
+  }
+}
+
 void a_bad_clip_throws() {
   try {
     replay::Player player(replay::bytes_of("RPLY"));
@@ -147,6 +204,7 @@ int main() {
   every_kind_of_record_comes_back();
   a_push_goes_on_after_a_refusal();
   a_push_goes_on_after_a_clip_that_held_it_up();
+  whichever_callback_throws_the_same_game_is_recorded();
   a_save_that_throws_doesnt_repeat_a_frame();
   a_bad_clip_throws();
 }
