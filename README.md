@@ -38,8 +38,7 @@ int main() {
   for (int frame = 0; frame < 3000; frame++) {
     stream.set(7, /*field=*/0, frame * 0.5f);
     stream.end_frame(/*microseconds=*/frame * 20'000);
-    recorder.push(stream.bytes(), save, complain);
-    stream.clear();
+    recorder.push(stream, save, complain);
     if (frame == 2000 && !recorder.mark(/*tag=*/1)) std::puts("too many marks are waiting");
   }
   recorder.finish(save);
@@ -58,6 +57,8 @@ thread at a time.
   it's gone. Sending one that's there replaces its contents.
 - **A record that's refused** is left out, because it's malformed, names something that isn't there,
   or would pass a limit. The push says why, and later clips say how many there have been.
+- **If a callback throws,** as on a full disk, the stream keeps what hasn't been pushed. Push it again
+  before you mark or ask `has_resource`. A clip is only passed to `save` once.
 - **When memory runs short,** the oldest frames go first. If a record wouldn't fit even without all
   the frames before the mark, none are given up for it. The aftermath is cut instead, and the push
   stops with `drain_first` until the clip is drained, which replay.hpp does for you. The clip's

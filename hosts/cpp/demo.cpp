@@ -71,8 +71,7 @@ void record(const std::string& folder) {
     }
 
     stream.end_frame(uint64_t{1'000'000} * frame / frames_per_second);
-    recorder.push(stream.bytes(), save, complain);
-    stream.clear();
+    recorder.push(stream, save, complain);
 
     // The tester sees it, and presses the key twice. Both marks end up in one clip.
     bool is_pressed = x == 43.5f || x == 49.5f;

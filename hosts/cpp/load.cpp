@@ -103,10 +103,11 @@ replay_Summary run(uint32_t history_megabytes) {
   std::vector<double> push_times;
   double drain_time = 0;
   for (uint32_t frame = 0; frame < frame_count; frame++) {
-    stream.clear();
     write_frame(stream, recorder, frame);
     push_times.push_back(milliseconds([&] {
-      CHECK(replay_Recorder_push(&recorder, stream.bytes()).outcome.kind == replay_Outcome_accepted);
+      replay_Progress progress = replay_Recorder_push(&recorder, stream.bytes());
+      CHECK(progress.outcome.kind == replay_Outcome_accepted);
+      stream.advance(progress);
     }));
 
     if (frame == 30 * 60) CHECK(replay_Recorder_mark(&recorder, 0).kind == replay_NothingOrMarkProblem_ok);

@@ -46,8 +46,7 @@ int main() {
   for (uint64_t frame = 0; frame < 5 * 60 * 60; frame++) {
     for (uint32_t object = 0; object < object_count; object++) stream.set(object, 0, frame);
     stream.end_frame(frame * 1'000'000 / 60);
-    recorder.push(stream.bytes(), [](replay::Clip) { CHECK(false); }, [](replay_Refusal) { CHECK(false); });
-    stream.clear();
+    recorder.push(stream, [](replay::Clip) { CHECK(false); }, [](replay_Refusal) { CHECK(false); });
   }
 
   const int64_t at_end = resident_bytes() - resident_before;

@@ -35,7 +35,7 @@ inline std::string_view describe(replay_Refusal reason) {
   return {text.data, text.size};
 }
 
-// Collects records to push. Keep one and clear it after each push, so that its memory is reused.
+// Holds records until they're pushed. Keep one for the whole game, so that its memory is reused.
 class Stream {
  public:
   void create(uint32_t object) {
@@ -80,8 +80,19 @@ class Stream {
     number(microseconds);
   }
 
-  replay_Bytes bytes() const { return bytes_of(bytes_); }
-  void clear() { bytes_.clear(); }
+  // Adds bytes that the game has encoded itself, which may begin or end in the middle of a record.
+  void append(replay_Bytes more) { bytes_.insert(bytes_.end(), more.data, more.data + more.size); }
+
+  // What hasn't been pushed yet.
+  replay_Bytes bytes() const { return {bytes_.data() + used_, bytes_.size() - used_}; }
+
+  // Forgets the bytes that a push has used. Recorder::push does this for you.
+  void advance(const replay_Progress& progress) {
+    used_ += static_cast<size_t>(progress.used);
+    if (used_ < bytes_.size()) return;
+    bytes_.clear();
+    used_ = 0;
+  }
 
  private:
   void header(uint8_t tag, size_t body_size) {
@@ -95,9 +106,8 @@ class Stream {
     for (size_t i = 0; i < sizeof n; i++) bytes_.push_back(static_cast<uint8_t>(n >> 8 * i));
   }
 
-  void append(replay_Bytes more) { bytes_.insert(bytes_.end(), more.data, more.data + more.size); }
-
   std::vector<uint8_t> bytes_;
+  size_t used_ = 0;
 };
 
 using Clip = std::vector<uint8_t>;
@@ -114,17 +124,19 @@ class Recorder {
   Recorder(const Recorder&) = delete;
   Recorder& operator=(const Recorder&) = delete;
 
-  // Pushes all of the bytes. Calls save(Clip) with each clip that's ready, and
-  // on_refusal(replay_Refusal) for each record that's left out. proved.stet has a copy of this loop,
-  // which is proved to end, so change them together.
+  // Empties the stream into the recorder. Calls save(Clip) with each clip that's ready, and
+  // on_refusal(replay_Refusal) for each record that's left out. If anything throws, the stream keeps
+  // just what hasn't been used, for the next push.
+  //
+  // proved.stet has a copy of this loop, which is proved to end, so change them together.
   template <class Save, class OnRefusal>
-  void push(replay_Bytes bytes, Save&& save, OnRefusal&& on_refusal) {
+  void push(Stream& stream, Save&& save, OnRefusal&& on_refusal) {
     do {
-      replay_Progress progress = replay_Recorder_push(&handle_, bytes);
-      bytes = {bytes.data + progress.used, bytes.size - static_cast<size_t>(progress.used)};
+      replay_Progress progress = replay_Recorder_push(&handle_, stream.bytes());
+      stream.advance(progress);
       if (progress.outcome.kind == replay_Outcome_refused) on_refusal(progress.outcome.refused);
       while (replay_Recorder_clip_state(&handle_) == replay_ClipState_ready) save(drain());
-    } while (bytes.size > 0);
+    } while (stream.bytes().size > 0);
   }
 
   // Marks the last frame that has ended. Returns false if there's none, or too many marks are waiting.

@@ -35,9 +35,8 @@ struct Session {
   // Returns false if a callback threw.
   bool push() try {
     recorder.push(
-        stream.bytes(), [&](replay::Clip clip) { clips.push_back(std::move(clip)), maybe_throw(); },
+        stream, [&](replay::Clip clip) { clips.push_back(std::move(clip)), maybe_throw(); },
         [&](replay_Refusal reason) { refusals.push_back(reason), maybe_throw(); });
-    stream.clear();
     return true;
   } catch (DiskFull) {
     return false;
@@ -78,6 +77,19 @@ void every_kind_of_record_comes_back() {
   CHECK(!player.next_frame());
   player.rewind();
   CHECK(player.frame().number == 0);
+}
+
+void a_game_can_encode_its_own_records() {
+  Session game;
+  for (uint8_t byte : {6, 8, 0, 0, 0, 7, 0, 0, 0, 0, 0, 0, 0}) {
+    CHECK(!game.recorder.mark(1));
+    game.stream.append({&byte, 1});
+    game.push();
+  }
+
+  CHECK(game.recorder.mark(1));
+  game.finish();
+  CHECK(replay::Player(replay::bytes_of(game.clips.at(0))).frame().time == 7);
 }
 
 void a_push_goes_on_after_a_refusal() {
@@ -202,6 +214,7 @@ void a_bad_clip_throws() {
 
 int main() {
   every_kind_of_record_comes_back();
+  a_game_can_encode_its_own_records();
   a_push_goes_on_after_a_refusal();
   a_push_goes_on_after_a_clip_that_held_it_up();
   whichever_callback_throws_the_same_game_is_recorded();
