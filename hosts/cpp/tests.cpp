@@ -1,4 +1,5 @@
 // Tests of what only shows from C++. The library's rules are tested beside its source.
+#include <array>
 #include <random>
 #include <string>
 
@@ -16,6 +17,28 @@ replay_Limits small_limits() {
   limits.marks = 2;
   return limits;
 }
+
+template <class T>
+constexpr bool can_set = requires(replay::Stream stream, T value) { stream.set(1, 0, value); };
+template <class T>
+constexpr bool can_get = requires(replay::Player player) { player.get<T>(1, 0); };
+
+template <class... T>
+constexpr bool are_taken = ((can_set<T> && can_get<T>) && ...);
+template <class... T>
+constexpr bool are_refused = ((!can_set<T> && !can_get<T>) && ...);
+
+// Vector libraries often give a coordinate two names like this.
+struct Point {
+  union { float x, u; };
+  union { float y, v; };
+};
+
+static_assert(are_taken<int, bool, double, std::byte, Point, std::array<Point, 3>>);
+
+// A clip would only have the address that these hold, and not what's there.
+static_assert(are_refused<std::string_view, std::span<int>, std::span<const Point, 2>, replay_Bytes>);
+static_assert(are_refused<const char*, std::string, std::array<int*, 2>, std::array<std::string_view, 2>>);
 
 struct DiskFull {};
 
