@@ -51,7 +51,9 @@ int main() {
 replay.hpp is a thin layer over the C calls, which dist/c/replay.h documents. Use a recorder from one
 thread at a time.
 
-- **Objects** have numbered fields. A field holds any bytes, or a link to a resource.
+- **Objects** have numbered fields. A field holds any bytes, or a link to a resource. `set` records
+  a value's own bytes, so use `set_bytes` for text or a span. It refuses pointers and views, but can't
+  see one inside your own struct.
 - **Resources** are bytes that objects share, such as a mesh or an asset's name. One is forgotten
   when a frame ends with no link to it, so ask `has_resource` before you link, and send it again if
   it's gone. Sending one that's there replaces its contents.

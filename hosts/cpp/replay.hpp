@@ -6,6 +6,7 @@
 #include <limits>
 #include <memory>
 #include <optional>
+#include <ranges>
 #include <span>
 #include <stdexcept>
 #include <string_view>
@@ -35,6 +36,18 @@ inline std::string_view describe(replay_Refusal reason) {
   return {text.data, text.size};
 }
 
+// Whether a type is known to refer to memory elsewhere. C++ can't see a pointer inside a struct.
+template <class T>
+constexpr bool holds_an_address() {
+  if constexpr (std::ranges::borrowed_range<T>) return true;
+  else if constexpr (std::ranges::range<T>) return holds_an_address<std::ranges::range_value_t<T>>();
+  else return std::is_pointer_v<T> || std::is_same_v<T, replay_Bytes>;
+}
+
+// A type whose own bytes are its whole value. Use set_bytes and Player::bytes for any other.
+template <class T>
+concept SelfContained = std::is_trivially_copyable_v<T> && !holds_an_address<T>();
+
 // Holds records until they're pushed. Keep one for the whole game, so that its memory is reused.
 class Stream {
  public:
@@ -51,9 +64,8 @@ class Stream {
   }
 
   // Records a value as it lies in memory, with any padding that it has.
-  template <class T>
+  template <SelfContained T>
   void set(uint32_t object, uint16_t field, const T& value) {
-    static_assert(std::is_trivially_copyable_v<T> && !std::is_pointer_v<T>, "use set_bytes");
     set_bytes(object, field, {reinterpret_cast<const uint8_t*>(&value), sizeof value});
   }
 
@@ -225,9 +237,8 @@ class Player {
 
   // Reads back what Stream::set wrote. Returns nothing if the field is missing, and throws if it
   // has another size.
-  template <class T>
+  template <SelfContained T>
   std::optional<T> get(uint32_t object, uint16_t field) const {
-    static_assert(std::is_trivially_copyable_v<T>);
     std::optional<replay_Bytes> found = bytes(object, field);
     if (!found) return std::nullopt;
     if (found->size != sizeof(T)) throw std::runtime_error("the field's size isn't its type's");

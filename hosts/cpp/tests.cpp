@@ -19,7 +19,7 @@ replay_Limits small_limits() {
 }
 
 template <class T>
-constexpr bool can_set = requires(replay::Stream stream, T value) { stream.set(1, 0, value); };
+constexpr bool can_set = requires(replay::Stream stream, const T& value) { stream.set(1, 0, value); };
 template <class T>
 constexpr bool can_get = requires(replay::Player player) { player.get<T>(1, 0); };
 
@@ -34,7 +34,7 @@ struct Point {
   union { float y, v; };
 };
 
-static_assert(are_taken<int, bool, double, std::byte, Point, std::array<Point, 3>>);
+static_assert(are_taken<int, bool, double, std::byte, Point, std::array<Point, 3>> && can_set<float[3]>);
 
 // A clip would only have the address that these hold, and not what's there.
 static_assert(are_refused<std::string_view, std::span<int>, std::span<const Point, 2>, replay_Bytes>);
