@@ -35,7 +35,7 @@ int main() {
 
   replay::Stream stream;
   stream.create(7);
-  for (int frame = 0; frame < 3000; frame++) {
+  for (uint64_t frame = 0; frame < 3000; frame++) {
     stream.set(7, /*field=*/0, frame * 0.5f);
     stream.end_frame(/*microseconds=*/frame * 20'000);
     recorder.push(stream, save, complain);

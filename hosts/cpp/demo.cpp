@@ -93,8 +93,10 @@ void play(const std::string& path) {
   replay::Clip clip(std::istreambuf_iterator<char>(file), {});
   replay::Player player(replay::bytes_of(clip));
 
+  // If any record was refused, a frame may show an older value than the game had.
   replay_Summary summary = player.summary();
-  std::printf("lead-in: %s, aftermath: %s\n", describe(summary.lead_in), describe(summary.aftermath));
+  std::printf("lead-in: %s, aftermath: %s, refused records: %lld\n", describe(summary.lead_in),
+              describe(summary.aftermath), static_cast<long long>(summary.refused_records));
   do {
     replay_Frame frame = player.frame();
     bool is_marked = false;

@@ -1,5 +1,5 @@
 saved dist/bug-1.clip
-lead-in: whole, aftermath: whole
+lead-in: whole, aftermath: whole, refused records: 0
 38.400s ................................>.......#.................
 38.500s ...................................>....#.................
 38.600s ......................................>.#.................
