@@ -1,13 +1,23 @@
 # Notes
 
 ## Open questions about the spec
+- **Which end of a marked clip should go first when memory is short?** We give up the lead-in, since
+  it's the oldest. But a tester marks a bug after seeing it. A level that loads during the aftermath,
+  as many records, can take the whole lead-in, and then be cut from the clip itself. Cutting the
+  aftermath first would save the lead-in, but a history that's already full would give no aftermath.
+  A third way is to keep a share of the history for each.
+- **Can the game's clock start again, as at a new level?** We take it that it can't. Every frame is
+  then refused until the clock catches up, and a mark lands on the last frame before the reset. The
+  alternative is to accept those frames, and keep a clock of our own.
+- **Should a refused record spoil a clip?** We leave it out and count it, so a field may show an older
+  value, and the clip doesn't say which or when. The alternative is to refuse marks from then on.
 - **What is "still referred to"?** We take it to mean that a field of some object links to the
   resource when a frame ends. So a resource that's sent ahead of its use is forgotten, and the game
   has to send it again.
 - **How long can marks merge?** Until the earlier one's clip is drained. Holding every clip back
   until no later mark could overlap it would delay it by a whole lead-in. So a mark that's made
   after the drain gets a clip of its own, which repeats some frames.
-- **What if only the marked frame is left to give up?** A clip without its bug is of no use, so the
+- **What if only the marked frame could make room?** A clip without its bug is of no use, so the
   aftermath is cut instead, and the game has to drain the clip before it pushes more.
 - **Is creating a number that's in use a mistake?** We take it as a new object with no fields. If it
   were refused, the new object's changes would land on the old one's fields.
@@ -18,7 +28,8 @@
 3. A frame has every resource that its objects refer to, and no other.
 4. The recorder never takes more memory than it took at the start, whether that's counted as
    allocated or as resident.
-5. When memory runs short, a clip loses only whole frames, at its ends, and says so.
+5. When memory runs short, a clip loses only whole frames, at its ends, and says so. It loses none to
+   a record that's refused or held up.
 6. No mark is lost: each is in one clip, with the frame that was marked. A mark shares the clip of
    an earlier one that it overlaps, if that clip hasn't been drained.
 7. A bad record or a damaged clip is refused, and never crashes the game or changes the scene.
@@ -31,10 +42,13 @@
 - Frames may share a time. An aftermath is measured by those times, so it never ends while the
   game's clock stands still, unless memory runs short.
 - A clip that's ready loses no frames. If it isn't drained and its room is needed, the push stops.
+  A mark that joins it makes it wait again, unless a push has already stopped for it.
 - A frame that's larger than the whole history is still recorded, and becomes the start of later
   clips. It ends the aftermath of any earlier mark.
 - If the end of a frame is refused, that frame stays open, and its changes count toward the next.
 - A refused record is skipped by the size in its header. The stream has no other framing, so a wrong
   size puts all that follows out of step, and the game should then make a new recorder.
+- A resource counts against the limits until the frame that unlinks it ends. So a level that replaces
+  another within one frame needs room for the resources of both.
 - A field can be given an empty value, but can't be removed without its object.
 - The player checks a whole clip when it's opened, and refuses all of it if any part is damaged.

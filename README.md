@@ -15,6 +15,7 @@ and that clip hasn't been drained yet.
 
 The demo is a tiny game in which one arrow passes through a wall, and a viewer that draws its clip.
 A game needs dist/c and hosts/cpp/replay.hpp, and gcc or clang (on Windows, clang-cl or MinGW).
+replay.hpp needs exceptions, so a game that turns them off has to make the C calls itself.
 
 ## Use it
 ```cpp
@@ -72,7 +73,8 @@ takes about 80 bytes for each object, 150 for each field or resource, and up to 
 `field_bytes` and `resource_bytes`. It takes all of it when it's made, and writes to every page, so
 the process doesn't grow later. That takes about 0.1 s for 256 MiB, so make it while the game loads.
 If the machine can't supply it, or a player's, the process aborts (dist/c/replay_rt.h has
-`replay_TRY`, to carry on).
+`replay_TRY`, to carry on). A player takes a copy of its clip and room for one scene, which for a
+forged header can come to about 25 times the clip's size.
 
 hosts/cpp/load.cpp moves 10,000 objects in every frame, at 60 frames a second. On a recent x86-64
 server a frame took 0.35 ms, and the worst under 3. Its clip of 12 seconds, which is 162 MiB, took
@@ -152,4 +154,4 @@ Other tests check:
 - that a recorder's memory is all resident from the start, and doesn't grow in five minutes of a
   game (hosts/cpp/memory.cpp). The system may still swap it out.
 - the C++ side, on Linux with gcc only (test/hosts.sh). The loop that's proved is a copy of the one
-  in replay.hpp.
+  in replay.hpp, without its callbacks.

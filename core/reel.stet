@@ -25,7 +25,8 @@ pub fn Reel.new(limits: SceneLimits, stream: [u8]) -> Reel {
   Reel { stream, scene: Scene.new(needed_limits(limits, stream.size)) }
 }
 
-// A short clip can't fill a large scene, so its header can't make the player take much memory.
+// A short clip can't fill a large scene, so the player's memory is in proportion to the clip's
+// size.
 fn needed_limits(limits: SceneLimits, stream_size: Size) -> SceneLimits {
   SceneLimits {
     objects: u32(min(Int(limits.objects), stream_size / record.create_size)),
