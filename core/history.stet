@@ -81,6 +81,7 @@ pub fn History.has_room_without(self, count: Size, size: Size) -> Bool {
   shortfall = @open_end() + size - @ring.capacity
   var freed: Size = 0
   for index in 0..count {
+    // The bytes that are freed end just where the next frame begins.
     invariant freed == @offset_of(index)
 
     if freed >= shortfall { return true }
