@@ -196,7 +196,7 @@ pub fn Recording.offer(edit self, encoded: [u8]) -> Outcome {
   claim every number: Size {
     if record.decode(encoded) is some(change)
         and (old @timeline).could_fit(added_by(change), number) {
-      @timeline.has_frame(number) or @has_expired(number)
+      (@timeline.has_frame(number) or @has_expired(number)) and not @timeline.is_overflowing()
     }
   }
 

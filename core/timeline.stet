@@ -153,7 +153,7 @@ pub fn Timeline.add(edit self, change: Record, bytes: [u8], pinned: Size?) -> Bo
   claim result
     == if pinned is some(first) { (old self).could_fit(added_by(change), first) } else { true }
   claim every first: Size {
-    if (old self).could_fit(added_by(change), first) { @has_frame(first) }
+    if (old self).could_fit(added_by(change), first) { @has_frame(first) and not @is_overflowing() }
   }
 
   size = if change is :end_frame(_) { 0 } else { bytes.size }
