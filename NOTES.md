@@ -9,18 +9,6 @@
 - **Can the game's clock start again, as at a new level?** We take it that it can't. Every frame is
   then refused until the clock catches up, and a mark lands on the last frame before the reset. The
   alternative is to accept those frames, and keep a clock of our own.
-- **Should a refused record spoil a clip?** We leave it out and count it, so a field may show an older
-  value, and the clip doesn't say which or when. The alternative is to refuse marks from then on.
-- **What is "still referred to"?** We take it to mean that a field of some object links to the
-  resource when a frame ends. So a resource that's sent ahead of its use is forgotten, and the game
-  has to send it again.
-- **How long can marks merge?** Until the earlier one's clip is drained. Holding every clip back
-  until no later mark could overlap it would delay it by a whole lead-in. So a mark that's made
-  after the drain gets a clip of its own, which repeats some frames.
-- **What if only the marked frame could make room?** A clip without its bug is of no use, so the
-  aftermath is cut instead, and the game has to drain the clip before it pushes more.
-- **Is creating a number that's in use a mistake?** We take it as a new object with no fields. If it
-  were refused, the new object's changes would land on the old one's fields.
 
 ## Rules that must always hold
 1. Every frame in a clip shows exactly the values that the game recorded, with nothing but the clip.
@@ -39,16 +27,25 @@
 - A clip begins with the frame that was showing when its window began, and ends with the first frame
   at or after its window's end. A lead-in that reaches the game's first frame counts as whole.
 - Windows that only touch count as overlapping. Clips are drained in the order of their marks.
+- Marks merge only until the earlier one's clip is drained. A mark that's made after that gets a clip
+  of its own, which may repeat some frames.
+- The aftermath is cut rather than lose a marked frame, and the game then has to drain the clip
+  before it pushes more.
 - Frames may share a time. An aftermath is measured by those times, so it never ends while the
   game's clock stands still, unless memory runs short.
 - A clip that's ready loses no frames. If it isn't drained and its room is needed, the push stops.
   A mark that joins it makes it wait again, unless a push has already stopped for it.
 - A frame that's larger than the whole history is still recorded, and becomes the start of later
   clips. It ends the aftermath of any earlier mark.
+- A refused record is left out and counted. So a field may show an older value, and the clip doesn't
+  say which or when.
 - If the end of a frame is refused, that frame stays open, and its changes count toward the next.
 - A refused record is skipped by the size in its header. The stream has no other framing, so a wrong
   size puts all that follows out of step, and the game should then make a new recorder.
+- A resource that nothing links to when a frame ends is forgotten, even if it was sent ahead of its
+  use.
 - A resource counts against the limits until the frame that unlinks it ends. So a level that replaces
   another within one frame needs room for the resources of both.
+- Creating a number that's in use makes a new object, with no fields.
 - A field can be given an empty value, but can't be removed without its object.
 - The player checks a whole clip when it's opened, and refuses all of it if any part is damaged.
