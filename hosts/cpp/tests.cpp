@@ -155,6 +155,38 @@ void a_push_goes_on_after_a_clip_that_held_it_up() {
   CHECK(later.get<int>(1, 0) == 100 && later.summary().lead_in == replay_Coverage_short_of_memory);
 }
 
+// A second after the mark, the game loads 40 MiB as 160 resources, spread over `load_frames`.
+void a_level_that_loads_after_a_mark_leaves_the_lead_in(uint32_t load_frames) {
+  constexpr uint32_t marked = 20 * 60, load_starts = marked + 60, resource_count = 160;
+  replay::Recorder recorder({.scene = {.objects = 1, .fields = 200, .field_bytes = 4096,
+                                       .resources = resource_count, .resource_bytes = 40 << 20},
+                             .history_bytes = 32 << 20, .marks = 1},
+                            {.before_ms = 10'000, .after_ms = 3000});
+  const std::vector<uint8_t> state(4096), mesh(256 << 10);
+  std::vector<replay::Clip> clips;
+  replay::Stream stream;
+  stream.create(1);
+  for (uint32_t frame = 0, loaded = 0; frame < 30 * 60; frame++) {
+    stream.set_bytes(1, 0, replay::bytes_of(state));
+    bool is_loading = frame >= load_starts && loaded < resource_count;
+    for (uint32_t n = 0; is_loading && n < resource_count / load_frames; n++, loaded++) {
+      stream.resource(loaded, replay::bytes_of(mesh));
+      stream.link(1, static_cast<uint16_t>(1 + loaded), loaded);
+    }
+
+    stream.end_frame(uint64_t{1'000'000} * frame / 60);
+    recorder.push(
+        stream, [&](replay::Clip clip) { clips.push_back(std::move(clip)); },
+        [](replay_Refusal) { CHECK(false); });
+    if (frame == marked) CHECK(recorder.mark(1));
+  }
+
+  CHECK(clips.size() == 1);
+  replay_Summary summary = replay::Player(replay::bytes_of(clips[0])).summary();
+  CHECK(summary.lead_in == replay_Coverage_whole && summary.first.number == marked - 10 * 60);
+  CHECK(summary.aftermath == replay_Coverage_short_of_memory && summary.last.number >= load_starts - 1);
+}
+
 void a_save_that_throws_doesnt_repeat_a_frame() {
   Session game;
   game.stream.end_frame(0);
@@ -240,6 +272,8 @@ int main() {
   a_game_can_encode_its_own_records();
   a_push_goes_on_after_a_refusal();
   a_push_goes_on_after_a_clip_that_held_it_up();
+  a_level_that_loads_after_a_mark_leaves_the_lead_in(1);
+  a_level_that_loads_after_a_mark_leaves_the_lead_in(80);
   whichever_callback_throws_the_same_game_is_recorded();
   a_save_that_throws_doesnt_repeat_a_frame();
   a_bad_clip_throws();
