@@ -27,6 +27,8 @@ pub type Recorder {
     == @heard().bad_count + Int(size_needed(@heard().unfinished) > @splitter.longest_record())
   claim @splitter.longest_record() == @recording.limits.scene.longest_record()
   claim every method { @recording.limits == old @recording.limits }
+  // From a mark until its clip is drained, nothing takes the share of history that its lead-in has.
+  claim every method except [drain, drain_early] { @recording.keeps_lead_in_of(old @recording) }
   claim every method except [push, step] { @stream == old @stream }
 
 pub spec fn Recorder.heard(self) -> Heard { hear(@recording.limits.scene, @stream) }

@@ -92,6 +92,19 @@ pub spec fn Recording.has_lead_in(self) -> Bool {
     or @timeline.oldest.time <= frame.time - 1000 * @marks.window.before_ms
 }
 
+// How much of the history the next clip's lead-in takes.
+pub spec fn Recording.lead_in_size(self) -> Int {
+  mark = @marks.all().first() else return 0
+  @timeline.size_between(@timeline.oldest.number, mark.frame.number)
+}
+
+// Rule 8: the lead-in that a marked clip had earlier has lost nothing, or still takes three quarters
+// of the history.
+pub spec fn Recording.keeps_lead_in_of(self, earlier: Recording) -> Bool {
+  is_same = @timeline.oldest == earlier.timeline.oldest and @lead_in_size() == earlier.lead_in_size()
+  earlier.pending().is_empty() or is_same or 4 * @lead_in_size() >= 3 * @limits.history_bytes
+}
+
 // Whether a frame had left the screen when the next clip's window began, or if nothing is marked,
 // when that of a new mark would begin.
 spec fn Recording.has_expired(self, number: Size) -> Bool {
@@ -181,6 +194,8 @@ pub fn Recording.offer(edit self, encoded: [u8]) -> Outcome {
   // An aftermath is only cut by a record that's held up, and a clip that's ready loses nothing.
   claim @is_out_of_room == (old @is_out_of_room or result is :drain_first)
   claim if old @clip_state() is :ready { @timeline.oldest == (old @timeline).oldest }
+
+  claim @keeps_lead_in_of(old self)
 
   // No frame is given up for a record that isn't then recorded.
   claim if result is not :accepted { identical(@timeline, old @timeline) }

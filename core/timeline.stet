@@ -103,6 +103,13 @@ spec fn Timeline.room_from(self, first: Int) -> Int {
   @history.capacity() - @history.used() + @history.offset_of(first - @oldest.number)
 }
 
+// How much of the history is taken by the frames after `first`, up to and including `last`.
+pub spec fn Timeline.size_between(self, first: Int, last: Int) -> Int {
+  require @has_frame(first) and @has_frame(last)
+
+  @history.offset_of(last - @oldest.number) - @history.offset_of(first - @oldest.number)
+}
+
 // Whether a frame has ended, and hasn't been folded away.
 pub spec fn Timeline.has_frame(self, number: Int) -> Bool {
   @newest is some(newest) and @oldest.number <= number <= newest.number

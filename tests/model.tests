@@ -77,6 +77,8 @@ data Game {
   world: World = World {},
   frames: List<PastFrame> = [],
   marks: List<PastMark> = [],
+  // The frame that the next clip should begin with.
+  oldest: Int = 0,
   sent: Int = 0,
   refused: Int = 0,
   // The kinds of clip that this game has made.
@@ -92,16 +94,20 @@ fn Game.send(edit self, change: Record, chunk_size: Int) {
     match progress.outcome {
       :accepted => {}
       :refused(_) => refusals += 1
-      :drain_first => @drain(held_up: bytes.size)
+      :drain_first => @drain(held_up: if change is :end_frame(_) { 0 } else { bytes.size })
     }
   }
 
   goes_back = change is :end_frame(time) and @frames.any(frame => frame.time > time)
   if @world.after(change) is some(next) and next.fits(@limits.scene) and not goes_back {
     expect refusals == 0
+    latest_start = @latest_start()
     @world = next
     @sent += bytes.size
     if change is :end_frame(time) { @frames.push(PastFrame { world: next, time, sent: @sent }) }
+    @make_room()
+    expect @oldest <= (latest_start else @oldest)
+    @expire()
   } else {
     expect refusals == 1
     @refused += 1
@@ -139,7 +145,35 @@ fn Game.room_needed_from(self, frame: Int) -> Int {
   @sent - @frames[frame].sent + (if is_open { 13 } else { 0 })
 }
 
-// Drains a clip and judges it. `held_up` is the size of a record that's waiting for the room.
+// The last frame that a marked clip may begin with, so that a record can have the room before it.
+fn Game.latest_start(self) -> Int? {
+  marked = try @marks.first()?.frame
+  if @has_aftermath() { return @oldest }
+  found = @frames[..marked].find_last_where(frame => {
+    4 * (@frames[marked].sent - frame.sent) >= 3 * Int(@limits.history_bytes)
+  })
+
+  max(@oldest, found else 0)
+}
+
+// Gives up as few frames as will hold all that has been accepted.
+fn Game.make_room(edit self) {
+  while @oldest < @frames.size - 1 and @room_needed_from(@oldest) > @limits.history_bytes {
+    @oldest += 1
+    if not @marks.is_empty() { @seen.add("gave up some lead-in") }
+  }
+}
+
+// Forgets the frames from before the window of the next clip, or else that of a mark made now.
+fn Game.expire(edit self) {
+  marked = @marks.first()?.frame else (@frames.size - 1)
+  while @oldest < marked and @frames[@oldest + 1].time <= @frames[marked].time - @before {
+    @oldest += 1
+  }
+}
+
+// Drains a clip and judges it. `held_up` is how many bytes a record that's waiting would add to the
+// open frame, apart from its end.
 fn Game.drain(edit self, held_up: Int? = none) {
   var out = List.filled(@recorder.clip_size() else panic("no clip"), u8(0))
   is_early = held_up is none and not @has_aftermath()
@@ -182,13 +216,18 @@ fn Game.drain(edit self, held_up: Int? = none) {
     expect summary.aftermath == if is_early { :drained_early } else { :short_of_memory }
   }
 
-  // A clip that's still waiting gives up its lead-in if that lets the game go on.
+  // A clip only holds the game up if nothing that it may give up would make room.
+  expect first == @oldest
   if held_up is some(waiting) {
-    kept = if @has_aftermath() { first } else { earliest.frame }
-    expect @sent - @frames[kept].sent + waiting + 13 > @limits.history_bytes
+    overflow = @sent + waiting + 13 - @limits.history_bytes
+    expect @frames[@latest_start() else never].sent < overflow
+    if @frames[earliest.frame].sent >= overflow and not @has_aftermath() {
+      @seen.add("kept its lead-in")
+    }
   }
 
   @marks.remove_range(0, merged.size)
+  @expire()
   @seen.add("{summary.lead_in.name} {summary.aftermath.name}")
   if merged.size > 1 { @seen.add("merged") }
   if not @marks.is_empty() { @seen.add("queued") }
@@ -247,6 +286,8 @@ test "the random games reach every kind of clip" {
   var seen = Set<Text>()
   for seed in 0..30 { seen.add_all(play_game(seed)) }
   expect seen.keys().sorted() == [
+    "gave up some lead-in",
+    "kept its lead-in",
     "merged",
     "queued",
     "short_of_memory drained_early",
