@@ -1,11 +1,6 @@
 # Notes
 
 ## Open questions about the spec
-- **Which end of a marked clip should go first when memory is short?** We give up the lead-in, since
-  it's the oldest. But a tester marks a bug after seeing it. A level that loads during the aftermath,
-  as many records, can take the whole lead-in, and then be cut from the clip itself. Cutting the
-  aftermath first would save the lead-in, but a history that's already full would give no aftermath.
-  A third way is to keep a share of the history for each.
 - **Can the game's clock start again, as at a new level?** We take it that it can't. Every frame is
   then refused until the clock catches up, and a mark lands on the last frame before the reset. The
   alternative is to accept those frames, and keep a clock of our own.
@@ -21,6 +16,9 @@
 6. No mark is lost: each is in one clip, with the frame that was marked. A mark shares the clip of
    an earlier one that it overlaps, if that clip hasn't been drained.
 7. A bad record or a damaged clip is refused, and never crashes the game or changes the scene.
+8. After a mark, nothing that the game records takes a frame from its clip's lead-in, if that would
+   leave the lead-in less than three quarters of the history.
+9. An aftermath is only cut when its record can't fit in any other way that's allowed.
 
 ## Other rules
 - A mark is on the last frame that has ended, which is the one that the tester saw.
@@ -29,6 +27,9 @@
 - Windows that only touch count as overlapping. Clips are drained in the order of their marks.
 - Marks merge only until the earlier one's clip is drained. A mark that's made after that gets a clip
   of its own, which may repeat some frames.
+- A lead-in's size is the history taken by the clip's frames after its first frame, up to and
+  including its first marked frame. Three quarters of the history isn't rounded.
+- A record only fits if there's also room for the 13 bytes that will end its frame.
 - The aftermath is cut rather than lose a marked frame, and the game then has to drain the clip
   before it pushes more.
 - Frames may share a time. An aftermath is measured by those times, so it never ends while the

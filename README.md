@@ -62,10 +62,12 @@ thread at a time.
   or would pass a limit. The push says why, and later clips say how many there have been.
 - **If a callback throws,** as on a full disk, the stream keeps what hasn't been pushed. Push it again
   before you mark or ask `has_resource`. A clip is only passed to `save` once.
-- **When memory runs short,** the oldest frames go first. If a record wouldn't fit even without all
-  the frames before the mark, none are given up for it. The aftermath is cut instead, and the push
-  stops with `drain_first` until the clip is drained, which replay.hpp does for you. The clip's
-  summary says `short_of_memory` for each end that was cut.
+- **When memory runs short,** the oldest frames go first, but after a mark, the lead-in has first
+  call on three quarters of the history. An aftermath uses all that's free. Then the clip gives up as
+  few frames as will let a record fit, so long as its lead-in still takes three quarters. If that
+  wouldn't be enough, it gives up none. The aftermath is cut instead, and the push stops with
+  `drain_first` until the clip is drained, which replay.hpp does for you. The clip's summary says
+  `short_of_memory` for each end that was cut.
 
 ## Memory and speed
 A frame takes as many bytes of `history_bytes` as it did in the stream. On top of that, a recorder
@@ -133,8 +135,10 @@ read first are in proved.stet, replay.stet and player.stet.
   An end is only `short_of_memory` after a record has found no room in the history.
 - A clip goes no further than the frame at each edge of its window.
 - A frame is only given up once it's too old for any clip, or for a record that's then recorded, and
-  whose frame so far wouldn't fit with it. A clip that's ready gives up none. One that's waiting only
-  holds up a record that wouldn't fit even without its lead-in.
+  whose frame so far wouldn't fit with it. A clip that's ready gives up none.
+- From a mark until its clip is drained, the lead-in either loses no frame, or still takes at least
+  three quarters of the history. A clip that's waiting only holds up a record that wouldn't fit even
+  without all the frames that this lets it give up.
 - A player opens any bytes that are a sound clip, and refuses all others.
 
 **Crashes and memory**

@@ -127,11 +127,36 @@ test "an early drain leaves out the frame that's still open, and says that it's 
   expect recorder.next_clip(is_early: true) == "whole 6 [10] 11 drained_early"
 }
 
-test "a short history costs the lead-in first" {
+test "a short history costs the lead-in a quarter, and then the aftermath" {
   var recorder = counted_to(20, history_bytes: 4 * 25)
   recorder.mark(0)
-  recorder.count(21, 22)
-  expect recorder.next_clip() == "short_of_memory 18 [20] 22 whole"
+  recorder.count(21, 21)
+  expect recorder.push(counting_frame(22)) == Progress { used: 0, outcome: :drain_first }
+  expect recorder.next_clip() == "short_of_memory 17 [20] 21 short_of_memory"
+}
+
+test "a lead-in keeps a frame that it can't spare the whole of" {
+  var recorder = counted_to(20, history_bytes: 25)
+  recorder.mark(0)
+  expect recorder.push(counting_frame(21)) == Progress { used: 0, outcome: :drain_first }
+  expect recorder.next_clip() == "short_of_memory 19 [20] 20 short_of_memory"
+}
+
+test "a clip that was queued behind another has a share of its own" {
+  limits = Limits { scene: small, history_bytes: 24 * 25, marks: 2 }
+  var recorder = Recorder.new(limits, Window { before_ms: 20, after_ms: 2 })
+  recorder.send([:create(1)])
+  recorder.count(0, 0)
+  recorder.mark(0)
+  recorder.count(1, 23)
+  recorder.mark(0)
+  expect recorder.next_clip() == "whole 0 [0] 2 whole"
+
+  // This takes the four frames' room that's free, and the two that the lead-in can spare.
+  recorder.send([:set(1, 1, List.filled(6 * 25 - 24, u8(7))), :end_frame(24_000)])
+  expect recorder.push(encoded([:end_frame(25_000)])).outcome == :drain_first
+  about = recorder.play().summary()
+  expect (about.first.number, about.last.number) == (5, 24)
 }
 
 test "a history that just holds the window loses nothing" {
@@ -142,12 +167,12 @@ test "a history that just holds the window loses nothing" {
 }
 
 test "the aftermath is cut before the marked frame is lost" {
-  var recorder = counted_to(20, history_bytes: 25)
+  var recorder = counted_to(0, history_bytes: 25)
   recorder.mark(0)
-  stream = counting_frame(21) + counting_frame(22)
+  stream = counting_frame(1) + counting_frame(2)
   expect recorder.push(stream) == Progress { used: 25, outcome: :drain_first }
   expect recorder.push(stream[25..]) == Progress { used: 0, outcome: :drain_first }
-  expect recorder.next_clip() == "short_of_memory 20 [20] 21 short_of_memory"
+  expect recorder.next_clip() == "whole 0 [0] 1 short_of_memory"
 
   expect recorder.push(stream[25..]).outcome == :accepted
   recorder.mark(0)

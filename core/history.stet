@@ -91,6 +91,42 @@ pub fn History.has_room_without(self, count: Size, size: Size) -> Bool {
   freed >= shortfall
 }
 
+// How many of the oldest `count` frames could be dropped, if the rest of them have to take at least
+// `kept` bytes.
+pub fn History.spare_frames(self, count: Size, kept: Size) -> Size {
+  proved require count <= @frames.size
+  claim result <= count
+  claim every dropped in 1..=count {
+    (dropped <= result) == (@offset_of(count) - @offset_of(dropped) >= kept)
+  }
+
+  spare = @size_of_oldest(count) - kept
+  var freed: Size = 0
+  for index in 0..count {
+    invariant freed == @offset_of(index) and (index == 0 or freed <= spare)
+
+    freed = (@frame_at(index, freed) else never).end
+    if freed > spare { return index }
+  }
+
+  count
+}
+
+fn History.size_of_oldest(self, count: Size) -> Size {
+  proved require count <= @frames.size
+  claim result == @offset_of(count)
+
+  if count == @frame_count { return @ended_size }
+  var size: Size = 0
+  for index in 0..count {
+    invariant size == @offset_of(index)
+
+    size = (@frame_at(index, size) else never).end
+  }
+
+  size
+}
+
 pub fn History.add(edit self, change: [u8]) {
   proved require @used() + change.size <= @capacity()
   claim @frames == old @frames and @open == old @open + change
@@ -201,6 +237,9 @@ pub fn History.change_at(self, frame: StoredFrame, at: Size) -> [u8] {
 pub fn History.drop_oldest(edit self, frame: StoredFrame) {
   proved require @stores(frame), frame.index == 0
   claim @frames == (old @frames)[1..] and @open == old @open
+  claim every count in 0..=@frames.size {
+    @offset_of(count) == (old self).offset_of(count + 1) - frame.end
+  }
 
   @ring.advance(frame.end)
   @ended_size -= frame.end

@@ -25,6 +25,10 @@ pub fn Limits.largest_clip(self) -> Size {
   clip.overhead(@marks) + @scene.largest_scene() + @history_bytes
 }
 
+// A marked clip's lead-in has first call on three quarters of the history. Frames take whole bytes,
+// so one has at least that much just when it has at least this many.
+fn Limits.lead_in_share(self) -> Size { (3 * Int(@history_bytes)).ceil_div(4) }
+
 pub type MarkProblem = no_frame_yet | too_many_marks
 
 // Where the next clip stands: nothing is marked, its aftermath is still to come, or it can be
@@ -43,6 +47,9 @@ pub type Recording {
   pub readonly refused_records: Size = 0,
   // A record is being held up by the next clip, whose aftermath therefore ends here.
   is_out_of_room: Bool = false,
+  // The next clip may give up the frames before this one. It's kept because finding it means
+  // reading through the lead-in, which would be too slow to do for each record.
+  latest_start: Size = 0,
 }
   // A frame that's marked is never folded away, however short memory is.
   claim every mark in @marks.all() { @timeline.has_frame(mark.frame.number) }
@@ -51,6 +58,12 @@ pub type Recording {
     every k in 0..i { @marks.all()[k].frame.number <= mark.frame.number }
   }
   claim every mark in @marks.all() { @timeline.had(mark.frame) }
+  claim if @marks.all().first() is some(mark) {
+    @timeline.oldest.number <= @latest_start <= mark.frame.number
+      and every first in @timeline.oldest.number + 1..=mark.frame.number {
+        (first <= @latest_start) == @leaves_lead_in_its_share(first)
+      }
+  }
   // Expired frames are always folded, so a clip begins no earlier than it has to.
   claim not @has_expired(@timeline.oldest.number)
   claim @timeline.limits() == @limits.scene
@@ -98,10 +111,18 @@ pub spec fn Recording.lead_in_size(self) -> Int {
   @timeline.size_between(@timeline.oldest.number, mark.frame.number)
 }
 
-// Rule 8: the lead-in that a marked clip had earlier has lost nothing, or still takes three quarters
-// of the history.
+// Whether the next clip's lead-in would take three quarters of the history if it began at `first`.
+spec fn Recording.leaves_lead_in_its_share(self, first: Int) -> Bool {
+  @marks.all().first() is some(mark)
+    and @timeline.oldest.number <= first <= mark.frame.number
+    and 4 * @timeline.size_between(first, mark.frame.number) >= 3 * @limits.history_bytes
+}
+
+// Rule 8: the lead-in that a marked clip had earlier has lost nothing, or still takes three
+// quarters of the history.
 pub spec fn Recording.keeps_lead_in_of(self, earlier: Recording) -> Bool {
-  is_same = @timeline.oldest == earlier.timeline.oldest and @lead_in_size() == earlier.lead_in_size()
+  is_same =
+    @timeline.oldest == earlier.timeline.oldest and @lead_in_size() == earlier.lead_in_size()
   earlier.pending().is_empty() or is_same or 4 * @lead_in_size() >= 3 * @limits.history_bytes
 }
 
@@ -200,11 +221,15 @@ pub fn Recording.offer(edit self, encoded: [u8]) -> Outcome {
   // No frame is given up for a record that isn't then recorded.
   claim if result is not :accepted { identical(@timeline, old @timeline) }
 
-  // A clip that's still waiting only holds up a record if giving up its lead-in wouldn't help.
+  // A clip that's still waiting only holds up a record if all that it may give up wouldn't help.
   claim if record.decode(encoded) is some(change)
       and result is :drain_first
       and (old self).clip_state() is :waiting {
-    not (old @timeline).could_fit(added_by(change), @pending()[0].frame.number)
+    every first: Size {
+      if (old self).leaves_lead_in_its_share(first) {
+        not (old @timeline).could_fit(added_by(change), first)
+      }
+    }
   }
 
   // A frame is only given up if it has expired, or the record couldn't fit with it.
@@ -225,7 +250,15 @@ pub fn Recording.offer(edit self, encoded: [u8]) -> Outcome {
     return :drain_first
   }
 
+  spec added = @timeline
   if change is :end_frame(_) { expire(edit @timeline, @marks) }
+  proof if @marks.all().first() is some(mark) {
+    first = @timeline.oldest.number
+    prove @timeline.oldest == added.oldest
+    prove @lead_in_size() == (old @timeline).size_between(first, mark.frame.number)
+    prove @timeline.oldest == (old @timeline).oldest or (old self).leaves_lead_in_its_share(first)
+  }
+
   :accepted
 }
 
@@ -240,6 +273,10 @@ pub fn Recording.mark(edit self, tag: u32) fails MarkProblem {
 
   frame = @timeline.newest else fail :no_frame_yet
   if @marks.is_full() { fail :too_many_marks }
+  if @marks.all().is_empty() {
+    @latest_start = @timeline.latest_start(frame.number, @limits.lead_in_share())
+  }
+
   @marks.add(Mark { frame, tag })
 }
 
@@ -260,11 +297,14 @@ fn Recording.ends_aftermath(self, frame: Frame, mark: Mark) -> Bool {
   frame.number >= mark.frame.number and frame.time >= @marks.window.end(mark.frame)
 }
 
-// The oldest frame that mustn't be folded away to make room. A clip that's waiting can lose its
-// lead-in, but one that's ready needn't lose anything, since the game can drain it.
+// The oldest frame that mustn't be folded away to make room. A clip that's waiting can lose some
+// of its lead-in, but one that's ready needn't lose anything, since the game can drain it.
 fn Recording.pinned_frame(self) -> Size? {
-  first = try @marks.all().first()
-  if @clip_state() is :ready { @timeline.oldest.number } else { first.frame.number }
+  match @clip_state() {
+    :unmarked => none
+    :waiting => @latest_start
+    :ready => @timeline.oldest.number
+  }
 }
 
 // Folds the frames that are before the lead-in of every mark, even one that's made next.
@@ -314,6 +354,10 @@ pub fn Recording.drain(edit self, edit out: [u8]) -> Size fails DrainProblem {
   @marks.remove_next_clip()
   @is_out_of_room = false
   expire(edit @timeline, @marks)
+  if @marks.all().first() is some(next) {
+    @latest_start = @timeline.latest_start(next.frame.number, @limits.lead_in_share())
+  }
+
   size
 }
 

@@ -64,6 +64,7 @@ pub type Timeline {
   claim every method {
     @limits() == (old self).limits() and @history.capacity() == (old @history).capacity()
   }
+  claim every method { @keeps_sizes_from(old self) }
 
 spec fn leads_to(from: Shot, limits: SceneLimits, changes: [u8], to: Shot) -> Bool {
   changed(from.world, limits, changes) is some(world)
@@ -122,6 +123,18 @@ spec fn Timeline.keeps_from(self, pinned: Size?, earlier: Timeline) -> Bool {
   not earlier.has_frame(first) or (@has_frame(first) and @has_frame(before.number))
 }
 
+// Whether the frames that have survived from an earlier state take as much history as they did.
+spec fn Timeline.keeps_sizes_from(self, earlier: Timeline) -> Bool {
+  every first: Size, last: Size {
+    if @has_frame(first)
+        and earlier.has_frame(first)
+        and first <= last
+        and earlier.has_frame(last) {
+      @has_frame(last) and @size_between(first, last) == earlier.size_between(first, last)
+    }
+  }
+}
+
 pub fn Timeline.new(limits: SceneLimits, history_bytes: u32) -> Timeline {
   claim result.game() == Game { frames: [], world: World.empty() }
   claim result.limits() == limits and result.history.capacity() == history_bytes
@@ -141,6 +154,19 @@ pub fn Timeline.refusal(self, change: Record) -> Refusal? {
   }
 
   @live.refusal(change)
+}
+
+// The last frame that the timeline could begin with, if the frames after it, up to and including
+// `last`, have to take at least `size` bytes. That's the oldest if it has none to spare.
+pub fn Timeline.latest_start(self, last: Size, size: Size) -> Size {
+  proved require @has_frame(last)
+
+  claim @oldest.number <= result <= last
+  claim every first in @oldest.number + 1..=last {
+    (first <= result) == (@size_between(first, last) >= size)
+  }
+
+  @oldest.number + @history.spare_frames(last - @oldest.number, size)
 }
 
 // Adds a record that has no refusal, whose encoding is `bytes`, and folds old frames to make room
@@ -163,6 +189,12 @@ pub fn Timeline.add(edit self, change: Record, bytes: [u8], pinned: Size?) -> Bo
     if (old self).could_fit(added_by(change), first) { @has_frame(first) and not @is_overflowing() }
   }
 
+  claim every first: Size {
+    if not result and pinned is some(limit) and first <= limit {
+      not (old self).could_fit(added_by(change), first)
+    }
+  }
+
   size = if change is :end_frame(_) { 0 } else { bytes.size }
   if pinned is some(first) {
     // Folding can't be undone, so this asks first whether it would be enough.
@@ -182,6 +214,11 @@ pub fn Timeline.expire(edit self, time: Int, pinned: Size?) {
   claim @keeps_from(pinned, old self) and @oldest.number >= (old @oldest).number
   claim if @past.get(@oldest.number + 1) is some(next) {
     next.time > time or @oldest.number == pinned
+  }
+
+  claim if old @oldest.number == pinned
+      or (@past.get(old @oldest.number + 1)?.time else time) > time {
+    @oldest == old @oldest
   }
 
   while @oldest.number != pinned and @history.oldest_frame() is some(next) and next.time <= time {

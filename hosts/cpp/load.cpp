@@ -102,21 +102,27 @@ replay_Summary run(uint32_t history_megabytes) {
   replay::Stream stream;
   std::vector<double> push_times;
   double drain_time = 0;
+  int held_up = 0;
   for (uint32_t frame = 0; frame < frame_count; frame++) {
     write_frame(stream, recorder, frame);
-    push_times.push_back(milliseconds([&] {
-      replay_Progress progress = replay_Recorder_push(&recorder, stream.bytes());
-      CHECK(progress.outcome.kind == replay_Outcome_accepted);
-      stream.advance(progress);
-    }));
+    push_times.push_back(0);
+    while (stream.bytes().size > 0) {
+      push_times.back() += milliseconds([&] {
+        replay_Progress progress = replay_Recorder_push(&recorder, stream.bytes());
+        CHECK(progress.outcome.kind != replay_Outcome_refused);
+        held_up += progress.outcome.kind == replay_Outcome_drain_first;
+        stream.advance(progress);
+      });
+
+      if (replay_Recorder_clip_state(&recorder) != replay_ClipState_ready) continue;
+      drain_time = milliseconds([&] {
+        replay_IntOrDrainProblem drained = replay_Recorder_drain(&recorder, {clip.data(), clip.size()});
+        CHECK(drained.kind == replay_IntOrDrainProblem_ok);
+        clip.resize(static_cast<size_t>(drained.ok));
+      });
+    }
 
     if (frame == 30 * 60) CHECK(replay_Recorder_mark(&recorder, 0).kind == replay_NothingOrMarkProblem_ok);
-    if (replay_Recorder_clip_state(&recorder) != replay_ClipState_ready) continue;
-    drain_time = milliseconds([&] {
-      replay_IntOrDrainProblem drained = replay_Recorder_drain(&recorder, {clip.data(), clip.size()});
-      CHECK(drained.kind == replay_IntOrDrainProblem_ok);
-      clip.resize(static_cast<size_t>(drained.ok));
-    });
   }
 
   CHECK(allocated == at_start);
@@ -132,7 +138,8 @@ replay_Summary run(uint32_t history_megabytes) {
               "drain and %.0f to open\n",
               at_start / 1048576.0, push_times[frame_count / 2], push_times.back(), clip.size() / 1048576.0,
               drain_time, open_time);
-  CHECK(player->frame().number == 32 * 60 && player->summary().aftermath == replay_Coverage_whole);
+  CHECK(player->frame().number == player->summary().last.number);
+  CHECK(held_up == (player->summary().aftermath == replay_Coverage_whole ? 0 : 1));
   return player->summary();
 }
 
@@ -143,7 +150,10 @@ int main() {
 
   replay_Summary roomy = run(192);
   CHECK(roomy.lead_in == replay_Coverage_whole && roomy.first.number == 20 * 60);
+  CHECK(roomy.aftermath == replay_Coverage_whole && roomy.last.number == 32 * 60);
 
+  // A frame takes about 229 KiB, so 161 of them take three quarters of this, and 53 fit in the rest.
   replay_Summary tight = run(48);
-  CHECK(tight.lead_in == replay_Coverage_short_of_memory && tight.first.number < 29 * 60);
+  CHECK(tight.lead_in == replay_Coverage_short_of_memory && tight.first.number == 30 * 60 - 161);
+  CHECK(tight.aftermath == replay_Coverage_short_of_memory && tight.last.number == 30 * 60 + 53);
 }
