@@ -3,6 +3,7 @@
 import ../core/marks { Window }
 import ../core/record { Record }
 import ../core/recording { Limits }
+import ../core/refusal { Refusal }
 import ../core/scene { SceneLimits }
 import ../helpers { encoded }
 import ../player { Player }
@@ -20,8 +21,8 @@ const ample = SceneLimits {
 data Session { recorder: Recorder, clips: List<Text> = [] }
 
 // Returns a session in which frame 50 has just ended.
-fn session(before_ms: u32, after_ms: u32, history_bytes: u32 = 2000) -> Session {
-  limits = Limits { scene: ample, history_bytes, marks: 4 }
+fn session(before_ms: u32, after_ms: u32, history_bytes: u32 = 2000, marks: u32 = 4) -> Session {
+  limits = Limits { scene: ample, history_bytes, marks }
   var game = Session { recorder: Recorder.new(limits, Window { before_ms, after_ms }) }
   game.send([:create(1)])
   game.play(0, 50)
@@ -38,6 +39,10 @@ fn Session.send(edit self, changes: [Record]) {
     used += progress.used
     while @recorder.clip_state() == :ready { @drain() }
   }
+}
+
+fn Session.send_bad(edit self, change: Record, reason: Refusal) {
+  expect @recorder.push(encoded([change])).outcome == :refused(reason)
 }
 
 fn Session.play(edit self, from: Int, to: Int) {
@@ -108,4 +113,36 @@ test "an aftermath that takes just a quarter of the history is whole" {
   game.recorder.mark(0)
   game.play(51, 80)
   expect game.clips == ["short_of_memory 35 [50] 55 whole"]
+}
+
+test "a mark is refused from when the clock goes back until a frame next ends" {
+  var game = session(before_ms: 1000, after_ms: 500)
+  game.send_bad(:end_frame(0), :time_went_back)
+  game.send_bad(:end_frame(100_000), :time_went_back)
+  expect game.recorder.mark(0) fails _
+  game.send([:set(1, 0, "good")])
+  expect game.recorder.mark(0) fails _
+
+  game.send([:end_frame(5_000_000)])
+  game.recorder.mark(0)
+  game.drain()
+  expect game.clips == ["whole 40 [51] 51 drained_early"]
+}
+
+test "a mark from before the clock went back keeps its clip" {
+  marks = each(u32(1), 4)
+  var game = session(before_ms: 1000, after_ms: 500, marks: marks)
+  game.recorder.mark(0)
+  game.send_bad(:end_frame(0), :time_went_back)
+  expect game.recorder.mark(0) fails _
+  game.drain()
+  expect game.clips == ["whole 40 [50] 50 drained_early"]
+}
+
+test "no other refused record stops a mark" {
+  var game = session(before_ms: 1000, after_ms: 500)
+  game.send_bad(:set(2, 0, "lost"), :unknown_object)
+  game.recorder.mark(0)
+  game.drain()
+  expect game.clips == ["whole 40 [50] 50 drained_early"]
 }
