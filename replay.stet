@@ -125,7 +125,16 @@ export fn Recorder.mark(edit self, tag: u32) fails MarkProblem {
 
   spec frames = old @heard().game.frames
   spec waiting = old @recording.pending()
-  claim fails == (frames.is_empty() or waiting.size == @recording.limits.marks)
+  claim if frames.is_empty() {
+    fails :no_frame_yet
+  } else if waiting.size == @recording.limits.marks {
+    fails :too_many_marks
+  } else if old @heard().has_clock_gone_back {
+    fails :clock_went_back
+  } else {
+    succeeds
+  }
+
   claim if fails { identical(self, old self) }
   claim if succeeds {
     @recording.pending().last() is some(mark)

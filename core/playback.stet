@@ -11,8 +11,11 @@ pub spec data Shot { world: World, time: Int }
 pub spec data Game { frames: List<Shot>, world: World }
 
 pub spec fn Game.accepts(self, limits: SceneLimits, change: Record) -> Bool {
-  goes_back = change is :end_frame(time) and @frames.last() is some(last) and time < last.time
-  @world.accepts(limits, change) and not goes_back
+  @world.accepts(limits, change) and not @goes_back(change)
+}
+
+pub spec fn Game.goes_back(self, change: Record) -> Bool {
+  change is :end_frame(time) and @frames.last() is some(last) and time < last.time
 }
 
 pub spec fn Game.after(self, change: Record) -> Game {

@@ -29,7 +29,9 @@ pub fn Limits.largest_clip(self) -> Size {
 // so one has at least that much just when it has at least this many.
 fn Limits.lead_in_share(self) -> Size { (3 * Int(@history_bytes)).ceil_div(4) }
 
-pub type MarkProblem = no_frame_yet | too_many_marks
+// `clock_went_back` lasts from an end of frame that's refused as `time_went_back` until one is
+// accepted. If the queue is full too, the problem is `too_many_marks`.
+pub type MarkProblem = no_frame_yet | too_many_marks | clock_went_back
 
 // Where the next clip stands: nothing is marked, its aftermath is still to come, or it can be
 // drained.

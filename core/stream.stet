@@ -6,21 +6,38 @@ import ./scene { SceneLimits }
 import ./world { World }
 
 // What has come of a stream: its good records, how many others it had, and the start of the next.
-pub spec data Heard { game: Game, bad_count: Int, unfinished: List<u8> }
-
-pub spec fn hear(limits: SceneLimits, stream: [u8]) -> Heard {
-  hear_more(Game { frames: [], world: World.empty() }, 0, limits, stream)
+pub spec data Heard {
+  game: Game,
+  bad_count: Int,
+  // An end of frame has gone back in time, and there hasn't been a good one since.
+  has_clock_gone_back: Bool,
+  unfinished: List<u8>,
 }
 
-spec fn hear_more(game: Game, bad_count: Int, limits: SceneLimits, bytes: [u8]) -> Heard {
+pub spec fn hear(limits: SceneLimits, stream: [u8]) -> Heard { hear_more(silence(), limits, stream) }
+
+spec fn silence() -> Heard {
+  game = Game { frames: [], world: World.empty() }
+  Heard { game, bad_count: 0, has_clock_gone_back: false, unfinished: [] }
+}
+
+// `bytes` begins where the last whole record of `was` ended.
+spec fn hear_more(was: Heard, limits: SceneLimits, bytes: [u8]) -> Heard {
   decreases bytes.size
 
   size = size_needed(bytes)
-  if bytes.size < size { return Heard { game, bad_count, unfinished: bytes } }
-  if decode(bytes[..size]) is some(change) and game.accepts(limits, change) {
-    hear_more(game.after(change), bad_count, limits, bytes[size..])
+  if bytes.size < size { return Heard { ..was, unfinished: bytes } }
+  hear_more(was.after(limits, bytes[..size]), limits, bytes[size..])
+}
+
+// `bytes` is one whole record, which may be bad.
+spec fn Heard.after(self, limits: SceneLimits, bytes: [u8]) -> Heard {
+  if decode(bytes) is some(change) and @game.accepts(limits, change) {
+    has_clock_gone_back = @has_clock_gone_back and change is not :end_frame(_)
+    Heard { game: @game.after(change), bad_count: @bad_count, has_clock_gone_back, unfinished: [] }
   } else {
-    hear_more(game, bad_count + 1, limits, bytes[size..])
+    has_clock_gone_back = @has_clock_gone_back or (decode(bytes) is some(bad) and @game.goes_back(bad))
+    Heard { game: @game, bad_count: @bad_count + 1, has_clock_gone_back, unfinished: [] }
   }
 }
 
@@ -39,28 +56,21 @@ pub proof fn hear_a_little_more(limits: SceneLimits, stream: [u8], more: [u8]) {
   claim hear(limits, stream + more)
     == if bytes.size < size_needed(bytes) {
       Heard { ..was, unfinished: bytes }
-    } else if decode(bytes) is some(change) and was.game.accepts(limits, change) {
-      Heard { game: was.game.after(change), bad_count: was.bad_count, unfinished: [] }
     } else {
-      Heard { game: was.game, bad_count: was.bad_count + 1, unfinished: [] }
+      was.after(limits, bytes)
     }
 
-  hearing_resumes(Game { frames: [], world: World.empty() }, 0, limits, stream, more)
+  hearing_resumes(silence(), limits, stream, more)
 }
 
-proof fn hearing_resumes(game: Game, bad_count: Int, limits: SceneLimits, bytes: [u8], more: [u8]) {
+proof fn hearing_resumes(start: Heard, limits: SceneLimits, bytes: [u8], more: [u8]) {
   decreases bytes.size
 
-  spec was = hear_more(game, bad_count, limits, bytes)
-  claim hear_more(game, bad_count, limits, bytes + more)
-    == hear_more(was.game, was.bad_count, limits, was.unfinished + more)
+  spec was = hear_more(start, limits, bytes)
+  claim hear_more(start, limits, bytes + more) == hear_more(was, limits, was.unfinished + more)
 
   size = size_needed(bytes)
   if size <= bytes.size {
-    if decode(bytes[..size]) is some(change) and game.accepts(limits, change) {
-      hearing_resumes(game.after(change), bad_count, limits, bytes[size..], more)
-    } else {
-      hearing_resumes(game, bad_count + 1, limits, bytes[size..], more)
-    }
+    hearing_resumes(start.after(limits, bytes[..size]), limits, bytes[size..], more)
   }
 }

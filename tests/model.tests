@@ -81,6 +81,8 @@ data Game {
   oldest: Int = 0,
   sent: Int = 0,
   refused: Int = 0,
+  // The game has drawn a frame since the last one in `frames`, and that's what the tester sees.
+  is_showing_lost_frame: Bool = false,
   // The kinds of clip that this game has made.
   seen: Set<Text> = Set(),
 }
@@ -112,6 +114,8 @@ fn Game.send(edit self, change: Record, chunk_size: Int) {
     expect refusals == 1
     @refused += 1
   }
+
+  if change is :end_frame(_) { @is_showing_lost_frame = goes_back }
 }
 
 fn Game.mark(edit self, tag: u32) {
@@ -119,6 +123,9 @@ fn Game.mark(edit self, tag: u32) {
     expect @recorder.mark(tag) fails :no_frame_yet
   } else if @marks.size == @limits.marks {
     expect @recorder.mark(tag) fails :too_many_marks
+  } else if @is_showing_lost_frame {
+    expect @recorder.mark(tag) fails :clock_went_back
+    @seen.add("clock went back")
   } else {
     @recorder.mark(tag)
     @marks.push(PastMark { frame: @frames.size - 1, time: @frames[@frames.size - 1].time, tag })
@@ -286,6 +293,7 @@ test "the random games reach every kind of clip" {
   var seen = Set<Text>()
   for seed in 0..30 { seen.add_all(play_game(seed)) }
   expect seen.keys().sorted() == [
+    "clock went back",
     "gave up some lead-in",
     "kept its lead-in",
     "merged",
