@@ -1,9 +1,7 @@
 # Notes
 
 ## Open questions about the spec
-- **Can the game's clock start again, as at a new level?** We take it that it can't. Every frame is
-  then refused until the clock catches up, and a mark lands on the last frame before the reset. The
-  alternative is to accept those frames, and keep a clock of our own.
+There are none.
 
 ## Rules that must always hold
 1. Every frame in a clip shows exactly the values that the game recorded, with nothing but the clip.
@@ -19,6 +17,8 @@
 8. After a mark, nothing that the game records takes a frame from its clip's lead-in, if that would
    leave the lead-in less than three quarters of the history.
 9. An aftermath is only cut when its record can't fit in any other way that's allowed.
+10. A mark is never accepted between an end of frame that went back in time and the next one that's
+    accepted.
 
 ## Other rules
 - A mark is on the last frame that has ended, which is the one that the tester saw.
@@ -32,6 +32,8 @@
 - A record only fits if there's also room for the 13 bytes that will end its frame.
 - The aftermath is cut rather than lose a marked frame, and the game then has to drain the clip
   before it pushes more.
+- An end of frame that's malformed, or that's held up for a drain, neither stops marks nor lets them
+  start again.
 - Frames may share a time. An aftermath is measured by those times, so it never ends while the
   game's clock stands still, unless memory runs short.
 - A clip that's ready loses no frames. If it isn't drained and its room is needed, the push stops.

@@ -40,7 +40,7 @@ int main() {
     stream.set(7, /*field=*/0, frame * 0.5f);
     stream.end_frame(/*microseconds=*/frame * 20'000);
     recorder.push(stream, save, complain);
-    if (frame == 2000 && !recorder.mark(/*tag=*/1)) std::puts("too many marks are waiting");
+    if (frame == 2000 && !recorder.mark(/*tag=*/1)) std::puts("the mark was refused");
   }
   recorder.finish(save);
 
@@ -60,6 +60,11 @@ thread at a time.
   it's gone. Sending one that's there replaces its contents.
 - **A record that's refused** is left out, because it's malformed, names something that isn't there,
   or would pass a limit. The push says why, and later clips say how many there have been.
+- **Use a clock that never goes back,** even between levels, such as `std::chrono::steady_clock`
+  counted from the game's start. An end of frame that's earlier than the last is refused, so if the
+  clock restarts, no frame ends until it has caught up. Until then every mark is refused too, since
+  its clip would show an old moment. Earlier marks keep their clips, but those go on waiting for
+  their aftermath, until a frame ends, memory runs short or you call `finish`.
 - **If a callback throws,** as on a full disk, the stream keeps what hasn't been pushed. Push it again
   before you mark or ask `has_resource`. A clip is only passed to `save` once.
 - **When memory runs short,** the oldest frames go first, but after a mark, the lead-in has first
@@ -120,8 +125,9 @@ read first are in proved.stet, replay.stet and player.stet.
   or mark.
 - A push only stops early for a bad record, or for a clip that's ready. Draining that clip into a
   buffer of its size can't fail, and a loop that pushes and drains always gets through its bytes.
-- A mark is only refused if no frame has ended or the queue is full. It then stays queued until it's
-  drained. The marks that are drained together are the oldest one, and each later one that's queued,
+- A mark is refused just when no frame has ended, the queue is full, or an end of frame has gone back
+  in time since the last good one, and the first of those is its reason. Any other stays queued until
+  it's drained. The marks that are drained together are the oldest one, and each later one that's queued,
   up to the first whose window doesn't overlap the one before it. A drain that fails changes nothing.
 
 **Clips**

@@ -25,6 +25,7 @@ pub type Recorder {
   // The others are all counted, and one that's too long is counted as soon as its header has come.
   claim @recording.refused_records
     == @heard().bad_count + Int(size_needed(@heard().unfinished) > @splitter.longest_record())
+  claim @recording.has_clock_gone_back == @heard().has_clock_gone_back
   claim @splitter.longest_record() == @recording.limits.scene.longest_record()
   claim every method { @recording.limits == old @recording.limits }
   // From a mark until its clip is drained, nothing takes the share of history that its lead-in has.

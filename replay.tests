@@ -238,7 +238,15 @@ test "any bytes at all leave a recorder whose clips can be played" (
   for (at, byte) in changes.first_items(3) { stream[Int(at) % stream.size] = byte }
   stream.extend(noise)
   var used = 0
-  while used < stream.size { used += recorder.push(stream[used..]).used }
+  while used < stream.size {
+    progress = recorder.push(stream[used..])
+    used += progress.used
+    if progress.outcome == :refused(:time_went_back) {
+      expect recorder.mark(0) fails :clock_went_back
+      recorder.send([:end_frame((1 << 62) - 1)])
+    }
+  }
+
   recorder.mark(0)
   expect recorder.play(is_early: true).marks().size == 1
 }

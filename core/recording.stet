@@ -49,6 +49,9 @@ pub type Recording {
   pub readonly refused_records: Size = 0,
   // A record is being held up by the next clip, whose aftermath therefore ends here.
   is_out_of_room: Bool = false,
+  // The newest frame isn't the one that the tester sees, since a later one was refused for its
+  // time.
+  pub readonly has_clock_gone_back: Bool = false,
   // The next clip may give up the frames before this one. It's kept because finding it means
   // reading through the lead-in, which would be too slow to do for each record.
   latest_start: Size = 0,
@@ -77,6 +80,7 @@ pub type Recording {
   // Nothing but a record changes what has been recorded, or shortens a clip at either end.
   claim every method except [offer] {
     @game() == (old self).game()
+      and @has_clock_gone_back == old @has_clock_gone_back
       and (@has_lead_in() or not (old self).has_lead_in())
       and (old @is_out_of_room or not @is_out_of_room)
       and @timeline.is_overflowing() == (old @timeline).is_overflowing()
@@ -180,6 +184,7 @@ pub fn Recording.new(limits: Limits, window: Window) -> Recording {
     and result.marks.window == window
     and result.has_lead_in()
     and not result.is_out_of_room
+    and not result.has_clock_gone_back
     and result.refused_records == 0
 
   Recording {
@@ -196,8 +201,19 @@ pub fn Recording.has_resource(self, number: u32) -> Bool {
 }
 
 pub fn Recording.offer(edit self, encoded: [u8]) -> Outcome {
-  claim if result is :refused(_) { identical(self, old self) }
+  claim if result is :refused(_) {
+    identical(self, Recording { ..old self, has_clock_gone_back: @has_clock_gone_back })
+  }
+
   claim identical(@marks, old @marks)
+
+  // Only an end of frame says anything about the clock, and not while it's held up.
+  claim @has_clock_gone_back
+    == if record.decode(encoded) is some(:end_frame(time)) and result is not :drain_first {
+      (old self).game().goes_back(:end_frame(time))
+    } else {
+      old @has_clock_gone_back
+    }
 
   // Only a bad record is refused, and one that's accepted is recorded.
   claim (result is not :refused(_)) == (old self).is_good(encoded)
@@ -246,14 +262,22 @@ pub fn Recording.offer(edit self, encoded: [u8]) -> Outcome {
   claim if result is :drain_first { @clip_state() is :ready }
 
   change = record.decode(encoded) else return :refused(:malformed)
-  if @timeline.refusal(change) is some(reason) { return :refused(reason) }
+  if @timeline.refusal(change) is some(reason) {
+    if reason is :time_went_back { @has_clock_gone_back = true }
+    return :refused(reason)
+  }
+
   if not @timeline.add(change, encoded, @pinned_frame()) {
     @is_out_of_room = true
     return :drain_first
   }
 
   spec added = @timeline
-  if change is :end_frame(_) { expire(edit @timeline, @marks) }
+  if change is :end_frame(_) {
+    @has_clock_gone_back = false
+    expire(edit @timeline, @marks)
+  }
+
   proof if @marks.all().first() is some(mark) {
     first = @timeline.oldest.number
     prove @timeline.oldest == added.oldest
@@ -267,7 +291,7 @@ pub fn Recording.offer(edit self, encoded: [u8]) -> Outcome {
 pub fn Recording.count_refusal(edit self) { @refused_records = count_up(@refused_records) }
 
 pub fn Recording.mark(edit self, tag: u32) fails MarkProblem {
-  claim fails == old (@timeline.newest is none or @marks.is_full())
+  claim fails == old (@timeline.newest is none or @marks.is_full() or @has_clock_gone_back)
   claim if fails { identical(self, old self) }
   claim if succeeds {
     @timeline.newest is some(frame) and @marks.all() == (old @marks).all() + [Mark { frame, tag }]
@@ -275,6 +299,7 @@ pub fn Recording.mark(edit self, tag: u32) fails MarkProblem {
 
   frame = @timeline.newest else fail :no_frame_yet
   if @marks.is_full() { fail :too_many_marks }
+  if @has_clock_gone_back { fail :clock_went_back }
   if @marks.all().is_empty() {
     @latest_start = @timeline.latest_start(frame.number, @limits.lead_in_share())
   }

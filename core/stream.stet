@@ -14,7 +14,9 @@ pub spec data Heard {
   unfinished: List<u8>,
 }
 
-pub spec fn hear(limits: SceneLimits, stream: [u8]) -> Heard { hear_more(silence(), limits, stream) }
+pub spec fn hear(limits: SceneLimits, stream: [u8]) -> Heard {
+  hear_more(silence(), limits, stream)
+}
 
 spec fn silence() -> Heard {
   game = Game { frames: [], world: World.empty() }
@@ -36,7 +38,8 @@ spec fn Heard.after(self, limits: SceneLimits, bytes: [u8]) -> Heard {
     has_clock_gone_back = @has_clock_gone_back and change is not :end_frame(_)
     Heard { game: @game.after(change), bad_count: @bad_count, has_clock_gone_back, unfinished: [] }
   } else {
-    has_clock_gone_back = @has_clock_gone_back or (decode(bytes) is some(bad) and @game.goes_back(bad))
+    has_clock_gone_back =
+      @has_clock_gone_back or (decode(bytes) is some(bad) and @game.goes_back(bad))
     Heard { game: @game, bad_count: @bad_count + 1, has_clock_gone_back, unfinished: [] }
   }
 }

@@ -148,6 +148,7 @@ pub fn Timeline.new(limits: SceneLimits, history_bytes: u32) -> Timeline {
 
 pub fn Timeline.refusal(self, change: Record) -> Refusal? {
   claim (result is none) == @game().accepts(@limits(), change)
+  claim (result is some(:time_went_back)) == @game().goes_back(change)
 
   if change is :end_frame(time) and @newest is some(newest) and time < newest.time {
     return :time_went_back

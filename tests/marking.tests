@@ -119,9 +119,9 @@ test "a mark is refused from when the clock goes back until a frame next ends" {
   var game = session(before_ms: 1000, after_ms: 500)
   game.send_bad(:end_frame(0), :time_went_back)
   game.send_bad(:end_frame(100_000), :time_went_back)
-  expect game.recorder.mark(0) fails _
+  expect game.recorder.mark(0) fails :clock_went_back
   game.send([:set(1, 0, "good")])
-  expect game.recorder.mark(0) fails _
+  expect game.recorder.mark(0) fails :clock_went_back
 
   game.send([:end_frame(5_000_000)])
   game.recorder.mark(0)
@@ -134,7 +134,12 @@ test "a mark from before the clock went back keeps its clip" {
   var game = session(before_ms: 1000, after_ms: 500, marks: marks)
   game.recorder.mark(0)
   game.send_bad(:end_frame(0), :time_went_back)
-  expect game.recorder.mark(0) fails _
+  if marks == 1 {
+    expect game.recorder.mark(0) fails :too_many_marks
+  } else {
+    expect game.recorder.mark(0) fails :clock_went_back
+  }
+
   game.drain()
   expect game.clips == ["whole 40 [50] 50 drained_early"]
 }
@@ -145,4 +150,29 @@ test "no other refused record stops a mark" {
   game.recorder.mark(0)
   game.drain()
   expect game.clips == ["whole 40 [50] 50 drained_early"]
+}
+
+test "an end of frame that's malformed neither stops a mark nor lets one through" {
+  var game = session(before_ms: 1000, after_ms: 500)
+  too_late: List<u8> = [6, 8, 0, 0, 0, 0, 0, 0, 0, 0, 0, 0, 0x40]
+  expect game.recorder.push(too_late).outcome == :refused(:malformed)
+  game.recorder.mark(0)
+
+  game.send_bad(:end_frame(0), :time_went_back)
+  expect game.recorder.push(too_late).outcome == :refused(:malformed)
+  expect game.recorder.mark(0) fails :clock_went_back
+}
+
+test "an end of frame that's held up doesn't let a mark through, and nor does the drain" {
+  var game = session(before_ms: 10_000, after_ms: 2000)
+  game.recorder.mark(0)
+  game.play(51, 55)
+  game.send_bad(:end_frame(0), :time_went_back)
+  expect game.recorder.push(encoded([:end_frame(5_600_000)])).outcome == :drain_first
+  expect game.recorder.mark(0) fails :clock_went_back
+  game.drain()
+  expect game.recorder.mark(0) fails :clock_went_back
+
+  game.send([:end_frame(5_600_000)])
+  game.recorder.mark(0)
 }
