@@ -65,6 +65,9 @@ thread at a time.
   clock restarts, no frame ends until it has caught up. Until then every mark is refused too, since
   its clip would show an old moment. Earlier marks keep their clips, but those go on waiting for
   their aftermath, until a frame ends, memory runs short or you call `finish`.
+- **A mark that's refused** saves nothing, so tell the tester. `mark` returns false, and `try_mark`
+  gives the reason instead, as the C call does: `no_frame_yet`, `too_many_marks` or `clock_went_back`.
+  If the queue is full and the clock has gone back, the reason is `too_many_marks`.
 - **If a callback throws,** as on a full disk, the stream keeps what hasn't been pushed. Push it again
   before you mark or ask `has_resource`. A clip is only passed to `save` once.
 - **When memory runs short,** the oldest frames go first, but after a mark, the lead-in has first

@@ -124,6 +124,16 @@ class Stream {
 
 using Clip = std::vector<uint8_t>;
 
+// What came of a mark. This is a type of its own because a replay_MarkProblem is just a byte, which
+// `describe` would take for a record's refusal.
+enum class MarkResult {
+  marked = -1,
+  no_frame_yet = replay_MarkProblem_no_frame_yet,
+  too_many_marks = replay_MarkProblem_too_many_marks,
+  // An end of frame has gone back in time, and none has been accepted since.
+  clock_went_back = replay_MarkProblem_clock_went_back,
+};
+
 // The only memory that this takes after it's made is the vector for each clip. To do without that,
 // make the calls in replay.h yourself, and drain into a buffer of replay_max_clip_size bytes.
 class Recorder {
@@ -151,10 +161,15 @@ class Recorder {
     } while (stream.bytes().size > 0);
   }
 
-  // Marks the last frame that has ended. Returns false if there's none, or too many marks are waiting.
-  [[nodiscard]] bool mark(uint32_t tag) {
-    return replay_Recorder_mark(&handle_, tag).kind == replay_NothingOrMarkProblem_ok;
+  // Marks the last frame that has ended, or says why it can't.
+  [[nodiscard]] MarkResult try_mark(uint32_t tag) {
+    replay_NothingOrMarkProblem answer = replay_Recorder_mark(&handle_, tag);
+    if (answer.kind == replay_NothingOrMarkProblem_ok) return MarkResult::marked;
+    return static_cast<MarkResult>(answer.failed);
   }
+
+  // The same, for a game that only asks whether the mark was taken.
+  [[nodiscard]] bool mark(uint32_t tag) { return try_mark(tag) == MarkResult::marked; }
 
   // Saves the clips that are still waiting for their aftermath. Call it before the game quits.
   template <class Save>

@@ -115,6 +115,35 @@ void a_game_can_encode_its_own_records() {
   CHECK(replay::Player(replay::bytes_of(game.clips.at(0))).frame().time == 7);
 }
 
+// A game that was built against an earlier header compares with these numbers.
+static_assert(replay_MarkProblem_no_frame_yet == 0 && replay_MarkProblem_too_many_marks == 1);
+
+void a_refused_mark_says_why() {
+  using enum replay::MarkResult;
+  Session game;
+  CHECK(game.recorder.try_mark(1) == no_frame_yet);
+
+  game.stream.end_frame(1000);
+  game.push();
+  CHECK(game.recorder.try_mark(2) == marked);
+
+  game.stream.end_frame(0);
+  game.push();
+  CHECK(game.recorder.try_mark(3) == clock_went_back && !game.recorder.mark(4));
+
+  game.stream.end_frame(1000);
+  game.push();
+  CHECK(game.recorder.mark(5));
+
+  game.stream.end_frame(0);
+  game.push();
+  CHECK(game.recorder.try_mark(6) == too_many_marks);
+
+  game.finish();
+  replay::Player player(replay::bytes_of(game.clips.at(0)));
+  CHECK(player.marks().size() == 2 && player.marks()[0].tag == 2 && player.marks()[1].tag == 5);
+}
+
 void a_push_goes_on_after_a_refusal() {
   Session game;
   game.stream.remove(2);
@@ -270,6 +299,7 @@ void a_bad_clip_throws() {
 int main() {
   every_kind_of_record_comes_back();
   a_game_can_encode_its_own_records();
+  a_refused_mark_says_why();
   a_push_goes_on_after_a_refusal();
   a_push_goes_on_after_a_clip_that_held_it_up();
   a_level_that_loads_after_a_mark_leaves_the_lead_in(1);
