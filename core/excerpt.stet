@@ -63,6 +63,8 @@ pub fn Timeline.encode(self, excerpt: Excerpt, edit out: [u8]) {
     end = at + stored.end - stored.start + record.end_frame_size
     spec earlier = out[..at]
     @encode_frame(stored, edit out[at..end])
+
+    // The stream so far is the earlier frames, untouched, and then this one.
     prove out[..end] == earlier + out[at..end]
     proof one_more_frame(World.empty(), @limits(), earlier, out[at..end])
     (at, next) = (end, @history.frame_after(stored))

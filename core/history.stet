@@ -118,11 +118,7 @@ fn History.size_of_oldest(self, count: Size) -> Size {
 
   if count == @frame_count { return @ended_size }
   var size: Size = 0
-  for index in 0..count {
-    invariant size == @offset_of(index)
-
-    size = (@frame_at(index, size) else never).end
-  }
+  for index in 0..count { size = (@frame_at(index, size) else never).end }
 
   size
 }

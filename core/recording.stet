@@ -25,8 +25,8 @@ pub fn Limits.largest_clip(self) -> Size {
   clip.overhead(@marks) + @scene.largest_scene() + @history_bytes
 }
 
-// A marked clip's lead-in has first call on three quarters of the history. Frames take whole bytes,
-// so one has at least that much just when it has at least this many.
+// A marked clip's lead-in has first call on three quarters of the history. This rounds up, since a
+// lead-in that's a fraction of a byte short doesn't have that much.
 fn Limits.lead_in_share(self) -> Size { (3 * Int(@history_bytes)).ceil_div(4) }
 
 // `clock_went_back` lasts from an end of frame that's refused as `time_went_back` until one is
@@ -63,6 +63,7 @@ pub type Recording {
     every k in 0..i { @marks.all()[k].frame.number <= mark.frame.number }
   }
   claim every mark in @marks.all() { @timeline.had(mark.frame) }
+  // A clip may give up just those frames that leave its lead-in its share.
   claim if @marks.all().first() is some(mark) {
     @timeline.oldest.number <= @latest_start <= mark.frame.number
       and every first in @timeline.oldest.number + 1..=mark.frame.number {
@@ -278,6 +279,7 @@ pub fn Recording.offer(edit self, encoded: [u8]) -> Outcome {
     expire(edit @timeline, @marks)
   }
 
+  // Nothing expires while something is marked, so the lead-in has only lost what `add` folded.
   proof if @marks.all().first() is some(mark) {
     first = @timeline.oldest.number
     prove @timeline.oldest == added.oldest

@@ -217,8 +217,9 @@ pub fn Timeline.expire(edit self, time: Int, pinned: Size?) {
     next.time > time or @oldest.number == pinned
   }
 
+  // It folds nothing if there's nothing to fold.
   claim if old @oldest.number == pinned
-      or (@past.get(old @oldest.number + 1)?.time else time) > time {
+      or (@past.get(old @oldest.number + 1) is some(next) and next.time > time) {
     @oldest == old @oldest
   }
 
