@@ -63,8 +63,8 @@ thread at a time.
 - **Use a clock that never goes back,** even between levels, such as `std::chrono::steady_clock`
   counted from the game's start. An end of frame that's earlier than the last is refused, so if the
   clock restarts, no frame ends until it has caught up. Until then every mark is refused too, since
-  its clip would show an old moment. Earlier marks keep their clips, but those go on waiting for
-  their aftermath, until a frame ends, memory runs short or you call `finish`.
+  its clip would show an old moment. Earlier marks keep their clips. One that's waiting goes on
+  waiting until the clock reaches its window's end, memory runs short or you call `finish`.
 - **A mark that's refused** saves nothing, so tell the tester. `mark` returns false, and `try_mark`
   gives the reason instead, as the C call does: `no_frame_yet`, `too_many_marks` or `clock_went_back`.
   If the queue is full and the clock has gone back, the reason is `too_many_marks`.
@@ -85,6 +85,10 @@ the process doesn't grow later. That takes about 0.1 s for 256 MiB, so make it w
 If the machine can't supply it, or a player's, the process aborts (dist/c/replay_rt.h has
 `replay_TRY`, to carry on). A player takes a copy of its clip and room for one scene, which for a
 forged header can come to about 25 times the clip's size.
+
+Give the history room for a whole window. If the lead-in alone fills it, the aftermath gets at most a
+quarter. When a lead-in takes over three quarters, a mark also has to count the frames that it can
+spare, which took under 2 ms for 4 GiB of frames as large as load.cpp's.
 
 hosts/cpp/load.cpp moves 10,000 objects in every frame, at 60 frames a second. On a recent x86-64
 server a frame took 0.35 ms, and the worst under 3. Its clip of 12 seconds, which is 162 MiB, took
@@ -157,7 +161,8 @@ read first are in proved.stet, replay.stet and player.stet.
 
 ## What's only tested
 Random games are compared with a second model, which shares no code with the library or its claims.
-That tests that a frame takes no more of the history than it took of the stream.
+That tests that a frame takes as much of the history as it took of the stream. The claims about room,
+and about the three quarters, go by the history's own count.
 
 Other tests check:
 - that the bytes are laid out as the tables above say. The claims read records and headers with the
