@@ -19,6 +19,11 @@ There are none.
 9. An aftermath is only cut when its record can't fit in any other way that's allowed.
 10. A mark is never accepted between an end of frame that went back in time and the next one that's
     accepted.
+11. Keeping only changes never alters what a frame shows, or which records are refused.
+12. If only changes are kept, a repeat or a rewrite takes no history, costs no frame, and never holds
+    up a push or cuts an aftermath.
+13. If nothing is marked, and a game asks how far back the recorder reaches, marks and drains early at
+    once, the clip has exactly the frames that it was told.
 
 ## Other rules
 - A mark is on the last frame that has ended, which is the one that the tester saw.
@@ -29,7 +34,13 @@ There are none.
   of its own, which may repeat some frames.
 - A lead-in's size is the history taken by the clip's frames after its first frame, up to and
   including its first marked frame. Three quarters of the history isn't rounded.
-- A record only fits if there's also room for the 13 bytes that will end its frame.
+- Every rule about room goes by the history that frames really take, and not their size in the stream.
+- A record only fits if there's also room for the 13 bytes that will end its frame. A repeat or a
+  rewrite that takes no history doesn't need even those.
+- A record that's refused or held up, a mark and a drain don't change what counts as a repeat or a
+  rewrite. A set can still be a rewrite in a frame that has outgrown the whole history.
+- While something is marked, the recorder reaches from the first frame of the next clip to the last
+  frame that has ended, even if that's past the clip's end.
 - The aftermath is cut rather than lose a marked frame, and the game then has to drain the clip
   before it pushes more.
 - An end of frame that's malformed, or that's held up for a drain, neither stops marks nor lets them
