@@ -68,6 +68,16 @@ thread at a time.
 - **A mark that's refused** saves nothing, so tell the tester. `mark` returns false, and `try_mark`
   gives the reason instead, as the C call does: `no_frame_yet`, `too_many_marks` or `clock_went_back`.
   If the queue is full and the clock has gone back, the reason is `too_many_marks`.
+- **To show a tester how far back a clip would go,** ask `reach`, which is cheap enough for every
+  frame. It gives the oldest frame that's held, the last that has ended, and the history that's taken
+  by the frames after the oldest. Before any frame has ended, it gives nothing. While a clip is
+  marked, the oldest frame is that clip's first.
+  ```cpp
+  if (auto reach = recorder.reach()) {
+    std::printf("%.1f s in %.1f MiB\n", (reach->newest.time - reach->oldest.time) / 1e6,
+                reach->history_bytes / 1048576.0);
+  }
+  ```
 - **If a callback throws,** as on a full disk, the stream keeps what hasn't been pushed. Push it again
   before you mark or ask `has_resource`. A clip is only passed to `save` once.
 - **When memory runs short,** the oldest frames go first, but after a mark, the lead-in has first

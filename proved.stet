@@ -50,6 +50,7 @@ pub fn play_next_clip(edit recorder: Recorder) -> Player {
     and result.replay.frames == frames[first.number..=last.number]
   claim result.marks().first() == old recorder.recording.pending()[0]
   claim first.number <= result.marks()[0].frame.number <= last.number
+  claim first == old recorder.reach()?.oldest and last.time == frames[last.number].time
 
   // Rule 3.
   claim every shot in result.replay.frames { shot.world.has_just_its_resources() }
@@ -57,6 +58,21 @@ pub fn play_next_clip(edit recorder: Recorder) -> Player {
   var out = List.filled(replay.max_clip_size(recorder.recording.limits), u8(0))
   size = recorder.drain_early(edit out) catch _ { never }
   Player.open(out[..size]) catch _ { never }
+}
+
+// Asks how far back the recorder reaches, and then marks and drains early at once.
+pub fn play_all_in_reach(edit recorder: Recorder) -> Player {
+  proved require recorder.recording.pending().is_empty()
+
+  // Rule 13: unless the mark is refused, the clip has just the frames that the game was told.
+  claim if succeeds {
+    (old recorder).reach() is some(told)
+      and result.summary().first == told.oldest
+      and result.summary().last == told.newest
+  }
+
+  recorder.mark(0)
+  play_next_clip(edit recorder)
 }
 
 // Rule 2: whatever an object had, and whatever happens to the others, it has a field after it's

@@ -10,6 +10,7 @@ import ./core/recording { ClipState, DrainProblem, Limits, MarkProblem, Recordin
 import ./core/refusal { Refusal }
 import ./core/splitter { Progress, Splitter }
 import ./core/stream { Heard, hear, hear_a_little_more, size_needed }
+import ./core/timeline { Reach }
 import ./core/world { accepted_record_is_short }
 import ./player
 
@@ -116,6 +117,17 @@ export fn Recorder.has_resource(self, number: u32) -> Bool {
   claim result == (@heard().game.world.resources[number] is not none)
 
   @recording.has_resource(number)
+}
+
+// How far back the recorder reaches, or none if no frame has ended. It's cheap enough to ask in
+// every frame.
+export fn Recorder.reach(self) -> Reach? {
+  claim never allocates
+  claim never panics
+  claim terminates
+  claim (result is none) == @heard().game.frames.is_empty()
+
+  @recording.reach()
 }
 
 // Asks for a clip around the last frame that has ended. The clip gives the tag back.

@@ -1,5 +1,6 @@
 import ./core/record { Record }
 import ./core/scene { SceneLimits }
+import ./core/timeline { Frame }
 import ./helpers { encoded }
 import ./player { Player }
 
@@ -29,6 +30,14 @@ fn counted_to(last: Int, history_bytes: u32 = 10_000) -> Recorder {
   recorder.send([:create(1)])
   recorder.count(0, last)
   recorder
+}
+
+fn counted_reach(first: Size, last: Size) -> Reach {
+  Reach {
+    oldest: Frame { number: first, time: first * 1000 },
+    newest: Frame { number: last, time: last * 1000 },
+    history_bytes: (last - first) * 25,
+  }
 }
 
 fn Recorder.play(edit self, is_early: Bool = false) -> Player {
@@ -125,6 +134,35 @@ test "an early drain leaves out the frame that's still open, and says that it's 
   recorder.count(11, 11)
   recorder.send([:set(1, 0, "open")])
   expect recorder.next_clip(is_early: true) == "whole 6 [10] 11 drained_early"
+}
+
+test "a recorder reaches from its window's start to the last frame that has ended" {
+  var recorder = counted_to(-1)
+  expect recorder.reach() is none
+  recorder.count(0, 0)
+  expect recorder.reach() == counted_reach(0, 0)
+  recorder.count(1, 20)
+  expect recorder.reach() == counted_reach(16, 20)
+  recorder.send([:set(1, 0, "open")])
+  expect recorder.reach() == counted_reach(16, 20)
+}
+
+test "a recorder reaches back to a marked clip's start until it's drained" {
+  var recorder = counted_to(20)
+  recorder.mark(0)
+  recorder.count(21, 30)
+  expect recorder.reach() == counted_reach(16, 30)
+  expect recorder.next_clip() == "whole 16 [20] 22 whole"
+  expect recorder.reach() == counted_reach(26, 30)
+}
+
+test "an early drain gives the frames in reach, whatever room the open frame has taken" {
+  (size, first) = each((0, 17), (40, 19), (250, 20))
+  var recorder = counted_to(20, history_bytes: 4 * 25)
+  recorder.send([:set(1, 1, List.filled(size, u8(7)))])
+  expect recorder.reach() == counted_reach(first, 20)
+  recorder.mark(0)
+  expect recorder.next_clip(is_early: true) == "short_of_memory {first} [20] 20 drained_early"
 }
 
 test "a short history costs the lead-in a quarter, and then the aftermath" {

@@ -19,7 +19,7 @@ pub spec data EndedFrame { changes: List<u8>, time: Time }
 pub type History {
   ring: Ring,
   pub readonly frame_count: Size = 0,
-  ended_size: Size = 0,
+  pub readonly ended_size: Size = 0,
   open_size: Size = 0,
   // What the history holds, which its methods' claims are about.
   pub readonly frames: ProofOnly<List<EndedFrame>> = proof_only([]),

@@ -9,7 +9,7 @@ import ./playback { Game }
 import ./record
 import ./scene { SceneLimits }
 import ./splitter { Outcome }
-import ./timeline { Excerpt, Frame, Timeline, added_by }
+import ./timeline { Excerpt, Frame, Reach, Timeline, added_by }
 import ./world { World }
 
 // These decide how much memory a recorder takes, all of it when it's made.
@@ -200,6 +200,8 @@ pub fn Recording.has_resource(self, number: u32) -> Bool {
 
   @timeline.live.resource(number) is not none
 }
+
+pub fn Recording.reach(self) -> Reach? { @timeline.reach() }
 
 pub fn Recording.offer(edit self, encoded: [u8]) -> Outcome {
   claim if result is :refused(_) {

@@ -18,6 +18,16 @@ import ./world { World, accepted_record_is_short }
 // Frames are numbered from 0, in the order that they end.
 pub data Frame { number: Size, time: Time }
 
+// How far back a recorder reaches.
+pub data Reach {
+  // The oldest frame that's still held.
+  oldest: Frame,
+  // The last frame that has ended.
+  newest: Frame,
+  // How much history is taken by the frames after the oldest, up to and including the newest.
+  history_bytes: Size,
+}
+
 // `live` has had every record, so it's the judge of the next. `base` gets the same records later,
 // and has the same limits, so folding a frame into it can't be refused.
 pub type Timeline {
@@ -155,6 +165,21 @@ pub fn Timeline.refusal(self, change: Record) -> Refusal? {
   }
 
   @live.refusal(change)
+}
+
+pub fn Timeline.reach(self) -> Reach? {
+  claim (result is none) == @past.is_empty()
+  claim if result is some(reach) {
+    @had(reach.oldest)
+      and @had(reach.newest)
+      and reach.newest.number == @past.size - 1
+      and (every number: Size {
+        @has_frame(number) == (reach.oldest.number <= number <= reach.newest.number)
+      })
+      and reach.history_bytes == @size_between(reach.oldest.number, reach.newest.number)
+  }
+
+  Reach { oldest: @oldest, newest: try @newest, history_bytes: @history.ended_size }
 }
 
 // The last frame that the timeline could begin with, if the frames after it, up to and including

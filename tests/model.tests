@@ -240,6 +240,15 @@ fn Game.drain(edit self, held_up: Int? = none) {
   if not @marks.is_empty() { @seen.add("queued") }
 }
 
+fn Game.check_reach(self) {
+  expect (@recorder.reach() is none) == @frames.is_empty()
+  told = @recorder.reach() else return
+  (oldest, newest) = (@frames[@oldest], @frames[@frames.size - 1])
+  expect (told.oldest.number, told.oldest.time) == (@oldest, oldest.time)
+  expect (told.newest.number, told.newest.time) == (@frames.size - 1, newest.time)
+  expect told.history_bytes == newest.sent - oldest.sent
+}
+
 fn Game.take_turn(edit self, edit rng: random.Rng, turn: Int) {
   // There are few numbers, so that they're often reused, and they include the extremes.
   numbers: [u32; 4] = [0, 1, 0x1_0000, 0xffff_ffff]
@@ -264,6 +273,7 @@ fn Game.take_turn(edit self, edit rng: random.Rng, turn: Int) {
     else => if rng.below(3) == 0 and not @marks.is_empty() { @drain() }
   }
 
+  @check_reach()
   expect @recorder.has_resource(resource) == @world.resources.has(resource)
   expect @recorder.clip_state()
     == if @marks.is_empty() { :unmarked } else if @has_aftermath() { :ready } else { :waiting }

@@ -179,6 +179,14 @@ class Recorder {
 
   bool has_resource(uint32_t number) const { return replay_Recorder_has_resource(&handle_, number); }
 
+  // How far back the recorder reaches, or nothing if no frame has ended. It's cheap enough to ask in
+  // every frame.
+  std::optional<replay_Reach> reach() const {
+    replay_ReachOrNone found = replay_Recorder_reach(&handle_);
+    if (!found.is_some) return std::nullopt;
+    return found.value;
+  }
+
  private:
   // This is only called when something is marked, and the buffer fits, so draining can't fail.
   Clip drain() {

@@ -144,6 +144,17 @@ void a_refused_mark_says_why() {
   CHECK(player.marks().size() == 2 && player.marks()[0].tag == 2 && player.marks()[1].tag == 5);
 }
 
+void a_recorder_says_how_far_back_it_reaches() {
+  Session game;
+  CHECK(!game.recorder.reach());
+
+  for (uint64_t frame = 0; frame <= 5; frame++) game.stream.end_frame(frame * 50'000);
+  game.push();
+  replay_Reach reach = game.recorder.reach().value();
+  CHECK(reach.oldest.number == 3 && reach.oldest.time == 150'000);
+  CHECK(reach.newest.number == 5 && reach.newest.time == 250'000 && reach.history_bytes == 2 * 13);
+}
+
 void a_push_goes_on_after_a_refusal() {
   Session game;
   game.stream.remove(2);
@@ -300,6 +311,7 @@ int main() {
   every_kind_of_record_comes_back();
   a_game_can_encode_its_own_records();
   a_refused_mark_says_why();
+  a_recorder_says_how_far_back_it_reaches();
   a_push_goes_on_after_a_refusal();
   a_push_goes_on_after_a_clip_that_held_it_up();
   a_level_that_loads_after_a_mark_leaves_the_lead_in(1);
