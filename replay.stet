@@ -10,7 +10,7 @@ import ./core/recording { ClipState, DrainProblem, Limits, MarkProblem, Recordin
 import ./core/refusal { Refusal }
 import ./core/splitter { Progress, Splitter }
 import ./core/stream { Heard, hear, hear_a_little_more, size_needed }
-import ./core/timeline { Reach }
+import ./core/timeline { Keep, Reach }
 import ./core/world { accepted_record_is_short }
 import ./player
 
@@ -28,22 +28,37 @@ pub type Recorder {
     == @heard().bad_count + Int(size_needed(@heard().unfinished) > @splitter.longest_record())
   claim @recording.has_clock_gone_back == @heard().has_clock_gone_back
   claim @splitter.longest_record() == @recording.limits.scene.longest_record()
-  claim every method { @recording.limits == old @recording.limits }
+  claim every method {
+    @recording.limits == old @recording.limits and @recording.keep() == (old @recording).keep()
+  }
   // From a mark until its clip is drained, nothing takes the share of history that its lead-in has.
   claim every method except [drain, drain_early] { @recording.keeps_lead_in_of(old @recording) }
   claim every method except [push, step] { @stream == old @stream }
 
 pub spec fn Recorder.heard(self) -> Heard { hear(@recording.limits.scene, @stream) }
 
+// Makes a recorder in which every good record takes history.
 export fn Recorder.new(limits: Limits, window: Window) -> Recorder {
   claim never panics
   claim terminates
   claim result.stream.is_empty() and result.recording.pending().is_empty()
   claim result.recording.limits == limits and result.recording.window() == window
+  claim result.recording.keep() is :every_record
+
+  Recorder.keeping(limits, window, :every_record)
+}
+
+// Makes a recorder, with a choice of which records take history.
+export fn Recorder.keeping(limits: Limits, window: Window, keep: Keep) -> Recorder {
+  claim never panics
+  claim terminates
+  claim result.stream.is_empty() and result.recording.pending().is_empty()
+  claim result.recording.limits == limits and result.recording.window() == window
+  claim result.recording.keep() == keep
 
   Recorder {
     splitter: Splitter.new(limits.scene.longest_record()),
-    recording: Recording.new(limits, window),
+    recording: Recording.new(limits, window, keep),
   }
 }
 

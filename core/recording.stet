@@ -9,13 +9,14 @@ import ./playback { Game }
 import ./record
 import ./scene { SceneLimits }
 import ./splitter { Outcome }
-import ./timeline { Excerpt, Frame, Reach, Timeline, added_by }
+import ./timeline { Excerpt, Frame, Keep, Reach, Timeline, added_by }
 import ./world { World }
 
 // These decide how much memory a recorder takes, all of it when it's made.
 pub data Limits {
   scene: SceneLimits,
-  // The room for recent frames. Each takes as many bytes as it did in the stream.
+  // The room for recent frames. Each takes as many bytes as it did in the stream, or fewer if only
+  // changes are kept.
   history_bytes: u32,
   // How many marks can be waiting for their clips to be drained.
   marks: u32,
@@ -76,7 +77,7 @@ pub type Recording {
     and @timeline.history.capacity() == @limits.history_bytes
   claim @marks.capacity() == @limits.marks
   claim every method {
-    @limits == old @limits and @marks.window == old @marks.window
+    @limits == old @limits and @marks.window == old @marks.window and @keep() == (old self).keep()
   }
   // Nothing but a record changes what has been recorded, or shortens a clip at either end.
   claim every method except [offer] {
@@ -97,6 +98,8 @@ pub spec fn Recording.game(self) -> Game { @timeline.game() }
 pub spec fn Recording.pending(self) -> [Mark] { @marks.all() }
 
 pub spec fn Recording.window(self) -> Window { @marks.window }
+
+pub spec fn Recording.keep(self) -> Keep { @timeline.keep }
 
 pub spec fn Recording.is_good(self, encoded: [u8]) -> Bool {
   encoded.size <= record.max_size
@@ -179,10 +182,11 @@ pub spec fn Recording.is_next_clip(self, replay: Replay) -> Bool {
     and every number in latest.number..last.number { past[number].time < end }
 }
 
-pub fn Recording.new(limits: Limits, window: Window) -> Recording {
+pub fn Recording.new(limits: Limits, window: Window, keep: Keep) -> Recording {
   claim result.game() == Game { frames: [], world: World.empty() } and result.pending().is_empty()
   claim result.limits == limits
     and result.marks.window == window
+    and result.keep() == keep
     and result.has_lead_in()
     and not result.is_out_of_room
     and not result.has_clock_gone_back
@@ -190,7 +194,7 @@ pub fn Recording.new(limits: Limits, window: Window) -> Recording {
 
   Recording {
     limits,
-    timeline: Timeline.new(limits.scene, limits.history_bytes),
+    timeline: Timeline.new(limits.scene, limits.history_bytes, keep),
     marks: Marks.new(window, limits.marks),
   }
 }
@@ -233,6 +237,15 @@ pub fn Recording.offer(edit self, encoded: [u8]) -> Outcome {
       and (@has_lead_in() or not (old self).has_lead_in())
   }
 
+  // Rule 12: a record that's free takes no history, costs no frame and cuts no aftermath.
+  claim if record.decode(encoded) is some(change)
+      and (old self).is_good(encoded)
+      and (old @timeline).is_free(change) {
+    result is :accepted
+      and @timeline.holds_as_much_as(old @timeline)
+      and @clip_state() == (old self).clip_state()
+  }
+
   // An aftermath is only cut by a record that's held up, and a clip that's ready loses nothing.
   claim @is_out_of_room == (old @is_out_of_room or result is :drain_first)
   claim if old @clip_state() is :ready { @timeline.oldest == (old @timeline).oldest }
@@ -270,6 +283,7 @@ pub fn Recording.offer(edit self, encoded: [u8]) -> Outcome {
     return :refused(reason)
   }
 
+  if @timeline.absorb(change) { return :accepted }
   if not @timeline.add(change, encoded, @pinned_frame()) {
     @is_out_of_room = true
     return :drain_first

@@ -189,6 +189,19 @@ fn Scene.value_in(self, slot: Slot) -> Value {
   }
 }
 
+// Whether a record gives a field or a resource just what it has now.
+pub fn Scene.repeats(self, change: Record) -> Bool {
+  claim result == @world.repeats(change)
+  claim if result { @world.after(change) == @world }
+
+  match change {
+    :set(object, field, value) => @value(object, field) == :bytes(value)
+    :link(object, field, resource) => @value(object, field) == :link(resource)
+    :resource(resource, contents) => @resource(resource) == contents
+    :create(_) | :remove(_) | :end_frame(_) => false
+  }
+}
+
 // Returns the reason that a record can't be applied, if there is one.
 pub fn Scene.refusal(self, change: Record) -> Refusal? {
   claim (result is none) == @world.accepts(@limits, change)

@@ -28,9 +28,16 @@ pub data Reach {
   history_bytes: Size,
 }
 
+// Which good records take history. A clip's frames show the same either way.
+pub type Keep =
+  | every_record
+  // A record that repeats what a field or a resource has now takes none.
+  | only_changes
+
 // `live` has had every record, so it's the judge of the next. `base` gets the same records later,
 // and has the same limits, so folding a frame into it can't be refused.
 pub type Timeline {
+  pub readonly keep: Keep,
   pub readonly live: Scene,
   // The scene at the end of the frame `oldest`. Neither means anything until a frame has ended.
   pub readonly base: Scene,
@@ -72,7 +79,9 @@ pub type Timeline {
   claim @base.limits == @limits()
     and @history.longest_read() == min(@limits().longest_record(), @history.capacity())
   claim every method {
-    @limits() == (old self).limits() and @history.capacity() == (old @history).capacity()
+    @limits() == (old self).limits()
+      and @history.capacity() == (old @history).capacity()
+      and @keep == old @keep
   }
   claim every method { @keeps_sizes_from(old self) }
 
@@ -92,6 +101,19 @@ pub spec fn Timeline.had(self, frame: Frame) -> Bool {
 
 // Whether the open frame has outgrown the whole history.
 pub spec fn Timeline.is_overflowing(self) -> Bool { @is_starting_over and @newest is not none }
+
+// Whether a good record takes no history.
+pub spec fn Timeline.is_free(self, change: Record) -> Bool {
+  @keep is :only_changes and @live.world.repeats(change)
+}
+
+// Whether the same frames are held as in an earlier state, and the open one takes no more or less.
+pub spec fn Timeline.holds_as_much_as(self, earlier: Timeline) -> Bool {
+  @reach() == earlier.reach()
+    and @history.frames == earlier.history.frames
+    and @history.used() == earlier.history.used()
+    and @is_overflowing() == earlier.is_overflowing()
+}
 
 // Whether a record can be added without giving up any frame.
 pub spec fn Timeline.has_room_for(self, change: Record) -> Bool {
@@ -145,11 +167,13 @@ spec fn Timeline.keeps_sizes_from(self, earlier: Timeline) -> Bool {
   }
 }
 
-pub fn Timeline.new(limits: SceneLimits, history_bytes: u32) -> Timeline {
+pub fn Timeline.new(limits: SceneLimits, history_bytes: u32, keep: Keep) -> Timeline {
   claim result.game() == Game { frames: [], world: World.empty() }
   claim result.limits() == limits and result.history.capacity() == history_bytes
+  claim result.keep == keep
 
   Timeline {
+    keep,
     live: Scene.new(limits),
     base: Scene.new(limits),
     history: History.new(history_bytes, limits.longest_record()),
@@ -193,6 +217,18 @@ pub fn Timeline.latest_start(self, last: Size, size: Size) -> Size {
   }
 
   @oldest.number + @history.spare_frames(last - @oldest.number, size)
+}
+
+// Takes in a record that has no refusal, if it needs no room. Returns false, and changes nothing,
+// if it has to be added instead.
+pub fn Timeline.absorb(edit self, change: Record) -> Bool {
+  proved require @game().accepts(@limits(), change)
+
+  claim result == (old self).is_free(change)
+  claim if result { @game() == (old self).game().after(change) } else { identical(self, old self) }
+  claim @holds_as_much_as(old self)
+
+  @keep is :only_changes and @live.repeats(change)
 }
 
 // Adds a record that has no refusal, whose encoding is `bytes`, and folds old frames to make room

@@ -15,7 +15,7 @@ fn Timeline.offer(edit self, change: Record, pinned: Size? = none) -> Bool {
 
 // Frame n ends at time 10n, with n in a field. Each after the first takes 25 bytes of history.
 fn counting(frames: u8, history_bytes: u32) -> Timeline {
-  var timeline = Timeline.new(small, history_bytes)
+  var timeline = Timeline.new(small, history_bytes, :every_record)
   expect timeline.offer(:create(1))
   for n in 0..frames {
     expect timeline.offer(:set(1, 0, [n])) and timeline.offer(:end_frame(Int(n) * 10))

@@ -87,6 +87,16 @@ pub spec fn World.accepts(self, limits: SceneLimits, change: Record) -> Bool {
   names_what_is_there and @after(change).fits(limits)
 }
 
+// Whether a record gives a field or a resource just what it has now.
+pub spec fn World.repeats(self, change: Record) -> Bool {
+  match change {
+    :set(object, field, value) => @field(object, field) == :bytes(value)
+    :link(object, field, resource) => @field(object, field) == :link(resource)
+    :resource(number, contents) => @resources[number] == contents
+    :create(_) | :remove(_) | :end_frame(_) => false
+  }
+}
+
 pub spec fn World.fits(self, limits: SceneLimits) -> Bool {
   @objects.count(is_there => is_there) <= limits.objects
     and field_count(@fields) <= limits.fields

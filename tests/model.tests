@@ -6,6 +6,7 @@ import ../core/marks { Window }
 import ../core/record { Record }
 import ../core/recording { Limits }
 import ../core/scene { SceneLimits }
+import ../core/timeline { Keep }
 import ../helpers { encoded }
 import ../player { Player }
 import ../replay { Recorder, max_clip_size }
@@ -65,12 +66,13 @@ fn shown_by(player: Player) -> World {
   world
 }
 
-// `sent` is how many bytes of the stream had been accepted when the frame ended.
+// `sent` is how many bytes of history all the records had taken when the frame ended.
 data PastFrame { world: World, time: Int, sent: Int }
 data PastMark { frame: Int, time: Int, tag: u32 }
 
 data Game {
   limits: Limits,
+  keep: Keep,
   before: Int,
   after: Int,
   recorder: Recorder,
@@ -87,8 +89,16 @@ data Game {
   seen: Set<Text> = Set(),
 }
 
+// Whether a record takes no history, if it's good.
+fn Game.is_free(self, change: Record) -> Bool {
+  is_repeat =
+    change is :set(_, _, _) | :link(_, _, _) | :resource(_, _) and @world.after(change) == @world
+  @keep == :only_changes and is_repeat
+}
+
 fn Game.send(edit self, change: Record, chunk_size: Int) {
   bytes = encoded([change])
+  is_free = @is_free(change)
   var refusals = 0, used = 0
   while used < bytes.size {
     progress = @recorder.push(bytes[used..].first_items(chunk_size))
@@ -96,7 +106,10 @@ fn Game.send(edit self, change: Record, chunk_size: Int) {
     match progress.outcome {
       :accepted => {}
       :refused(_) => refusals += 1
-      :drain_first => @drain(held_up: if change is :end_frame(_) { 0 } else { bytes.size })
+      :drain_first => {
+        expect not is_free
+        @drain(held_up: if change is :end_frame(_) { 0 } else { bytes.size })
+      }
     }
   }
 
@@ -105,7 +118,7 @@ fn Game.send(edit self, change: Record, chunk_size: Int) {
     expect refusals == 0
     latest_start = @latest_start()
     @world = next
-    @sent += bytes.size
+    if not is_free { @sent += bytes.size }
     if change is :end_frame(time) { @frames.push(PastFrame { world: next, time, sent: @sent }) }
     @make_room()
     expect @oldest <= (latest_start else @oldest)
@@ -240,6 +253,20 @@ fn Game.drain(edit self, held_up: Int? = none) {
   if not @marks.is_empty() { @seen.add("queued") }
 }
 
+// Sends all that an object has, as a game does that doesn't track what changed.
+fn Game.send_again(edit self, object: u32, chunk_size: Int) {
+  for field, content in copy (@world.objects.get(object) else return) {
+    match content {
+      :bytes(value) => @send(:set(object, field, value), chunk_size)
+      :link(resource) => {
+        contents = copy (@world.resources.get(resource) else never)
+        @send(:resource(resource, contents), chunk_size)
+        @send(:link(object, field, resource), chunk_size)
+      }
+    }
+  }
+}
+
 fn Game.check_reach(self) {
   expect (@recorder.reach() is none) == @frames.is_empty()
   told = @recorder.reach() else return
@@ -279,8 +306,16 @@ fn Game.take_turn(edit self, edit rng: random.Rng, turn: Int) {
     == if @marks.is_empty() { :unmarked } else if @has_aftermath() { :ready } else { :waiting }
 }
 
+// Now and then, sends records that a game which tracked its changes wouldn't.
+fn Game.be_wasteful(edit self, edit rng: random.Rng) {
+  object = rng.choice(@world.objects.keys()) else return
+  chunk_size = [1, 7, 99][rng.below(3)]
+  if rng.below(8) == 0 { @send_again(object, chunk_size) }
+  @check_reach()
+}
+
 // Returns the kinds of clip that the game made.
-fn play_game(seed: Int) -> Set<Text> {
+fn play_game(seed: Int, keep: Keep, is_wasteful: Bool) -> Set<Text> {
   var rng = random.new(seed)
   scene = if rng.below(2) == 0 {
     SceneLimits { objects: 3, fields: 5, field_bytes: 24, resources: 2, resource_bytes: 10 }
@@ -290,18 +325,30 @@ fn play_game(seed: Int) -> Set<Text> {
 
   limits = Limits { scene, history_bytes: [u32(0), 13, 60, 150, 400, 9000][rng.below(6)], marks: 3 }
   (before_ms, after_ms) = (rng.below(6), rng.below(6))
-  recorder = Recorder.new(limits, Window { before_ms: u32(before_ms), after_ms: u32(after_ms) })
-  var game = Game { limits, before: before_ms * 1000, after: after_ms * 1000, recorder }
-  for turn in 0..300 { game.take_turn(edit rng, turn) }
+  window = Window { before_ms: u32(before_ms), after_ms: u32(after_ms) }
+  recorder = Recorder.keeping(limits, window, keep)
+  var game = Game { limits, keep, before: before_ms * 1000, after: after_ms * 1000, recorder }
+  var waste_rng = random.new(~seed)
+  for turn in 0..300 {
+    game.take_turn(edit rng, turn)
+    if is_wasteful { game.be_wasteful(edit waste_rng) }
+  }
+
   while not game.marks.is_empty() { game.drain() }
   game.seen
 }
 
-test "every clip is what the model says it should be" (seed: Int) { _ = play_game(seed) }
+test "every clip is what the model says it should be" (seed: Int) {
+  _ = play_game(seed, each(Keep.all), is_wasteful: each(false, true))
+}
 
 test "the random games reach every kind of clip" {
+  keep = each(Keep.all)
   var seen = Set<Text>()
-  for seed in 0..30 { seen.add_all(play_game(seed)) }
+  for seed in 0..30 {
+    seen.add_all(play_game(seed, keep, is_wasteful: keep == :only_changes))
+  }
+
   expect seen.keys().sorted() == [
     "clock went back",
     "gave up some lead-in",
