@@ -20,7 +20,7 @@ pub type History {
   ring: Ring,
   pub readonly frame_count: Size = 0,
   pub readonly ended_size: Size = 0,
-  open_size: Size = 0,
+  pub readonly open_size: Size = 0,
   // What the history holds, which its methods' claims are about.
   pub readonly frames: ProofOnly<List<EndedFrame>> = proof_only([]),
   pub readonly open: ProofOnly<List<u8>> = proof_only([]),
@@ -130,6 +130,16 @@ pub fn History.add(edit self, change: [u8]) {
   @ring.write(@open_end(), change)
   @open_size += change.size
   @open = proof_only(@open + change)
+}
+
+// Puts a change in place of one of the same size, which is this far into the open frame.
+pub fn History.overwrite(edit self, at: Size, change: [u8]) {
+  proved require not change.is_empty(), at + change.size <= @open.size
+  claim @frames == old @frames
+    and @open == (old @open)[..at] + change + (old @open)[at + change.size..]
+
+  @ring.write(@ended_size + frame_header_size + at, change)
+  @open = proof_only(@open[..at] + change + @open[at + change.size..])
 }
 
 pub fn History.end_frame(edit self, time: Time) {

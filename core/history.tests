@@ -1,5 +1,5 @@
 type Contents = List<u8> where it.size <= 6
-type Step = add(Contents) | end_frame | pop_frame | drop_open_frame
+type Step = add(Contents) | overwrite(index: u8, byte: u8) | end_frame | pop_frame | drop_open_frame
 data ModelFrame { changes: List<List<u8>>, time: Int }
 
 fn resource_record(contents: [u8]) -> List<u8> {
@@ -46,6 +46,11 @@ test "a history agrees with a list of frames, wherever the ring wraps" (steps: L
           history.add(change)
           open.push(change)
         }
+      }
+      :overwrite(index, byte) => if not open.is_empty() {
+        chosen = Int(index) % open.size
+        open[chosen] = resource_record(List.filled(open[chosen].size - 9, byte))
+        history.overwrite(open[..chosen].flatten().size, open[chosen])
       }
       :end_frame => {
         expect history.has_room(0) == (used <= capacity)

@@ -2,13 +2,22 @@
 
 import ./record { Record, announced_size, decode, header_size }
 import ./scene { SceneLimits }
-import ./world { World }
+import ./world { World, place_of }
 
 // A frame, as it was when it ended.
 pub spec data Shot { world: World, time: Int }
 
 // All that a game has recorded: every frame since it began, and the one that's still open.
-pub spec data Game { frames: List<Shot>, world: World }
+pub spec data Game {
+  frames: List<Shot>,
+  world: World,
+  // The places of the fields that a set has changed or added in the open frame.
+  set_places: SpecSet<Int>,
+}
+
+pub spec fn Game.new() -> Game {
+  Game { frames: [], world: World.empty(), set_places: SpecSet() }
+}
 
 pub spec fn Game.accepts(self, limits: SceneLimits, change: Record) -> Bool {
   @world.accepts(limits, change) and not @goes_back(change)
@@ -21,7 +30,23 @@ pub spec fn Game.goes_back(self, change: Record) -> Bool {
 pub spec fn Game.after(self, change: Record) -> Game {
   world = @world.after(change)
   frames = if change is :end_frame(time) { @frames + [Shot { world, time }] } else { @frames }
-  Game { frames, world }
+  set_places = match change {
+    :set(object, field, _) if not @world.repeats(change) =>
+      @set_places.with_key(place_of(object, field))
+    :end_frame(_) => SpecSet<Int>()
+    else => @set_places
+  }
+
+  Game { frames, world, set_places }
+}
+
+// Whether a record is a set that replaces a value of the same length, in a field that another set
+// has changed or added in the open frame.
+pub spec fn Game.rewrites(self, change: Record) -> Bool {
+  change is :set(object, field, value)
+    and @world.field(object, field) is some(:bytes(held))
+    and held.size == value.size
+    and @set_places.has(place_of(object, field))
 }
 
 // The record that `bytes` begins with, if it's whole and valid.

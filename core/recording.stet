@@ -10,7 +10,6 @@ import ./record
 import ./scene { SceneLimits }
 import ./splitter { Outcome }
 import ./timeline { Excerpt, Frame, Keep, Reach, Timeline, added_by }
-import ./world { World }
 
 // These decide how much memory a recorder takes, all of it when it's made.
 pub data Limits {
@@ -183,7 +182,7 @@ pub spec fn Recording.is_next_clip(self, replay: Replay) -> Bool {
 }
 
 pub fn Recording.new(limits: Limits, window: Window, keep: Keep) -> Recording {
-  claim result.game() == Game { frames: [], world: World.empty() } and result.pending().is_empty()
+  claim result.game() == Game.new() and result.pending().is_empty()
   claim result.limits == limits
     and result.marks.window == window
     and result.keep() == keep
@@ -237,7 +236,7 @@ pub fn Recording.offer(edit self, encoded: [u8]) -> Outcome {
       and (@has_lead_in() or not (old self).has_lead_in())
   }
 
-  // Rule 12: a record that's free takes no history, costs no frame and cuts no aftermath.
+  // Rule 12: a repeat or a rewrite takes no history, costs no frame and cuts no aftermath.
   claim if record.decode(encoded) is some(change)
       and (old self).is_good(encoded)
       and (old @timeline).is_free(change) {
@@ -283,7 +282,7 @@ pub fn Recording.offer(edit self, encoded: [u8]) -> Outcome {
     return :refused(reason)
   }
 
-  if @timeline.absorb(change) { return :accepted }
+  if @timeline.absorb(change, encoded) { return :accepted }
   if not @timeline.add(change, encoded, @pinned_frame()) {
     @is_out_of_room = true
     return :drain_first

@@ -172,13 +172,18 @@ pub fn Scene.value(self, object: u32, field: u16) -> Value? {
   @value_in(try @fields.find(field_key(object, field)))
 }
 
+// A field keeps its slot, which is below the limit of fields, for as long as it's there.
+pub fn Scene.field_slot(self, object: u32, field: u16) -> Slot? {
+  @fields.find(field_key(object, field))
+}
+
 pub fn Scene.resource(self, number: u32) -> [u8]? {
   claim result == @world.resources[number]
 
   @resources.get(try @resources.find(number))
 }
 
-fn Scene.value_in(self, slot: Slot) -> Value {
+pub fn Scene.value_in(self, slot: Slot) -> Value {
   proved require @fields.key_in(slot) is not none
   claim @world.fields[@fields.key_of(slot)] == result.content()
 

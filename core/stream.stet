@@ -3,7 +3,6 @@
 import ./playback { Game }
 import ./record { decode, header_size }
 import ./scene { SceneLimits }
-import ./world { World }
 
 // What has come of a stream: its good records, how many others it had, and the start of the next.
 pub spec data Heard {
@@ -19,8 +18,7 @@ pub spec fn hear(limits: SceneLimits, stream: [u8]) -> Heard {
 }
 
 spec fn silence() -> Heard {
-  game = Game { frames: [], world: World.empty() }
-  Heard { game, bad_count: 0, has_clock_gone_back: false, unfinished: [] }
+  Heard { game: Game.new(), bad_count: 0, has_clock_gone_back: false, unfinished: [] }
 }
 
 // `bytes` begins where the last whole record of `was` ended.

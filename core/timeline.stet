@@ -2,10 +2,11 @@
 
 must only panic explicitly
 
-part excerpt
+part excerpt, absorbing
 
 import ./counter { count_up }
 import ./history { History, StoredFrame }
+import ./memory
 import ./playback {
   Game, Shot, Step, changed, first_record, frame_plays, frames_in, next_frame, one_more_change,
   one_more_frame,
@@ -31,7 +32,9 @@ pub data Reach {
 // Which good records take history. A clip's frames show the same either way.
 pub type Keep =
   | every_record
-  // A record that repeats what a field or a resource has now takes none.
+  // A repeat, which gives a field or a resource just what it has now, takes none. Nor does a
+  // rewrite, which is a set that replaces a value of the same length, in a field that another set
+  // has changed or added in the open frame.
   | only_changes
 
 // `live` has had every record, so it's the judge of the next. `base` gets the same records later,
@@ -48,8 +51,11 @@ pub type Timeline {
   // The open frame isn't in the history, and will become the base when it ends. That happens to the
   // first frame, and to any that's larger than the whole history.
   is_starting_over: Bool = true,
+  // If only changes are kept, there's one of these for each of the slots of `live`'s fields.
+  last_sets: List<LastSet>,
   // Every frame since the game began, by its number.
   pub readonly past: ProofOnly<List<Shot>> = proof_only([]),
+  set_places: ProofOnly<SpecSet<Int>> = proof_only(SpecSet()),
 }
   // The frames from the oldest to the newest are all counted.
   claim if @newest is some(newest) { newest.number == @oldest.number + @history.frame_count }
@@ -92,7 +98,9 @@ spec fn leads_to(from: Shot, limits: SceneLimits, changes: [u8], to: Shot) -> Bo
 
 pub spec fn Timeline.limits(self) -> SceneLimits { @live.limits }
 
-pub spec fn Timeline.game(self) -> Game { Game { frames: @past, world: @live.world } }
+pub spec fn Timeline.game(self) -> Game {
+  Game { frames: @past, world: @live.world, set_places: @set_places }
+}
 
 // Whether the game had a frame with this number, which ended at this time.
 pub spec fn Timeline.had(self, frame: Frame) -> Bool {
@@ -101,19 +109,6 @@ pub spec fn Timeline.had(self, frame: Frame) -> Bool {
 
 // Whether the open frame has outgrown the whole history.
 pub spec fn Timeline.is_overflowing(self) -> Bool { @is_starting_over and @newest is not none }
-
-// Whether a good record takes no history.
-pub spec fn Timeline.is_free(self, change: Record) -> Bool {
-  @keep is :only_changes and @live.world.repeats(change)
-}
-
-// Whether the same frames are held as in an earlier state, and the open one takes no more or less.
-pub spec fn Timeline.holds_as_much_as(self, earlier: Timeline) -> Bool {
-  @reach() == earlier.reach()
-    and @history.frames == earlier.history.frames
-    and @history.used() == earlier.history.used()
-    and @is_overflowing() == earlier.is_overflowing()
-}
 
 // Whether a record can be added without giving up any frame.
 pub spec fn Timeline.has_room_for(self, change: Record) -> Bool {
@@ -168,7 +163,7 @@ spec fn Timeline.keeps_sizes_from(self, earlier: Timeline) -> Bool {
 }
 
 pub fn Timeline.new(limits: SceneLimits, history_bytes: u32, keep: Keep) -> Timeline {
-  claim result.game() == Game { frames: [], world: World.empty() }
+  claim result.game() == Game.new()
   claim result.limits() == limits and result.history.capacity() == history_bytes
   claim result.keep == keep
 
@@ -177,6 +172,7 @@ pub fn Timeline.new(limits: SceneLimits, history_bytes: u32, keep: Keep) -> Time
     live: Scene.new(limits),
     base: Scene.new(limits),
     history: History.new(history_bytes, limits.longest_record()),
+    last_sets: memory.resident(if keep is :only_changes { limits.fields } else { 0 }, LastSet {}),
   }
 }
 
@@ -219,23 +215,11 @@ pub fn Timeline.latest_start(self, last: Size, size: Size) -> Size {
   @oldest.number + @history.spare_frames(last - @oldest.number, size)
 }
 
-// Takes in a record that has no refusal, if it needs no room. Returns false, and changes nothing,
-// if it has to be added instead.
-pub fn Timeline.absorb(edit self, change: Record) -> Bool {
-  proved require @game().accepts(@limits(), change)
-
-  claim result == (old self).is_free(change)
-  claim if result { @game() == (old self).game().after(change) } else { identical(self, old self) }
-  claim @holds_as_much_as(old self)
-
-  @keep is :only_changes and @live.repeats(change)
-}
-
 // Adds a record that has no refusal, whose encoding is `bytes`, and folds old frames to make room
 // for it. Returns false, and changes nothing, if that would lose the frame numbered `pinned`.
 pub fn Timeline.add(edit self, change: Record, bytes: [u8], pinned: Size?) -> Bool {
   proved require record.decode(bytes) == change, @game().accepts(@limits(), change)
-  proved require if pinned is some(first) { @has_frame(first) }
+  proved require not @is_free(change), if pinned is some(first) { @has_frame(first) }
 
   claim if result { @game() == (old self).game().after(change) } else { identical(self, old self) }
   claim if (old self).has_room_for(change) and (pinned is none or old @newest is not none) {
@@ -321,7 +305,7 @@ fn Timeline.make_room(edit self, size: Size) {
 
 fn Timeline.add_change(edit self, change: Record, bytes: [u8]) {
   proved require record.decode(bytes) == change, change is not :end_frame(_)
-  proved require @live.world.accepts(@limits(), change)
+  proved require @live.world.accepts(@limits(), change), not @is_free(change)
   proved require @is_starting_over or @history.used() + bytes.size <= @history.capacity()
 
   claim @game() == (old self).game().after(change)
@@ -330,7 +314,13 @@ fn Timeline.add_change(edit self, change: Record, bytes: [u8]) {
     one_more_change(@past[@past.size - 1].world, @limits(), @history.open, bytes)
   }
 
+  @set_places = proof_only(@game().after(change).set_places)
   @live.apply(change)
+  if @keep is :only_changes and change is :set(object, field, _) {
+    slot = @live.field_slot(object, field) else never
+    @last_sets[slot] = LastSet { frame: open_frame(@newest), at: @history.open_size }
+  }
+
   if not @is_starting_over { @history.add(bytes) }
 }
 
@@ -345,6 +335,7 @@ fn Timeline.end_frame(edit self, time: Time) {
   @live.apply(:end_frame(time))
   @newest = frame
   @past = proof_only(@past + [Shot { world: @live.world, time }])
+  @set_places = proof_only(SpecSet())
   if @is_starting_over {
     @base.copy_from(@live)
     @oldest = frame

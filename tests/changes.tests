@@ -184,3 +184,89 @@ test "a repeat costs no frame and holds up nothing, even with no room to end its
   game.send(the_other_fields())
   expect game.reach() == "0 at 0 to 2 at 200000 in 56" and game.clips.is_empty()
 }
+
+test "a field can be set again and again in a frame that has filled the history" {
+  var game = session(history_bytes: 420)
+  game.play_to(50)
+  game.recorder.mark(0)
+  game.play_to(54)
+  game.send([:set(1, 0, numbered(55))] + the_other_fields())
+  for n in 1001..=2000 { game.send([:set(1, 0, numbered(n))]) }
+  game.end_frame()
+  expect game.summaries() == ["whole 40 55 whole"]
+  expect game.showing(55).value(1, 0) == :bytes(numbered(2000))
+}
+
+test "a rewrite replaces a value of the same length, from a set that changed something" {
+  var game = session()
+  game.end_frame([:set(1, 0, "aaaa"), :set(1, 0, "bbbb"), :set(1, 0, "zero")])
+  game.end_frame(["cccc", "dddddddd", "eeeeeeee", "ffff"].map(value => Record.set(1, 0, value)))
+  game.end_frame([:set(1, 0, "ffff"), :set(1, 0, "gggg")])
+  expect game.spent == [28, 62, 28]
+
+  game.save()
+  expect game.showing(1).value(1, 0) == :bytes("zero")
+  expect game.showing(2).value(1, 0) == :bytes("ffff")
+  expect game.showing(3).value(1, 0) == :bytes("gggg")
+}
+
+test "nothing that an earlier object was sent makes a set a repeat or a rewrite" {
+  (is_removed, size) = each((true, 76), (false, 67))
+  var game = session()
+  game.send([:set(1, 0, "aaaa")])
+  if is_removed { game.send([:remove(1)]) }
+  game.end_frame([:create(1), :set(1, 0, "aaaa"), :set(1, 1, "1111")])
+  expect game.spent == [size]
+
+  game.save()
+  shown = game.showing(1)
+  expect shown.fields(1) == [0, 1]
+  expect shown.value(1, 0) == :bytes("aaaa") and shown.value(1, 1) == :bytes("1111")
+}
+
+test "a link is never a rewrite, and nor is the set that replaces it" {
+  var game = session()
+  game.send([:resource(5, ""), :resource(6, ""), :set(1, 0, "")])
+  game.end_frame([:link(1, 0, 5), :link(1, 0, 6), :set(1, 0, "")])
+  expect game.spent == [2 * 9 + 2 * 11 + 2 * 15 + 13]
+
+  game.save()
+  expect game.showing(1).value(1, 0) == :bytes("")
+}
+
+test "a set can be rewritten after a drain, and after an end of frame that's refused" {
+  var game = session()
+  game.play_to(50)
+  game.recorder.mark(0)
+  game.send([:set(1, 0, "aaaa")])
+  game.drain()
+  expect game.summaries() == ["whole 40 50 drained_early"]
+  expect game.showing(50).value(1, 0) == :bytes(numbered(50))
+
+  game.send_bad(:end_frame(0), :time_went_back)
+  game.end_frame([:set(1, 0, "bbbb")])
+  expect game.reach() == "41 at 4100000 to 51 at 5100000 in {10 * 28}"
+  game.save()
+  expect game.showing(51).value(1, 0) == :bytes("bbbb")
+}
+
+test "a frame is only larger than the history if its changes are" {
+  var game = session(history_bytes: 28)
+  for n in 1..=100 { game.send([:set(1, 0, numbered(n))] + the_other_fields()) }
+  game.end_frame()
+  expect game.reach() == "0 at 0 to 1 at 100000 in 28"
+}
+
+test "a repeat or a rewrite doesn't hold up a push in a frame that has outgrown the history" {
+  var game = session(history_bytes: 30)
+  game.send([:set(1, 0, "aaaa"), :set(1, 4, "bbbb"), :set(1, 5, "cccc")])
+  game.recorder.mark(0)
+  game.send([:set(1, 0, "AAAA"), :set(1, 4, "BBBB"), :set(1, 5, "CCCC")] + the_other_fields())
+  expect game.clips.is_empty()
+
+  game.end_frame()
+  expect game.summaries() == ["whole 0 0 short_of_memory"]
+  game.save()
+  shown = game.showing(1)
+  expect shown.value(1, 0) == :bytes("AAAA") and shown.value(1, 5) == :bytes("CCCC")
+}

@@ -77,6 +77,8 @@ data Game {
   after: Int,
   recorder: Recorder,
   world: World = World {},
+  // The fields that a set has changed or added since the last frame ended.
+  set_fields: Set<(u32, u16)> = Set(),
   frames: List<PastFrame> = [],
   marks: List<PastMark> = [],
   // The frame that the next clip should begin with.
@@ -93,7 +95,11 @@ data Game {
 fn Game.is_free(self, change: Record) -> Bool {
   is_repeat =
     change is :set(_, _, _) | :link(_, _, _) | :resource(_, _) and @world.after(change) == @world
-  @keep == :only_changes and is_repeat
+  is_rewrite = change is :set(object, field, value)
+    and @set_fields.has((object, field))
+    and @world.objects.get(object)?.get(field) is some(:bytes(held))
+    and held.size == value.size
+  @keep == :only_changes and (is_repeat or is_rewrite)
 }
 
 fn Game.send(edit self, change: Record, chunk_size: Int) {
@@ -117,6 +123,13 @@ fn Game.send(edit self, change: Record, chunk_size: Int) {
   if @world.after(change) is some(next) and next.fits(@limits.scene) and not goes_back {
     expect refusals == 0
     latest_start = @latest_start()
+    match change {
+      :set(object, field, _) if next != @world => @set_fields.add((object, field))
+      :create(object) => @set_fields.retain(((owner, _)) => owner != object)
+      :end_frame(_) => @set_fields.clear()
+      else => {}
+    }
+
     @world = next
     if not is_free { @sent += bytes.size }
     if change is :end_frame(time) { @frames.push(PastFrame { world: next, time, sent: @sent }) }
@@ -267,6 +280,14 @@ fn Game.send_again(edit self, object: u32, chunk_size: Int) {
   }
 }
 
+// Gives each of an object's values a new one of the same length, as a step of physics does.
+fn Game.move(edit self, edit rng: random.Rng, object: u32, chunk_size: Int) {
+  for field, content in copy (@world.objects.get(object) else return) {
+    :bytes(value) = content else continue
+    @send(:set(object, field, value.map(_ => u8(rng.below(3)))), chunk_size)
+  }
+}
+
 fn Game.check_reach(self) {
   expect (@recorder.reach() is none) == @frames.is_empty()
   told = @recorder.reach() else return
@@ -310,7 +331,12 @@ fn Game.take_turn(edit self, edit rng: random.Rng, turn: Int) {
 fn Game.be_wasteful(edit self, edit rng: random.Rng) {
   object = rng.choice(@world.objects.keys()) else return
   chunk_size = [1, 7, 99][rng.below(3)]
-  if rng.below(8) == 0 { @send_again(object, chunk_size) }
+  match rng.below(16) {
+    0..=1 => @send_again(object, chunk_size)
+    2..=3 => for _ in 0..=rng.below(3) { @move(edit rng, object, chunk_size) }
+    else => {}
+  }
+
   @check_reach()
 }
 
