@@ -23,5 +23,8 @@ diff hosts/cpp/demo.expected dist/demo.out
 compile load -O2
 dist/load
 
+compile changes -O2
+dist/changes
+
 compile memory -O2
 dist/memory

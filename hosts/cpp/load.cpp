@@ -83,7 +83,7 @@ double milliseconds(Work&& work) {
 }
 
 // Returns the summary of a clip of ten seconds before the 30th, and two after.
-replay_Summary run(uint32_t history_megabytes) {
+replay_Summary run(uint32_t history_megabytes, replay::Keep keep = replay::Keep::every_record) {
   replay_Limits limits{.scene = {.objects = object_count,
                                  .fields = 3 * object_count,
                                  .field_bytes = 40 * object_count,
@@ -94,7 +94,8 @@ replay_Summary run(uint32_t history_megabytes) {
   replay_Window window{.before_ms = 10'000, .after_ms = 2000};
   replay_Recorder recorder;
   allocated = 0;
-  replay_Recorder_new(&limits, &window, &recorder);
+  if (keep == replay::Keep::every_record) replay_Recorder_new(&limits, &window, &recorder);
+  else replay_Recorder_keeping(&limits, &window, replay_Keep_only_changes, &recorder);
   const size_t at_start = allocated;
   CHECK(at_start > limits.history_bytes);
 
@@ -153,7 +154,10 @@ int main() {
   CHECK(roomy.aftermath == replay_Coverage_whole && roomy.last.number == 32 * 60);
 
   // A frame takes about 229 KiB, so 161 of them take three quarters of this, and 53 fit in the rest.
-  replay_Summary tight = run(48);
-  CHECK(tight.lead_in == replay_Coverage_short_of_memory && tight.first.number == 30 * 60 - 161);
-  CHECK(tight.aftermath == replay_Coverage_short_of_memory && tight.last.number == 30 * 60 + 53);
+  // This game only sends changes, so keeping just those saves nothing.
+  for (replay::Keep keep : {replay::Keep::every_record, replay::Keep::only_changes}) {
+    replay_Summary tight = run(48, keep);
+    CHECK(tight.lead_in == replay_Coverage_short_of_memory && tight.first.number == 30 * 60 - 161);
+    CHECK(tight.aftermath == replay_Coverage_short_of_memory && tight.last.number == 30 * 60 + 53);
+  }
 }

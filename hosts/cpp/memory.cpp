@@ -11,6 +11,7 @@
 namespace {
 
 constexpr uint32_t object_count = 2000;
+constexpr uint32_t field_limit = 200'000;
 constexpr int64_t mebibyte = 1 << 20;
 
 int64_t resident_bytes() {
@@ -24,12 +25,11 @@ int64_t allocated_bytes() {
   return static_cast<int64_t>(heap.uordblks + heap.hblkhd);
 }
 
-}  // namespace
-
-int main() {
+// Returns how much the recorder allocated.
+int64_t run(replay::Keep keep) {
   // Each of the recorder's lists takes several MiB, so that any one would be missed.
   replay_Limits limits{.scene = {.objects = 200'000,
-                                 .fields = 200'000,
+                                 .fields = field_limit,
                                  .field_bytes = 4 << 20,
                                  .resources = 200'000,
                                  .resource_bytes = 4 << 20},
@@ -37,7 +37,7 @@ int main() {
                        .marks = 200'000};
 
   const int64_t resident_before = resident_bytes(), allocated_before = allocated_bytes();
-  replay::Recorder recorder(limits, {.before_ms = 10'000, .after_ms = 2000});
+  replay::Recorder recorder(limits, {.before_ms = 10'000, .after_ms = 2000}, keep);
   const int64_t at_start = resident_bytes() - resident_before;
   const int64_t allocated = allocated_bytes() - allocated_before;
 
@@ -54,4 +54,17 @@ int main() {
               allocated / double{mebibyte}, at_start / double{mebibyte}, at_end / double{mebibyte});
   CHECK(allocated > limits.history_bytes && at_start > allocated - mebibyte);
   CHECK(at_end < at_start + mebibyte);
+  return allocated;
+}
+
+}  // namespace
+
+int main() {
+  // Otherwise the second recorder would be given pages that the first had left resident.
+  mallopt(M_MMAP_THRESHOLD, 128 << 10);
+
+  // README.md says that keeping only changes takes 16 more bytes for each field.
+  const int64_t usual = run(replay::Keep::every_record);
+  const int64_t extra = run(replay::Keep::only_changes) - usual;
+  CHECK(extra / field_limit == 16);
 }

@@ -134,12 +134,20 @@ enum class MarkResult {
   clock_went_back = replay_MarkProblem_clock_went_back,
 };
 
+// Which good records take history. A clip's frames show the same either way.
+enum class Keep : replay_Keep {
+  every_record = replay_Keep_every_record,
+  // A record that changes nothing takes none, and nor does a set that replaces a value of the same
+  // length which was set in the same frame.
+  only_changes = replay_Keep_only_changes,
+};
+
 // The only memory that this takes after it's made is the vector for each clip. To do without that,
 // make the calls in replay.h yourself, and drain into a buffer of replay_max_clip_size bytes.
 class Recorder {
  public:
-  Recorder(const replay_Limits& limits, const replay_Window& window) {
-    replay_Recorder_new(&limits, &window, &handle_);
+  Recorder(const replay_Limits& limits, const replay_Window& window, Keep keep = Keep::every_record) {
+    replay_Recorder_keeping(&limits, &window, static_cast<replay_Keep>(keep), &handle_);
   }
 
   ~Recorder() { replay_drop_Recorder(&handle_); }
