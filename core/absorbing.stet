@@ -36,20 +36,14 @@ pub fn Timeline.absorb(edit self, change: Record, bytes: [u8]) -> Bool {
   claim @holds_as_much_as(old self)
 
   if @keep is :every_record { return false }
-  if @live.repeats(change) { return true }
-  earlier = @rewritten_by(change) else return false
-  @live.apply(change)
-  if not @is_starting_over { @history.overwrite(earlier.at, bytes) }
-  true
-}
-
-// Returns the set that a record replaces, if it's a rewrite.
-fn Timeline.rewritten_by(self, change: Record) -> LastSet? {
-  proved require @keep is :only_changes
-
-  :set(object, field, value) = change else return none
-  slot = try @live.field_slot(object, field)
-  earlier = @last_sets[slot]
-  if earlier.frame != open_frame(@newest) { return none }
-  if @live.value_in(slot) is :bytes(held) and held.size == value.size { earlier } else { none }
+  match @live.compare(change) {
+    :same => true
+    :same_size(slot) if @last_sets[slot].frame == open_frame(@newest) => {
+      :set(_, _, value) = change else never
+      @live.set(slot, value)
+      if not @is_starting_over { @history.overwrite(@last_sets[slot].at, bytes) }
+      true
+    }
+    :same_size(_) | :different => false
+  }
 }

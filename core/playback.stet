@@ -43,9 +43,8 @@ pub spec fn Game.after(self, change: Record) -> Game {
 // Whether a record is a set that replaces a value of the same length, in a field that another set
 // has changed or added in the open frame.
 pub spec fn Game.rewrites(self, change: Record) -> Bool {
-  change is :set(object, field, value)
-    and @world.field(object, field) is some(:bytes(held))
-    and held.size == value.size
+  change is :set(object, field, _)
+    and @world.keeps_size(change)
     and @set_places.has(place_of(object, field))
 }
 

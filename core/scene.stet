@@ -52,6 +52,14 @@ pub spec fn Value.content(self) -> Content {
   }
 }
 
+// How a record compares with what it would replace.
+pub type Likeness =
+  // It gives a field or a resource just what it has now.
+  | same
+  // It's a set, and the field in this slot has other bytes of the same length.
+  | same_size(Slot)
+  | different
+
 type Object { first_field: Slot? = none }
 
 // `next` chains the fields of one object. A field that links to a resource has no bytes.
@@ -160,6 +168,11 @@ fn field_number(key: u64) -> u16 {
   u16(key >> 32)
 }
 
+// A field keeps its slot for as long as it's there.
+pub spec fn Scene.slot_of(self, place: Int) -> Slot? {
+  if 0 <= place < place_count { @fields.slots.get(u64(place)) } else { none }
+}
+
 pub fn Scene.has_object(self, object: u32) -> Bool {
   claim result == @world.objects[object]
 
@@ -172,18 +185,13 @@ pub fn Scene.value(self, object: u32, field: u16) -> Value? {
   @value_in(try @fields.find(field_key(object, field)))
 }
 
-// A field keeps its slot, which is below the limit of fields, for as long as it's there.
-pub fn Scene.field_slot(self, object: u32, field: u16) -> Slot? {
-  @fields.find(field_key(object, field))
-}
-
 pub fn Scene.resource(self, number: u32) -> [u8]? {
   claim result == @world.resources[number]
 
   @resources.get(try @resources.find(number))
 }
 
-pub fn Scene.value_in(self, slot: Slot) -> Value {
+fn Scene.value_in(self, slot: Slot) -> Value {
   proved require @fields.key_in(slot) is not none
   claim @world.fields[@fields.key_of(slot)] == result.content()
 
@@ -194,17 +202,28 @@ pub fn Scene.value_in(self, slot: Slot) -> Value {
   }
 }
 
-// Whether a record gives a field or a resource just what it has now.
-pub fn Scene.repeats(self, change: Record) -> Bool {
-  claim result == @world.repeats(change)
-  claim if result { @world.after(change) == @world }
+// Compares a record with what it would replace.
+pub fn Scene.compare(self, change: Record) -> Likeness {
+  claim (result is :same) == @world.repeats(change)
+  claim if result is :same { @world.after(change) == @world }
+  claim if result is not :same { (result is :same_size(_)) == @world.keeps_size(change) }
+  claim if result is :same_size(slot) {
+    change is :set(object, field, _) and @slot_of(place_of(object, field)) == slot
+  }
 
-  match change {
-    :set(object, field, value) => @value(object, field) == :bytes(value)
+  is_same = match change {
+    :set(object, field, value) => {
+      slot = @fields.find(field_key(object, field)) else return :different
+      :bytes(held) = @value_in(slot) else return :different
+      if held.size != value.size { return :different }
+      return if held == value { :same } else { :same_size(slot) }
+    }
     :link(object, field, resource) => @value(object, field) == :link(resource)
     :resource(resource, contents) => @resource(resource) == contents
     :create(_) | :remove(_) | :end_frame(_) => false
   }
+
+  if is_same { :same } else { :different }
 }
 
 // Returns the reason that a record can't be applied, if there is one.
@@ -254,7 +273,7 @@ pub fn Scene.apply(edit self, change: Record) {
 
   match change {
     :create(object) => @create(object)
-    :set(object, field, value) => @set(@blank_field(object, field), value)
+    :set(object, field, value) => _ = @apply_set(object, field, value)
     :link(object, field, resource) => @link(@blank_field(object, field), resource)
     :remove(object) => @remove(object)
     :resource(resource, contents) => {
@@ -263,6 +282,18 @@ pub fn Scene.apply(edit self, change: Record) {
     }
     :end_frame(_) => @forget_unlinked_resources()
   }
+}
+
+// Applies a set that has no refusal, and returns its field's slot.
+pub inline fn Scene.apply_set(edit self, object: u32, field: u16, value: [u8]) -> Slot {
+  proved require @world.accepts(@limits, :set(object, field, value))
+  proved require record.set_size + value.size <= record.max_size
+  claim @world == (old @world).after(:set(object, field, value))
+  claim @slot_of(place_of(object, field)) == result
+
+  slot = @blank_field(object, field)
+  @set(slot, value)
+  slot
 }
 
 fn Scene.forget_unlinked_resources(edit self) {
@@ -300,8 +331,9 @@ fn Scene.remove(edit self, object: u32) {
   @world = proof_only(@world.with_object(object, false))
 }
 
-// Returns a field's slot, which is added if it's new, and has no link.
-fn Scene.blank_field(edit self, object: u32, field: u16) -> Slot {
+// Returns a field's slot, which is added if it's new, and has no link. Left to itself, the compiler
+// makes this a call, which slows every set.
+inline fn Scene.blank_field(edit self, object: u32, field: u16) -> Slot {
   spec place = place_of(object, field)
   proved require @world.objects[object]
   proved require @world.fields[place] is not none or @fields.slots.size() < @limits.fields
@@ -326,7 +358,8 @@ fn Scene.blank_field(edit self, object: u32, field: u16) -> Slot {
   slot
 }
 
-fn Scene.set(edit self, slot: Slot, value: [u8]) {
+// Gives new bytes to a field that has some.
+pub fn Scene.set(edit self, slot: Slot, value: [u8]) {
   proved require record.set_size + value.size <= record.max_size
   proved require @fields.key_in(slot) is some(place)
     and @world.fields[place] is some(:bytes(bytes))

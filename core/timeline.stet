@@ -217,7 +217,9 @@ pub fn Timeline.latest_start(self, last: Size, size: Size) -> Size {
 
 // Adds a record that has no refusal, whose encoding is `bytes`, and folds old frames to make room
 // for it. Returns false, and changes nothing, if that would lose the frame numbered `pinned`.
-pub fn Timeline.add(edit self, change: Record, bytes: [u8], pinned: Size?) -> Bool {
+//
+// This and `add_change` are inline because the calls would add about a twentieth to a push.
+pub inline fn Timeline.add(edit self, change: Record, bytes: [u8], pinned: Size?) -> Bool {
   proved require record.decode(bytes) == change, @game().accepts(@limits(), change)
   proved require not @is_free(change), if pinned is some(first) { @has_frame(first) }
 
@@ -303,7 +305,7 @@ fn Timeline.make_room(edit self, size: Size) {
   }
 }
 
-fn Timeline.add_change(edit self, change: Record, bytes: [u8]) {
+inline fn Timeline.add_change(edit self, change: Record, bytes: [u8]) {
   proved require record.decode(bytes) == change, change is not :end_frame(_)
   proved require @live.world.accepts(@limits(), change), not @is_free(change)
   proved require @is_starting_over or @history.used() + bytes.size <= @history.capacity()
@@ -315,10 +317,11 @@ fn Timeline.add_change(edit self, change: Record, bytes: [u8]) {
   }
 
   @set_places = proof_only(@game().after(change).set_places)
-  @live.apply(change)
-  if @keep is :only_changes and change is :set(object, field, _) {
-    slot = @live.field_slot(object, field) else never
+  if @keep is :only_changes and change is :set(object, field, value) {
+    slot = @live.apply_set(object, field, value)
     @last_sets[slot] = LastSet { frame: open_frame(@newest), at: @history.open_size }
+  } else {
+    @live.apply(change)
   }
 
   if not @is_starting_over { @history.add(bytes) }

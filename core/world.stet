@@ -97,6 +97,13 @@ pub spec fn World.repeats(self, change: Record) -> Bool {
   }
 }
 
+// Whether a record is a set that replaces a value of the same length.
+pub spec fn World.keeps_size(self, change: Record) -> Bool {
+  change is :set(object, field, value)
+    and @field(object, field) is some(:bytes(held))
+    and held.size == value.size
+}
+
 pub spec fn World.fits(self, limits: SceneLimits) -> Bool {
   @objects.count(is_there => is_there) <= limits.objects
     and field_count(@fields) <= limits.fields
