@@ -13,6 +13,44 @@ fn open_frame(newest: Frame?) -> Int {
   if newest is some(last) { last.number + 1 } else { 0 }
 }
 
+// Each field that has a value says whether a set has changed or added it in the frame `open`.
+spec fn know_their_frames(
+  sets: [LastSet],
+  live: Scene,
+  set_places: SpecSet<Int>,
+  open: Int,
+) -> Bool {
+  opaque
+
+  every place, content in live.world.fields {
+    if content is some(:bytes(_)) {
+      live.slot_of(place) is some(slot)
+        and slot < sets.size
+        and sets[slot].frame <= open
+        and (sets[slot].frame == open) == set_places.has(place)
+    }
+  }
+}
+
+// Each of those that has been set knows where its last set is among the open frame's changes.
+spec fn know_their_offsets(
+  sets: [LastSet],
+  live: Scene,
+  set_places: SpecSet<Int>,
+  changes: [u8],
+) -> Bool {
+  opaque
+
+  every place, content in live.world.fields {
+    if content is some(:bytes(value)) and set_places.has(place) {
+      live.slot_of(place) is some(slot)
+        and slot < sets.size
+        and last_set(changes, place)
+          == Extent { at: sets[slot].at, size: record.set_size + value.size }
+    }
+  }
+}
+
 // Whether a good record takes no history.
 pub spec fn Timeline.is_free(self, change: Record) -> Bool {
   @keep is :only_changes and (@live.world.repeats(change) or @game().rewrites(change))
@@ -39,11 +77,86 @@ pub fn Timeline.absorb(edit self, change: Record, bytes: [u8]) -> Bool {
   match @live.compare(change) {
     :same => true
     :same_size(slot) if @last_sets[slot].frame == open_frame(@newest) => {
-      :set(_, _, value) = change else never
-      @live.set(slot, value)
-      if not @is_starting_over { @history.overwrite(@last_sets[slot].at, bytes) }
+      @rewrite(change, bytes, slot)
       true
     }
     :same_size(_) | :different => false
+  }
+}
+
+fn Timeline.rewrite(edit self, change: Record, bytes: [u8], slot: Slot) {
+  proved require record.decode(bytes) == change, @live.world.accepts(@limits(), change)
+  proved require @keep is :only_changes, @game().rewrites(change)
+  proved require change is :set(object, field, _) and @live.slot_of(place_of(object, field)) == slot
+
+  claim @game() == (old self).game().after(change) and @holds_as_much_as(old self)
+
+  :set(object, field, value) = change else never
+  at = @last_sets[slot].at
+  proof if not @is_starting_over {
+    place = place_of(object, field)
+    prove last_set(@history.open, place) == Extent { at, size: bytes.size }
+    overwriting_sets_the_field(
+      @past[@past.size - 1].world,
+      @limits(),
+      @history.open,
+      at,
+      bytes,
+      place,
+    )
+    prove every other in 0..place_count {
+      last_set(overwritten(@history.open, at, bytes), other) == last_set(@history.open, other)
+    } by {
+      overwriting_moves_nothing(@history.open, at, bytes, place, other)
+    }
+  }
+
+  @live.set(slot, value)
+  if not @is_starting_over { @history.overwrite(at, bytes) }
+}
+
+// If a set is noted in its field's slot, and any other change is noted nowhere, the notes stay
+// true.
+proof fn Timeline.notes_follow(self, change: Record, bytes: [u8], live: Scene, sets: [LastSet]) {
+  require @keep is :only_changes, record.decode(bytes) == change, change is not :end_frame(_)
+  require not @live.world.repeats(change), live.world == @live.world.after(change)
+  require live.keeps_slots(@live), bytes.size <= record.max_size
+  require if change is :set(object, field, _) {
+    live.slot_of(place_of(object, field)) is some(slot)
+      and slot < @last_sets.size
+      and sets.size == @last_sets.size
+      and sets[slot].frame == open_frame(@newest)
+      and sets[slot].at == @history.open_size
+      and every other in 0..sets.size { other == slot or sets[other] == @last_sets[other] }
+  } else {
+    sets == @last_sets
+  }
+
+  spec set_places = @game().after(change).set_places
+  claim know_their_frames(sets, live, set_places, open_frame(@newest))
+  claim @is_starting_over or know_their_offsets(sets, live, set_places, @history.open + bytes)
+
+  prove every place, content in live.world.fields {
+    if content is some(:bytes(_)) and place_set_by(change) != place {
+      @live.world.fields[place] == content
+        and live.slot_of(place) is some(slot)
+        and @live.slot_of(place) == slot
+        and slot < sets.size
+        and sets[slot] == @last_sets[slot]
+        and set_places.has(place) == @set_places.has(place)
+    }
+  }
+
+  if not @is_starting_over {
+    prove every place in 0..place_count {
+      last_set(@history.open + bytes, place)
+        == if place_set_by(change) == place {
+          Extent { at: @history.open.size, size: bytes.size }
+        } else {
+          last_set(@history.open, place)
+        }
+    } by {
+      last_set_after_one_more(@past[@past.size - 1].world, @limits(), @history.open, bytes, place)
+    }
   }
 }

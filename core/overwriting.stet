@@ -8,7 +8,7 @@ import ./world { World, place_of }
 // Where a record is among a frame's changes.
 pub spec data Extent { at: Int, size: Int }
 
-spec fn place_set_by(change: Record) -> Int? {
+pub spec fn place_set_by(change: Record) -> Int? {
   if change is :set(object, field, _) { place_of(object, field) } else { none }
 }
 

@@ -245,6 +245,15 @@ pub fn Recording.offer(edit self, encoded: [u8]) -> Outcome {
       and @clip_state() == (old self).clip_state()
   }
 
+  // Any other change takes its size in the stream, unless its frame isn't in the history at all.
+  claim if record.decode(encoded) is some(change)
+      and change is not :end_frame(_)
+      and result is :accepted
+      and not (old @timeline).is_free(change)
+      and not (@game().frames.is_empty() or @timeline.is_overflowing()) {
+    @timeline.history.open.size == (old @timeline).history.open.size + encoded.size
+  }
+
   // An aftermath is only cut by a record that's held up, and a clip that's ready loses nothing.
   claim @is_out_of_room == (old @is_out_of_room or result is :drain_first)
   claim if old @clip_state() is :ready { @timeline.oldest == (old @timeline).oldest }

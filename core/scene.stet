@@ -168,9 +168,17 @@ fn field_number(key: u64) -> u16 {
   u16(key >> 32)
 }
 
-// A field keeps its slot for as long as it's there.
 pub spec fn Scene.slot_of(self, place: Int) -> Slot? {
   if 0 <= place < place_count { @fields.slots.get(u64(place)) } else { none }
+}
+
+// Whether each field that's in both scenes is in the same slot.
+pub spec fn Scene.keeps_slots(self, earlier: Scene) -> Bool {
+  every key: u64 {
+    if @fields.slots.get(key) is some(slot) and earlier.fields.slots.get(key) is some(was) {
+      slot == was
+    }
+  }
 }
 
 pub fn Scene.has_object(self, object: u32) -> Bool {
@@ -268,7 +276,7 @@ fn Scene.field_refusal(self, object: u32, field: u16, size: Size) -> Refusal? {
 // Applies a record that has no refusal.
 pub fn Scene.apply(edit self, change: Record) {
   proved require @world.accepts(@limits, change), change.size() <= record.max_size
-  claim @world == (old @world).after(change)
+  claim @world == (old @world).after(change) and @keeps_slots(old self)
   claim if change is :end_frame(_) { @world.has_just_its_resources() }
 
   match change {
@@ -289,7 +297,8 @@ pub inline fn Scene.apply_set(edit self, object: u32, field: u16, value: [u8]) -
   proved require @world.accepts(@limits, :set(object, field, value))
   proved require record.set_size + value.size <= record.max_size
   claim @world == (old @world).after(:set(object, field, value))
-  claim @slot_of(place_of(object, field)) == result
+  claim @slot_of(place_of(object, field)) == result and result < @limits.fields
+  claim @keeps_slots(old self)
 
   slot = @blank_field(object, field)
   @set(slot, value)
@@ -310,6 +319,7 @@ fn Scene.forget_unlinked_resources(edit self) {
 fn Scene.create(edit self, object: u32) {
   proved require @world.objects[object] or @objects.slots.size() < @limits.objects
   claim @world == (old @world).without_fields_of(object).with_object(object, true)
+  claim @keeps_slots(old self)
 
   if @objects.find(object) is some(earlier) {
     @remove_fields(earlier, object)
@@ -324,6 +334,7 @@ fn Scene.create(edit self, object: u32) {
 fn Scene.remove(edit self, object: u32) {
   proved require @world.objects[object]
   claim @world == (old @world).without_fields_of(object).with_object(object, false)
+  claim @keeps_slots(old self)
 
   slot = @objects.find(object) else never
   @remove_fields(slot, object)
@@ -338,7 +349,7 @@ inline fn Scene.blank_field(edit self, object: u32, field: u16) -> Slot {
   proved require @world.objects[object]
   proved require @world.fields[place] is not none or @fields.slots.size() < @limits.fields
 
-  claim @fields.key_in(result) == place
+  claim @fields.key_in(result) == place and @keeps_slots(old self)
   claim @world == (old @world).with_field(
     place,
     if (old @world).fields[place] is some(:bytes(bytes)) { :bytes(bytes) } else { :bytes([]) },
@@ -407,13 +418,17 @@ fn Scene.remove_fields(edit self, owner: Slot, object: u32) {
   proved require @objects.slots.get(object) == owner
   claim @world == (old @world).without_fields_of(object)
     and identical(@objects.slots, old @objects.slots)
-  claim @owners.firsts[owner] is none
+  claim @owners.firsts[owner] is none and @keeps_slots(old self)
   claim terminates
 
   while @objects.get(owner).first_field is some(slot) {
     invariant @world.objects == (old @world).objects and @world.resources == (old @world).resources
     invariant every place, content in @world.fields {
       owner_of(place) == object or content == (old @world).fields[place]
+    }
+
+    invariant every key: u64 {
+      if @fields.slots.get(key) is some(at) { (old @fields).slots.get(key) == at }
     }
 
     decreases @fields.slots.size()
@@ -447,6 +462,7 @@ fn Scene.remove_first_field(edit self, owner: Slot, slot: Slot) {
 
   claim @world == (old @world).with_field((old @fields).key_of(slot), none)
   claim identical(@objects.slots, old @objects.slots)
+  claim @keeps_slots(old self)
   claim 0 <= @fields.slots.size() < old @fields.slots.size()
 
   @unlink(slot)

@@ -4,9 +4,14 @@ must only panic explicitly
 
 part excerpt, absorbing
 
+import ./chains { Slot }
 import ./counter { count_up }
 import ./history { History, StoredFrame }
 import ./memory
+import ./overwriting {
+  Extent, last_set, last_set_after_one_more, overwriting_moves_nothing, overwriting_sets_the_field,
+  overwritten, place_set_by,
+}
 import ./playback {
   Game, Shot, Step, changed, first_record, frame_plays, frames_in, next_frame, one_more_change,
   one_more_frame,
@@ -14,7 +19,7 @@ import ./playback {
 import ./record { Record, Time }
 import ./refusal { Refusal }
 import ./scene { Scene, SceneLimits }
-import ./world { World, accepted_record_is_short }
+import ./world { World, accepted_record_is_short, place_count, place_of }
 
 // Frames are numbered from 0, in the order that they end.
 pub data Frame { number: Size, time: Time }
@@ -75,6 +80,13 @@ pub type Timeline {
     @history.open.is_empty()
   } else {
     changed(@past[@past.size - 1].world, @limits(), @history.open) == @live.world
+  }
+  claim @last_sets.size == if @keep is :only_changes { @limits().fields } else { 0 }
+  claim if @keep is :only_changes {
+    know_their_frames(@last_sets, @live, @set_places, open_frame(@newest))
+  }
+  claim if @keep is :only_changes and not @is_starting_over {
+    know_their_offsets(@last_sets, @live, @set_places, @history.open)
   }
   claim every shot in @past {
     shot.world.has_just_its_resources() and shot.world.fits(@limits())
@@ -229,6 +241,9 @@ pub inline fn Timeline.add(edit self, change: Record, bytes: [u8], pinned: Size?
   }
 
   claim if result and change is :end_frame(_) { not @is_overflowing() }
+  claim if result and change is not :end_frame(_) and not @is_starting_over {
+    @history.open == (old @history).open + bytes
+  }
 
   claim @keeps_from(pinned, old self) and @oldest.number >= (old @oldest).number
   claim result
@@ -281,6 +296,7 @@ pub fn Timeline.expire(edit self, time: Int, pinned: Size?) {
 fn Timeline.make_room(edit self, size: Size) {
   claim @game() == (old self).game() and @oldest.number >= (old @oldest).number
   claim @is_starting_over or @history.used() + size <= @history.capacity()
+  claim @is_starting_over or @history.open == (old @history).open
   claim if old (@is_starting_over or @history.used() + size <= @history.capacity()) {
     identical(self, old self)
   }
@@ -316,6 +332,7 @@ inline fn Timeline.add_change(edit self, change: Record, bytes: [u8]) {
     one_more_change(@past[@past.size - 1].world, @limits(), @history.open, bytes)
   }
 
+  spec was = self
   @set_places = proof_only(@game().after(change).set_places)
   if @keep is :only_changes and change is :set(object, field, value) {
     slot = @live.apply_set(object, field, value)
@@ -324,6 +341,7 @@ inline fn Timeline.add_change(edit self, change: Record, bytes: [u8]) {
     @live.apply(change)
   }
 
+  proof if @keep is :only_changes { was.notes_follow(change, bytes, @live, @last_sets) }
   if not @is_starting_over { @history.add(bytes) }
 }
 
