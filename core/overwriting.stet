@@ -86,12 +86,9 @@ pub proof fn overwriting_moves_nothing(
   after = overwritten(changes, at, bytes)
   if at > 0 {
     overwriting_moves_nothing(rest, at - first.size(), bytes, place, other)
-    prove after[..first.size()] == changes[..first.size()]
-    prove first_record(after) == first
-    prove after[first.size()..] == overwritten(rest, at - first.size(), bytes)
   } else {
+    // The new set ends just where the old one did.
     prove after[..bytes.size] == bytes and after[bytes.size..] == rest
-    prove first_record(after) == decode(bytes)
   }
 }
 
@@ -119,12 +116,12 @@ pub proof fn overwriting_sets_the_field(
   after = overwritten(changes, at, bytes)
   if at > 0 {
     overwriting_sets_the_field(start.after(first), limits, rest, at - first.size(), bytes, place)
-    prove after[..first.size()] == changes[..first.size()]
     prove first_record(after) == first
-    prove after[first.size()..] == overwritten(rest, at - first.size(), bytes)
   } else if decode(bytes) is some(change) and change is :set(_, _, value) {
     prove after[..bytes.size] == bytes and after[bytes.size..] == rest
     prove first_record(after) == change
+
+    // The two sets leave worlds that differ only in this value, which no later change touches.
     prove start.after(change) == start.after(first).with_field(place, :bytes(value))
     same_size_fits_the_same(start.after(first), limits, place, value)
     a_value_is_carried_through(start.after(first), limits, rest, place, value)

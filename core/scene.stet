@@ -427,10 +427,6 @@ fn Scene.remove_fields(edit self, owner: Slot, object: u32) {
       owner_of(place) == object or content == (old @world).fields[place]
     }
 
-    invariant every key: u64 {
-      if @fields.slots.get(key) is some(at) { (old @fields).slots.get(key) == at }
-    }
-
     decreases @fields.slots.size()
 
     proof @owns(owner, object)
