@@ -87,14 +87,39 @@ thread at a time.
   `drain_first` until the clip is drained, which replay.hpp does for you. The clip's summary says
   `short_of_memory` for each end that was cut.
 
+## Keep only changes
+If your game sends fields that haven't changed, or sets one several times in a frame, ask for a
+recorder that keeps only changes. In C, call `replay_Recorder_keeping`.
+```cpp
+replay::Recorder recorder(limits, window, replay::Keep::only_changes);
+```
+Each frame of a clip shows just what it would have, the same records are refused, and older viewers
+play the clips. But two kinds of good record take no history, and never hold up a push:
+
+- **A repeat** sets a field to the bytes that it holds now, links a field to the resource that it
+  links to now, or sends a resource that's there with the contents that it has. A value never equals
+  a link, and a missing field isn't an empty one.
+- **A rewrite** is a set that replaces a value of the same length, in a field that another set has
+  changed or added in the open frame. So four positions in one frame cost one set, and the frame
+  shows the last. The first set stays spent, even if a rewrite puts back the old value.
+
+Every other record takes its size in the stream. Creating an object again removes its fields, so a
+game that does that in every frame saves nothing.
+
+The option takes 16 more bytes of memory for each of the limit's `fields`, when the recorder is made.
+That's 125 KiB for 8,000. hosts/cpp/changes.cpp sends 8,000 fields in each frame, of which 200 change.
+The option takes a frame from 193 KiB of history to 4.5, and halves the time to push it. A game whose
+every record is a real change pushes 10 to 20% slower with it, or about 40% for 200,000 objects in
+random order.
+
 ## Memory and speed
-A frame takes as many bytes of `history_bytes` as it did in the stream. On top of that, a recorder
-takes about 80 bytes for each object, 150 for each field or resource, and up to five times
-`field_bytes` and `resource_bytes`. It takes all of it when it's made, and writes to every page, so
-the process doesn't grow later. That takes about 0.1 s for 256 MiB, so make it while the game loads.
-If the machine can't supply it, or a player's, the process aborts (dist/c/replay_rt.h has
-`replay_TRY`, to carry on). A player takes a copy of its clip and room for one scene, which for a
-forged header can come to about 25 times the clip's size.
+Unless only changes are kept, a frame takes as many bytes of `history_bytes` as it did in the stream.
+On top of the history, a recorder takes about 80 bytes for each object, 150 for each field or
+resource, and up to five times `field_bytes` and `resource_bytes`. It takes all of it when it's made,
+and writes to every page, so the process doesn't grow later. That takes about 0.1 s for 256 MiB, so
+make it while the game loads. If the machine can't supply it, or a player's, the process aborts
+(dist/c/replay_rt.h has `replay_TRY`, to carry on). A player takes a copy of its clip and room for
+one scene, which for a forged header can come to about 25 times the clip's size.
 
 Give the history room for a whole window. If the lead-in alone fills it, the aftermath gets at most a
 quarter. When a lead-in takes over three quarters, a mark also has to count the frames that it can
@@ -131,9 +156,9 @@ In a clip, a frame is named by its number and its time (two u64s).
 | last | the CRC-32 of everything before it (u32) |
 
 ## What's proved
-These hold for any stream, limits and order of calls. They're measured against a model of what
-records mean (core/world.stet, playback.stet and stream.stet), which is never built. The claims to
-read first are in proved.stet, replay.stet and player.stet.
+These hold for any stream, limits and order of calls, whether or not only changes are kept. They're
+measured against a model of what records mean (core/world.stet, playback.stet and stream.stet), which
+is never built. The claims to read first are in proved.stet, replay.stet and player.stet.
 
 **Recording**
 - What's recorded is just the stream's good records, however it's divided among the pushes. A record
@@ -146,6 +171,12 @@ read first are in proved.stet, replay.stet and player.stet.
   in time since the last good one, and the first of those is its reason. Any other stays queued until
   it's drained. The marks that are drained together are the oldest one, and each later one that's queued,
   up to the first whose window doesn't overlap the one before it. A drain that fails changes nothing.
+- If only changes are kept, a repeat or a rewrite takes no history, costs no frame, is never held up
+  and cuts no aftermath. Any other change adds its size in the stream to its frame, if that frame is
+  in the history.
+- `reach` gives nothing just when no frame has ended. Otherwise it gives the oldest frame that's held
+  and the last that has ended, with their times, and the history that's taken between them. If nothing
+  is marked, a mark that's accepted and drained early at once gives a clip of exactly those frames.
 
 **Clips**
 - Every drained clip fits in `max_clip_size`, and opens in a player. It has its marks, and an
@@ -167,12 +198,12 @@ read first are in proved.stet, replay.stet and player.stet.
 **Crashes and memory**
 - Every call ends, and none can panic, unless a count of frames or of refusals passes 2^56. The build
   still has run-time guards, but they're proved never to fail. Running out of memory isn't covered.
-- Pushing, marking and draining never allocate, apart from the vectors in replay.hpp.
+- Pushing, marking, draining and `reach` never allocate, apart from the vectors in replay.hpp.
 
 ## What's only tested
 Random games are compared with a second model, which shares no code with the library or its claims.
-That tests that a frame takes as much of the history as it took of the stream. The claims about room,
-and about the three quarters, go by the history's own count.
+That tests how much of the history each whole frame takes, with and without keeping only changes. The
+claims about room, the three quarters and `reach` go by the history's own count.
 
 Other tests check:
 - that the bytes are laid out as the tables above say. The claims read records and headers with the
@@ -181,5 +212,6 @@ Other tests check:
 - that damage spoils a clip's checksum. Damage that leaves a sound clip can't be noticed.
 - that a recorder's memory is all resident from the start, and doesn't grow in five minutes of a
   game (hosts/cpp/memory.cpp). The system may still swap it out.
+- that keeping only changes takes 16 bytes for each field. Its speed is only measured.
 - the C++ side, on Linux with gcc only (test/hosts.sh). The loop that's proved is a copy of the one
   in replay.hpp, without its callbacks.
