@@ -103,8 +103,8 @@ play the clips. But two kinds of good record take no history, and never hold up 
   changed or added in the open frame. So four positions in one frame cost one set, and the frame
   shows the last. The first set stays spent, even if a rewrite puts back the old value.
 
-Every other record takes its size in the stream. Creating an object again removes its fields, so a
-game that does that in every frame saves nothing.
+Every other record takes its size in the stream. Creating an object again removes its fields, so
+sending them again after that does take history.
 
 The option takes 16 more bytes of memory for each of the limit's `fields`, when the recorder is made.
 That's 125 KiB for 8,000. hosts/cpp/changes.cpp sends 8,000 fields in each frame, of which 200 change.
