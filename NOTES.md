@@ -1,7 +1,10 @@
 # Notes
 
 ## Open questions about the spec
-There are none.
+- **What should clearing do to a mark that hasn't been drained?** The ticket has every earlier frame
+  forgotten at once, and doesn't mention marks. That would lose the marked frame or its lead-in,
+  against rules 6 and 8. So those marks keep their clips, and the frames are forgotten as the clips
+  are drained. A later mark that overlaps such a clip still shares it, and so gets the last level too.
 
 ## Rules that must always hold
 1. Every frame in a clip shows exactly the values that the game recorded, with nothing but the clip.
@@ -24,11 +27,19 @@ There are none.
     up a push or cuts an aftermath.
 13. If nothing is marked, and a game asks how far back the recorder reaches, marks and drains early at
     once, the clip has exactly the frames that it was told.
+14. Clearing never alters what a frame shows, or which records are refused.
+15. Clearing never makes a clip say that memory ran short when it didn't.
+16. Clearing takes nothing from the clip of a mark that was made before it.
 
 ## Other rules
 - A mark is on the last frame that has ended, which is the one that the tester saw.
 - A clip begins with the frame that was showing when its window began, and ends with the first frame
-  at or after its window's end. A lead-in that reaches the game's first frame counts as whole.
+  at or after its window's end. But it begins no earlier than its floor, which is the frame at which
+  the game last cleared before the clip's first mark, or else the game's first frame. A lead-in that
+  reaches its floor counts as whole.
+- Clearing is at the last frame that has ended, and does nothing if there's none. If nothing is
+  marked, that frame becomes the oldest at once. The open frame and a half-pushed record carry on.
+- Clearing doesn't end an aftermath, or change which windows overlap.
 - Windows that only touch count as overlapping. Clips are drained in the order of their marks.
 - Marks merge only until the earlier one's clip is drained. A mark that's made after that gets a clip
   of its own, which may repeat some frames.
