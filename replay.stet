@@ -174,6 +174,17 @@ export fn Recorder.mark(edit self, tag: u32) fails MarkProblem {
   @recording.mark(tag)
 }
 
+// Makes the last frame that has ended the oldest that later marks reach, as a game does once a
+// level has loaded. Earlier frames are forgotten at once, unless something is marked. Those marks
+// keep their clips, and the frames are forgotten as the clips are drained.
+export fn Recorder.clear_history(edit self) {
+  claim never allocates
+  claim never panics
+  claim terminates
+
+  @recording.clear_history()
+}
+
 export fn Recorder.clip_state(self) -> ClipState {
   claim never allocates
   claim never panics

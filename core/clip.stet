@@ -20,7 +20,8 @@ pub data Summary {
   first: Frame,
   last: Frame,
   window: Window,
-  // A lead-in that goes back to the game's first frame is whole.
+  // A lead-in that goes back to the game's first frame is whole, and so is one that goes back to
+  // where the game cleared its history.
   lead_in: Coverage,
   aftermath: Coverage,
   // How many records the recorder had refused in its life. If there were any, the scene may lack

@@ -24,8 +24,17 @@ fn Window.joins(self, earlier: Mark, later: Mark) -> Bool {
 }
 
 // The marks are `slots[..count]`, oldest first, and the first `merged` of them are the next clip's.
-pub type Marks { pub readonly window: Window, slots: List<Mark>, count: Size = 0, merged: Size = 0 }
-  where merged <= count <= slots.size
+pub type Marks {
+  pub readonly window: Window,
+  slots: List<Mark>,
+  // The frame at which the game last cleared its history, or else its first.
+  pub readonly cleared_at: Size = 0,
+  // Each mark's floor, which is what `cleared_at` was when it was made. Each has its own, since the
+  // game may clear any number of times before it drains.
+  floor_slots: List<Size>,
+  count: Size = 0,
+  merged: Size = 0,
+} where merged <= count <= slots.size == floor_slots.size
   // The next clip has the oldest mark, and each later one up to the first that doesn't overlap.
   claim (@merged == 0) == (@count == 0)
   claim every i in 1..@merged { @window.joins(@slots[i - 1], @slots[i]) }
@@ -33,7 +42,11 @@ pub type Marks { pub readonly window: Window, slots: List<Mark>, count: Size = 0
 
 pub fn Marks.new(window: Window, capacity: u32) -> Marks {
   blank = Mark { frame: Frame { number: 0, time: 0 }, tag: 0 }
-  Marks { window, slots: memory.resident(capacity, blank) }
+  Marks {
+    window,
+    slots: memory.resident(capacity, blank),
+    floor_slots: memory.resident<Size>(capacity, 0),
+  }
 }
 
 pub spec fn Marks.capacity(self) -> Int { @slots.size }
@@ -44,6 +57,15 @@ pub fn Marks.all(self) -> [Mark] { @slots[..@count] }
 
 pub fn Marks.of_next_clip(self) -> [Mark] { @slots[..@merged] }
 
+// The earliest frame that the next clip may begin with, or if nothing is marked, that of a new
+// mark.
+pub fn Marks.floor(self) -> Size {
+  if @count > 0 { @floor_slots[0] } else { @cleared_at }
+}
+
+// Gives later marks a new floor. Those that have been made keep theirs.
+pub fn Marks.raise_floor(edit self, frame: Size) { @cleared_at = frame }
+
 pub fn Marks.add(edit self, mark: Mark) {
   require not @is_full()
 
@@ -51,6 +73,7 @@ pub fn Marks.add(edit self, mark: Mark) {
 
   is_merged = @count == 0 or (@merged == @count and @window.joins(@slots[@count - 1], mark))
   @slots[@count] = mark
+  @floor_slots[@count] = @cleared_at
   @count += 1
   if is_merged { @merged = @count }
 }
@@ -60,6 +83,7 @@ pub fn Marks.remove_next_clip(edit self) {
 
   left = @count - @merged
   @slots.copy_items(@merged, 0, left)
+  @floor_slots.copy_items(@merged, 0, left)
   (@merged, @count) = (count_merged(@window, @slots[..left]), left)
 }
 

@@ -110,7 +110,7 @@ pub spec fn Recording.is_good(self, encoded: [u8]) -> Bool {
 pub spec fn Recording.has_lead_in(self) -> Bool {
   newest = @timeline.newest else return true
   frame = @marks.all().first()?.frame else newest
-  @timeline.oldest.number == 0
+  @timeline.oldest.number == @marks.floor()
     or @timeline.oldest.time <= frame.time - 1000 * @marks.window.before_ms
 }
 
@@ -135,10 +135,11 @@ pub spec fn Recording.keeps_lead_in_of(self, earlier: Recording) -> Bool {
   earlier.pending().is_empty() or is_same or 4 * @lead_in_size() >= 3 * @limits.history_bytes
 }
 
-// Whether a frame had left the screen when the next clip's window began, or if nothing is marked,
-// when that of a new mark would begin.
+// Whether a frame is before the next clip's floor, or had left the screen when its window began. If
+// nothing is marked, this goes by the clip of a new mark.
 spec fn Recording.has_expired(self, number: Size) -> Bool {
   newest = @timeline.newest else return false
+  if number < @marks.floor() { return true }
   frame = @marks.all().first()?.frame else newest
   number < frame.number
     and @game().frames.get(number + 1) is some(next)
@@ -164,7 +165,7 @@ pub spec fn Recording.is_next_clip(self, replay: Replay) -> Bool {
     and summary.refused_records == @refused_records
 
   // Rule 5: an end is called whole exactly when it covers the window.
-  has_lead_in = first.number == 0 or past[first.number].time <= start
+  has_lead_in = first.number == @marks.floor() or past[first.number].time <= start
   is_honest = summary.lead_in == (if has_lead_in { :whole } else { :short_of_memory })
     and if past[last.number].time >= end {
       summary.aftermath is :whole
@@ -333,6 +334,13 @@ pub fn Recording.mark(edit self, tag: u32) fails MarkProblem {
   @marks.add(Mark { frame, tag })
 }
 
+// Marks that have been made keep their floors, so the frames that they need go as they're drained.
+pub fn Recording.clear_history(edit self) {
+  newest = @timeline.newest else return
+  @marks.raise_floor(newest.number)
+  @timeline.forget_before(@marks.floor())
+}
+
 pub fn Recording.clip_state(self) -> ClipState {
   claim (result is :unmarked) == @pending().is_empty()
   claim if @marks.of_next_clip().last() is some(mark) {
@@ -406,6 +414,7 @@ pub fn Recording.drain(edit self, edit out: [u8]) -> Size fails DrainProblem {
 
   @marks.remove_next_clip()
   @is_out_of_room = false
+  @timeline.forget_before(@marks.floor())
   expire(edit @timeline, @marks)
   if @marks.all().first() is some(next) {
     @latest_start = @timeline.latest_start(next.frame.number, @limits.lead_in_share())
@@ -440,7 +449,7 @@ fn Recording.write_clip(self, excerpt: Excerpt, edit out: [u8]) {
 
 fn Recording.lead_in(self, first_mark: Mark) -> Coverage {
   first = @timeline.oldest
-  is_whole = first.number == 0 or first.time <= @marks.window.start(first_mark.frame)
+  is_whole = first.number == @marks.floor() or first.time <= @marks.window.start(first_mark.frame)
   if is_whole { :whole } else { :short_of_memory }
 }
 

@@ -292,6 +292,17 @@ pub fn Timeline.expire(edit self, time: Int, pinned: Size?) {
   }
 }
 
+// Folds every frame up to `first`, which becomes the oldest unless it's already gone.
+pub fn Timeline.forget_before(edit self, first: Size) {
+  proved require first <= @oldest.number or @has_frame(first)
+
+  while @oldest.number < first {
+    decreases @history.frame_count
+
+    @fold()
+  }
+}
+
 // Folds as few frames as it can. If even all of them aren't enough, the open frame starts over.
 fn Timeline.make_room(edit self, size: Size) {
   claim @game() == (old self).game() and @oldest.number >= (old @oldest).number
