@@ -70,6 +70,9 @@ fn shown_by(player: Player) -> World {
 data PastFrame { world: World, time: Int, sent: Int }
 data PastMark { frame: Int, time: Int, tag: u32 }
 
+// A clear at the end of `frame`, which affects each mark but the first `earlier_marks` of the game.
+data PastClear { frame: Int, earlier_marks: Int }
+
 data Game {
   limits: Limits,
   keep: Keep,
@@ -81,6 +84,8 @@ data Game {
   set_fields: Set<(u32, u16)> = Set(),
   frames: List<PastFrame> = [],
   marks: List<PastMark> = [],
+  drained_marks: Int = 0,
+  clears: List<PastClear> = [],
   // The frame that the next clip should begin with.
   oldest: Int = 0,
   sent: Int = 0,
@@ -158,6 +163,19 @@ fn Game.mark(edit self, tag: u32) {
   }
 }
 
+fn Game.clear(edit self) {
+  @recorder.clear_history()
+  if @frames.is_empty() { return }
+  @clears.push(PastClear { frame: @frames.size - 1, earlier_marks: @drained_marks + @marks.size })
+  @expire()
+  if not @marks.is_empty() { @seen.add("cleared while marked") }
+}
+
+// The frame at which the game last cleared before the next clip's first mark, or else frame 0.
+fn Game.floor(self) -> Int {
+  @clears.last_where(clear => clear.earlier_marks <= @drained_marks)?.frame else 0
+}
+
 // The oldest mark, and every mark whose window overlaps that of one that's included.
 fn Game.merged_marks(self) -> List<PastMark> {
   var merged = copy @marks.first_items(1)
@@ -197,8 +215,10 @@ fn Game.make_room(edit self) {
   }
 }
 
-// Forgets the frames from before the window of the next clip, or else that of a mark made now.
+// Forgets the frames from before the floor or the window of the next clip, or else those of a mark
+// made now.
 fn Game.expire(edit self) {
+  @oldest = max(@oldest, @floor())
   marked = @marks.first()?.frame else (@frames.size - 1)
   while @oldest < marked and @frames[@oldest + 1].time <= @frames[marked].time - @before {
     @oldest += 1
@@ -230,15 +250,17 @@ fn Game.drain(edit self, held_up: Int? = none) {
   expect merged.all(mark => first <= mark.frame <= last) and summary.refused_records == @refused
 
   // The clip should go from the frame that was showing as its window began, to the first that
-  // ended once the window was over. It may only lack frames that really didn't fit.
+  // ended once the window was over. It may only lack frames that were cleared or really didn't fit.
   (earliest, latest) = (merged[0], merged[merged.size - 1])
-  wanted_first =
+  showing =
     @frames[..earliest.frame + 1].find_last_where(frame => frame.time <= earliest.time - @before)
 
+  wanted_first = max(showing else 0, @floor())
   if summary.lead_in == :whole {
-    expect first == (wanted_first else 0)
+    expect first == wanted_first
+    if first > (showing else 0) { @seen.add("began at a clear") }
   } else {
-    expect summary.lead_in == :short_of_memory and first > (wanted_first else 0)
+    expect summary.lead_in == :short_of_memory and first > wanted_first
     expect @room_needed_from(first - 1) > @limits.history_bytes
   }
 
@@ -260,10 +282,14 @@ fn Game.drain(edit self, held_up: Int? = none) {
   }
 
   @marks.remove_range(0, merged.size)
+  @drained_marks += merged.size
   @expire()
   @seen.add("{summary.lead_in.name} {summary.aftermath.name}")
   if merged.size > 1 { @seen.add("merged") }
   if not @marks.is_empty() { @seen.add("queued") }
+  if @oldest == @floor() > first and @clears.last()?.frame != @floor() {
+    @seen.add("queued between clears")
+  }
 }
 
 // Sends all that an object has, as a game does that doesn't track what changed.
@@ -341,7 +367,7 @@ fn Game.be_wasteful(edit self, edit rng: random.Rng) {
 }
 
 // Returns the kinds of clip that the game made.
-fn play_game(seed: Int, keep: Keep, is_wasteful: Bool) -> Set<Text> {
+fn play_game(seed: Int, keep: Keep, is_wasteful: Bool, does_clear: Bool = false) -> Set<Text> {
   var rng = random.new(seed)
   scene = if rng.below(2) == 0 {
     SceneLimits { objects: 3, fields: 5, field_bytes: 24, resources: 2, resource_bytes: 10 }
@@ -354,10 +380,14 @@ fn play_game(seed: Int, keep: Keep, is_wasteful: Bool) -> Set<Text> {
   window = Window { before_ms: u32(before_ms), after_ms: u32(after_ms) }
   recorder = Recorder.keeping(limits, window, keep)
   var game = Game { limits, keep, before: before_ms * 1000, after: after_ms * 1000, recorder }
-  var waste_rng = random.new(~seed)
+  var waste_rng = random.new(~seed), clear_rng = random.new(seed ^ 1)
   for turn in 0..300 {
     game.take_turn(edit rng, turn)
     if is_wasteful { game.be_wasteful(edit waste_rng) }
+    if does_clear and clear_rng.below(12) == 0 {
+      game.clear()
+      game.check_reach()
+    }
   }
 
   while not game.marks.is_empty() { game.drain() }
@@ -365,7 +395,7 @@ fn play_game(seed: Int, keep: Keep, is_wasteful: Bool) -> Set<Text> {
 }
 
 test "every clip is what the model says it should be" (seed: Int) {
-  _ = play_game(seed, each(Keep.all), is_wasteful: each(false, true))
+  _ = play_game(seed, each(Keep.all), is_wasteful: each(false, true), does_clear: each(false, true))
 }
 
 test "the random games reach every kind of clip" {
@@ -388,4 +418,16 @@ test "the random games reach every kind of clip" {
     "whole short_of_memory",
     "whole whole",
   ]
+}
+
+test "the random games clear at every kind of moment" {
+  keep = each(Keep.all)
+  var seen = Set<Text>()
+  for seed in 0..30 {
+    seen.add_all(play_game(seed, keep, is_wasteful: true, does_clear: true))
+  }
+
+  for kind in ["began at a clear", "cleared while marked", "queued between clears"] {
+    expect seen.has(kind)
+  }
 }
