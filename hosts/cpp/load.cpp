@@ -1,5 +1,5 @@
 // Records a busy game through the calls in replay.h, and prints how long they took. It checks every
-// value in every frame of the clips, and that recording never allocates.
+// value in every frame of the clips, and that recording and clearing never allocate.
 #include <algorithm>
 #include <chrono>
 
@@ -126,6 +126,10 @@ replay_Summary run(uint32_t history_megabytes, replay::Keep keep = replay::Keep:
     if (frame == 30 * 60) CHECK(replay_Recorder_mark(&recorder, 0).kind == replay_NothingOrMarkProblem_ok);
   }
 
+  double clear_time = milliseconds([&] { replay_Recorder_clear_history(&recorder); });
+  replay_Reach reach = replay_Recorder_reach(&recorder).value;
+  CHECK(reach.oldest.number == frame_count - 1 && reach.history_bytes == 0);
+
   CHECK(allocated == at_start);
   replay_drop_Recorder(&recorder);
 
@@ -136,9 +140,9 @@ replay_Summary run(uint32_t history_megabytes, replay::Keep keep = replay::Keep:
 
   std::sort(push_times.begin(), push_times.end());
   std::printf("%.0f MiB in all: a frame takes %.2f ms (worst %.2f), and a clip of %.0f MiB takes %.0f ms to "
-              "drain and %.0f to open\n",
+              "drain and %.0f to open. Clearing takes %.0f ms\n",
               at_start / 1048576.0, push_times[frame_count / 2], push_times.back(), clip.size() / 1048576.0,
-              drain_time, open_time);
+              drain_time, open_time, clear_time);
   CHECK(player->frame().number == player->summary().last.number);
   CHECK(held_up == (player->summary().aftermath == replay_Coverage_whole ? 0 : 1));
   return player->summary();

@@ -179,6 +179,10 @@ class Recorder {
   // The same, for a game that only asks whether the mark was taken.
   [[nodiscard]] bool mark(uint32_t tag) { return try_mark(tag) == MarkResult::marked; }
 
+  // Makes the last frame that has ended the oldest that later marks reach. Call it after the push
+  // that ends a level's first frame. Marks that have been made keep their clips.
+  void clear_history() { replay_Recorder_clear_history(&handle_); }
+
   // Saves the clips that are still waiting for their aftermath. Call it before the game quits.
   template <class Save>
   void finish(Save&& save) {

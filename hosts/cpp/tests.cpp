@@ -227,6 +227,55 @@ void a_level_that_loads_after_a_mark_leaves_the_lead_in(uint32_t load_frames) {
   CHECK(summary.aftermath == replay_Coverage_short_of_memory && summary.last.number >= load_starts - 1);
 }
 
+// Each of two levels has 20 MiB of textures, and a tester marks three seconds into the second.
+replay::Clip clip_of_a_new_level(bool does_clear) {
+  constexpr uint32_t loaded = 1800, object_count = 200, texture_count = 80;
+  replay::Recorder recorder({.scene = {.objects = object_count, .fields = 400, .field_bytes = 4096,
+                                       .resources = 2 * texture_count, .resource_bytes = 40 << 20},
+                             .history_bytes = 32 << 20, .marks = 1},
+                            {.before_ms = 10'000, .after_ms = 2000});
+  std::vector<replay::Clip> clips;
+  replay::Stream stream;
+  for (uint32_t frame = 0; frame < 40 * 60; frame++) {
+    bool is_loading = frame == 0 || frame == loaded;
+    for (uint32_t object = 0; object < object_count; object++) {
+      if (is_loading) stream.create(object);
+      if (is_loading && object < texture_count) {
+        stream.resource(frame + object, replay::bytes_of(std::vector<uint8_t>(256 << 10, uint8_t(frame + object))));
+        stream.link(object, 1, frame + object);
+      }
+
+      stream.set(object, 0, std::array{object, frame, 0u});
+    }
+
+    stream.end_frame(uint64_t{1'000'000} * frame / 60);
+    recorder.push(
+        stream, [&](replay::Clip clip) { clips.push_back(std::move(clip)); },
+        [](replay_Refusal) { CHECK(false); });
+    if (frame == loaded && does_clear) recorder.clear_history();
+    if (frame == loaded + 3 * 60) CHECK(recorder.mark(1));
+  }
+
+  CHECK(clips.size() == 1);
+  return std::move(clips[0]);
+}
+
+void clearing_leaves_the_last_level_out() {
+  CHECK(clip_of_a_new_level(false).size() > 40 << 20);
+
+  replay::Clip clip = clip_of_a_new_level(true);
+  CHECK(clip.size() < 22 << 20);
+  replay::Player player(replay::bytes_of(clip));
+  replay_Summary summary = player.summary();
+  CHECK(summary.lead_in == replay_Coverage_whole && summary.first.number == 1800);
+  CHECK(summary.aftermath == replay_Coverage_whole && summary.last.number == 2100);
+  do {
+    auto frame = static_cast<uint32_t>(player.frame().number);
+    CHECK(player.resources().size() == 80 && player.link(79, 1) == 1879u);
+    CHECK((player.get<std::array<uint32_t, 3>>(199, 0) == std::array{199u, frame, 0u}));
+  } while (player.next_frame());
+}
+
 void a_save_that_throws_doesnt_repeat_a_frame() {
   Session game;
   game.stream.end_frame(0);
@@ -316,6 +365,7 @@ int main() {
   a_push_goes_on_after_a_clip_that_held_it_up();
   a_level_that_loads_after_a_mark_leaves_the_lead_in(1);
   a_level_that_loads_after_a_mark_leaves_the_lead_in(80);
+  clearing_leaves_the_last_level_out();
   whichever_callback_throws_the_same_game_is_recorded();
   a_save_that_throws_doesnt_repeat_a_frame();
   a_bad_clip_throws();
