@@ -52,6 +52,10 @@ pub fn play_next_clip(edit recorder: Recorder) -> Player {
   claim first.number <= result.marks()[0].frame.number <= last.number
   claim first == old recorder.reach()?.oldest and last.time == frames[last.number].time
 
+  // It begins no earlier than where the game had last cleared, and if it begins there, it's whole.
+  spec floor = (old recorder.recording).floors()[0]
+  claim first.number >= floor and if first.number == floor { result.summary().lead_in is :whole }
+
   // Rule 3.
   claim every shot in result.replay.frames { shot.world.has_just_its_resources() }
 
@@ -71,6 +75,24 @@ pub fn play_all_in_reach(edit recorder: Recorder) -> Player {
       and result.summary().last == told.newest
   }
 
+  recorder.mark(0)
+  play_next_clip(edit recorder)
+}
+
+// Clears the history, pushes some more, and then marks and drains early.
+pub fn play_after_clearing(edit recorder: Recorder, bytes: [u8]) -> Player {
+  proved require recorder.recording.pending().is_empty()
+
+  // Unless the mark is refused, the clip has no frame from before the clear. By rule 15, if it
+  // begins there, it doesn't say that its lead-in is short of memory.
+  spec cleared = max(old recorder.heard().game.frames.size - 1, 0)
+  claim if succeeds {
+    result.summary().first.number >= cleared
+      and if result.summary().first.number == cleared { result.summary().lead_in is :whole }
+  }
+
+  recorder.clear_history()
+  _ = recorder.push(bytes)
   recorder.mark(0)
   play_next_clip(edit recorder)
 }

@@ -34,6 +34,13 @@ pub type Recorder {
   // From a mark until its clip is drained, nothing takes the share of history that its lead-in has.
   claim every method except [drain, drain_early] { @recording.keeps_lead_in_of(old @recording) }
   claim every method except [push, step] { @stream == old @stream }
+  claim every method except [clear_history] {
+    @recording.cleared_at() == (old @recording).cleared_at()
+  }
+  // A mark keeps the floor that it was given until it's drained.
+  claim every method except [mark, drain, drain_early] {
+    @recording.floors() == (old @recording).floors()
+  }
 
 pub spec fn Recorder.heard(self) -> Heard { hear(@recording.limits.scene, @stream) }
 
@@ -42,6 +49,7 @@ export fn Recorder.new(limits: Limits, window: Window) -> Recorder {
   claim never panics
   claim terminates
   claim result.stream.is_empty() and result.recording.pending().is_empty()
+  claim result.recording.cleared_at() == 0
   claim result.recording.limits == limits and result.recording.window() == window
   claim result.recording.keep() is :every_record
 
@@ -53,6 +61,7 @@ export fn Recorder.keeping(limits: Limits, window: Window, keep: Keep) -> Record
   claim never panics
   claim terminates
   claim result.stream.is_empty() and result.recording.pending().is_empty()
+  claim result.recording.cleared_at() == 0
   claim result.recording.limits == limits and result.recording.window() == window
   claim result.recording.keep() == keep
 
@@ -169,6 +178,7 @@ export fn Recorder.mark(edit self, tag: u32) fails MarkProblem {
       and @recording.pending() == waiting + [mark]
       and mark.tag == tag
       and mark.frame.number == frames.size - 1
+      and @recording.floors() == (old @recording).floors() + [@recording.cleared_at()]
   }
 
   @recording.mark(tag)
@@ -181,6 +191,23 @@ export fn Recorder.clear_history(edit self) {
   claim never allocates
   claim never panics
   claim terminates
+
+  // Rule 14: all that has been heard stays as it was, so later records mean what they would have.
+  claim @heard() == (old self).heard()
+  claim @recording.refused_records == old @recording.refused_records
+  claim @recording.cleared_at() == max(@heard().game.frames.size - 1, 0)
+  claim @recording.pending() == (old @recording).pending()
+
+  // It does nothing before a frame has ended, or if none has since the last time.
+  claim if @recording.cleared_at() == (old @recording).cleared_at() { identical(self, old self) }
+
+  // Rules 15 and 16: a new mark would have a whole lead-in, and a waiting clip isn't touched.
+  claim if @recording.pending().is_empty() {
+    @recording.has_lead_in()
+      and if @reach() is some(reach) { reach.oldest == reach.newest and reach.history_bytes == 0 }
+  } else {
+    @recording.has_same_clip_as(old @recording)
+  }
 
   @recording.clear_history()
 }
@@ -239,6 +266,7 @@ pub spec fn Recorder.has_drained(self, earlier: Recorder, bytes: [u8]) -> Bool {
     and replay_in(bytes) is some(clip)
     and earlier.recording.is_next_clip(clip)
     and earlier.recording.pending() == clip.marks + @recording.pending()
+    and earlier.recording.floors()[clip.marks.size..] == @recording.floors()
 }
 
 // A buffer of this size holds any clip of a recorder that has these limits.

@@ -39,6 +39,10 @@ pub type Marks {
   claim (@merged == 0) == (@count == 0)
   claim every i in 1..@merged { @window.joins(@slots[i - 1], @slots[i]) }
   claim if 0 < @merged < @count { not @window.joins(@slots[@merged - 1], @slots[@merged]) }
+  // A floor is no later than its mark, and no earlier than the one before it.
+  claim every i, floor in @floors() {
+    floor <= min(@slots[i].frame.number, @cleared_at) and every k in 0..i { @floors()[k] <= floor }
+  }
 
 pub fn Marks.new(window: Window, capacity: u32) -> Marks {
   blank = Mark { frame: Frame { number: 0, time: 0 }, tag: 0 }
@@ -50,6 +54,8 @@ pub fn Marks.new(window: Window, capacity: u32) -> Marks {
 }
 
 pub spec fn Marks.capacity(self) -> Int { @slots.size }
+
+pub spec fn Marks.floors(self) -> [Size] { @floor_slots[..@count] }
 
 pub fn Marks.is_full(self) -> Bool { @count == @slots.size }
 
@@ -64,12 +70,17 @@ pub fn Marks.floor(self) -> Size {
 }
 
 // Gives later marks a new floor. Those that have been made keep theirs.
-pub fn Marks.raise_floor(edit self, frame: Size) { @cleared_at = frame }
+pub fn Marks.raise_floor(edit self, frame: Size) {
+  proved require frame >= @cleared_at
+
+  @cleared_at = frame
+}
 
 pub fn Marks.add(edit self, mark: Mark) {
   require not @is_full()
+  proved require mark.frame.number >= @cleared_at
 
-  claim @all() == (old self).all() + [mark]
+  claim @all() == (old self).all() + [mark] and @floors() == (old self).floors() + [@cleared_at]
 
   is_merged = @count == 0 or (@merged == @count and @window.joins(@slots[@count - 1], mark))
   @slots[@count] = mark
@@ -80,6 +91,7 @@ pub fn Marks.add(edit self, mark: Mark) {
 
 pub fn Marks.remove_next_clip(edit self) {
   claim (old self).all() == (old self).of_next_clip() + @all()
+  claim @floors() == (old self).floors()[old @merged..]
 
   left = @count - @merged
   @slots.copy_items(@merged, 0, left)

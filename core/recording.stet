@@ -70,6 +70,7 @@ pub type Recording {
         (first <= @latest_start) == @leaves_lead_in_its_share(first)
       }
   }
+  claim @marks.cleared_at <= (@timeline.newest?.number else 0)
   // Expired frames are always folded, so a clip begins no earlier than it has to.
   claim not @has_expired(@timeline.oldest.number)
   claim @timeline.limits() == @limits.scene
@@ -95,6 +96,12 @@ pub spec fn Recording.game(self) -> Game { @timeline.game() }
 
 // The marks that haven't been drained, from the oldest.
 pub spec fn Recording.pending(self) -> [Mark] { @marks.all() }
+
+// The frame at which the game last cleared its history, or else its first.
+pub spec fn Recording.cleared_at(self) -> Int { @marks.cleared_at }
+
+// For each pending mark, the frame at which the game had last cleared when the mark was made.
+pub spec fn Recording.floors(self) -> [Size] { @marks.floors() }
 
 pub spec fn Recording.window(self) -> Window { @marks.window }
 
@@ -135,6 +142,13 @@ pub spec fn Recording.keeps_lead_in_of(self, earlier: Recording) -> Bool {
   earlier.pending().is_empty() or is_same or 4 * @lead_in_size() >= 3 * @limits.history_bytes
 }
 
+// Rule 16: the same frames are held as earlier, and the next clip is the same in every way.
+pub spec fn Recording.has_same_clip_as(self, earlier: Recording) -> Bool {
+  identical(self, Recording { ..earlier, marks: @marks })
+    and @marks.of_next_clip() == earlier.marks.of_next_clip()
+    and @marks.floor() == earlier.marks.floor()
+}
+
 // Whether a frame is before the next clip's floor, or had left the screen when its window began. If
 // nothing is marked, this goes by the clip of a new mark.
 spec fn Recording.has_expired(self, number: Size) -> Bool {
@@ -165,7 +179,7 @@ pub spec fn Recording.is_next_clip(self, replay: Replay) -> Bool {
     and summary.refused_records == @refused_records
 
   // Rule 5: an end is called whole exactly when it covers the window.
-  has_lead_in = first.number == @marks.floor() or past[first.number].time <= start
+  has_lead_in = first.number == @floors()[0] or past[first.number].time <= start
   is_honest = summary.lead_in == (if has_lead_in { :whole } else { :short_of_memory })
     and if past[last.number].time >= end {
       summary.aftermath is :whole
@@ -178,6 +192,7 @@ pub spec fn Recording.is_next_clip(self, replay: Replay) -> Bool {
     and is_honest
     and has_lead_in == @has_lead_in()
     and first == @timeline.oldest
+    and first.number >= @floors()[0]
     and (every number in first.number + 1..=earliest.number { past[number].time > start })
     and every number in latest.number..last.number { past[number].time < end }
 }
@@ -191,6 +206,7 @@ pub fn Recording.new(limits: Limits, window: Window, keep: Keep) -> Recording {
     and not result.is_out_of_room
     and not result.has_clock_gone_back
     and result.refused_records == 0
+    and result.cleared_at() == 0
 
   Recording {
     limits,
@@ -336,6 +352,16 @@ pub fn Recording.mark(edit self, tag: u32) fails MarkProblem {
 
 // Marks that have been made keep their floors, so the frames that they need go as they're drained.
 pub fn Recording.clear_history(edit self) {
+  claim @cleared_at() == max(@game().frames.size - 1, 0)
+  claim @pending() == (old self).pending() and @floors() == (old self).floors()
+  claim if @cleared_at() == (old self).cleared_at() { identical(self, old self) }
+  claim if @pending().is_empty() {
+    @has_lead_in()
+      and if @reach() is some(reach) { reach.oldest == reach.newest and reach.history_bytes == 0 }
+  } else {
+    @has_same_clip_as(old self)
+  }
+
   newest = @timeline.newest else return
   @marks.raise_floor(newest.number)
   @timeline.forget_before(@marks.floor())
@@ -393,6 +419,7 @@ pub fn Recording.drain(edit self, edit out: [u8]) -> Size fails DrainProblem {
   claim if fails { identical(self, old self) }
   claim if succeeds {
     (old @marks).all() == (old @marks).of_next_clip() + @marks.all()
+      and @floors() == (old self).floors()[(old @marks).of_next_clip().size..]
   }
 
   // It can only fail if nothing is marked or `out` is too small, and it always frees some marks.

@@ -296,6 +296,9 @@ pub fn Timeline.expire(edit self, time: Int, pinned: Size?) {
 pub fn Timeline.forget_before(edit self, first: Size) {
   proved require first <= @oldest.number or @has_frame(first)
 
+  claim @game() == (old self).game() and @oldest.number == max((old @oldest).number, first)
+  claim if first <= (old @oldest).number { identical(self, old self) }
+
   while @oldest.number < first {
     decreases @history.frame_count
 
