@@ -79,13 +79,38 @@ thread at a time.
   }
   ```
 - **If a callback throws,** as on a full disk, the stream keeps what hasn't been pushed. Push it again
-  before you mark or ask `has_resource`. A clip is only passed to `save` once.
+  before you mark, clear or ask `has_resource`. A clip is only passed to `save` once.
 - **When memory runs short,** the oldest frames go first, but after a mark, the lead-in has first
   call on three quarters of the history. An aftermath uses all that's free. Then the clip gives up as
   few frames as will let a record fit, so long as its lead-in still takes three quarters. If that
   wouldn't be enough, it gives up none. The aftermath is cut instead, and the push stops with
   `drain_first` until the clip is drained, which replay.hpp does for you. The clip's summary says
   `short_of_memory` for each end that was cut.
+
+## Leave the last level out
+Clear the history once a level has loaded, so that clips don't open on the level before, or carry its
+resources. Do it just after the push that ends the new level's first frame. In C, call
+`replay_Recorder_clear_history`.
+```cpp
+if (is_new_level) write_level(stream);  // Removes the old level's objects, and creates the new one's.
+stream.end_frame(now);
+recorder.push(stream, save, complain);
+if (is_new_level) recorder.clear_history();
+```
+The last frame that has ended becomes the oldest, and the history that ended frames took is free
+again. If you clear before that push, the oldest frame is still one of the old level's. If a level
+loads over several frames, clear after the last.
+
+- **Later clips** begin at that frame or after it. A lead-in that reaches it counts as whole, and is
+  only `short_of_memory` if memory then takes the frame.
+- **Send nothing again.** The scene, the open frame, a record that's half pushed, the frames' numbers,
+  the clock and the count of refusals all carry on. Before any frame has ended, clearing does nothing.
+- **A mark that hasn't been drained keeps its clip,** with its lead-in, so a bug at the end of a level
+  isn't lost. The earlier frames stay in the history, and in `reach`, until that clip is drained. A new
+  mark that overlaps the clip still joins it, and so gets the old level too. To avoid that, call
+  `finish` before you clear, which cuts the earlier mark's aftermath.
+- **It allocates nothing, but takes time,** since it folds each frame that it forgets. That was about
+  85 ms for load.cpp's 134 MiB, and up to 4 s for 4 GiB. If something is marked, the drain does that work.
 
 ## Keep only changes
 If your game sends fields that haven't changed, or sets one several times in a frame, ask for a
@@ -115,11 +140,11 @@ random order.
 ## Memory and speed
 Unless only changes are kept, a frame takes as many bytes of `history_bytes` as it did in the stream.
 On top of the history, a recorder takes about 80 bytes for each object, 150 for each field or
-resource, and up to five times `field_bytes` and `resource_bytes`. It takes all of it when it's made,
-and writes to every page, so the process doesn't grow later. That takes about 0.1 s for 256 MiB, so
-make it while the game loads. If the machine can't supply it, or a player's, the process aborts
-(dist/c/replay_rt.h has `replay_TRY`, to carry on). A player takes a copy of its clip and room for
-one scene, which for a forged header can come to about 25 times the clip's size.
+resource, 32 for each mark, and up to five times `field_bytes` and `resource_bytes`. It takes all of it
+when it's made, and writes to every page, so the process doesn't grow later. That takes about 0.1 s
+for 256 MiB, so make it while the game loads. If the machine can't supply it, or a player's, the
+process aborts (dist/c/replay_rt.h has `replay_TRY`, to carry on). A player takes a copy of its clip
+and room for one scene, which for a forged header can come to about 25 times the clip's size.
 
 Give the history room for a whole window. If the lead-in alone fills it, the aftermath gets at most a
 quarter. When a lead-in takes over three quarters, a mark also has to count the frames that it can
@@ -178,6 +203,15 @@ is never built. The claims to read first are in proved.stet, replay.stet and pla
   and the last that has ended, with their times, and the history that's taken between them. If nothing
   is marked, a mark that's accepted and drained early at once gives a clip of exactly those frames.
 
+**Clearing**
+- It changes nothing that has been recorded, nor which records are refused, what's a repeat or a
+  rewrite, or which marks are queued. Before a frame has ended, or a second time, it does nothing.
+- If nothing is marked, the last frame that has ended becomes the oldest, and ended frames take no
+  history. Otherwise every frame that's held stays, and the next clip is just what it was.
+- A clip begins no earlier than its floor, which is the frame at which the game last cleared before
+  the clip's first mark, or else the game's first frame.
+- It never makes an end `short_of_memory`. Only a record that finds no room does.
+
 **Clips**
 - Every drained clip fits in `max_clip_size`, and opens in a player. It has its marks, and an
   unbroken run of the game's frames that includes each marked one.
@@ -185,11 +219,12 @@ is never built. The claims to read first are in proved.stet, replay.stet and pla
   recorded. Its lists of them are in order.
 - An object has only the fields that it has been given since it was last created.
 - A frame has every resource that its fields link to, and no other.
-- A clip calls its lead-in or its aftermath `whole` exactly when it covers that side of the window.
-  An end is only `short_of_memory` after a record has found no room in the history.
+- A clip calls its lead-in or its aftermath `whole` exactly when it covers that side of the window,
+  or the lead-in reaches its floor. An end is only `short_of_memory` after a record has found no room
+  in the history.
 - A clip goes no further than the frame at each edge of its window.
-- A frame is only given up once it's too old for any clip, or for a record that's then recorded, and
-  whose frame so far wouldn't fit with it. A clip that's ready gives up none.
+- A frame is only given up once it's too old for any clip, by its time or a clear, or for a record
+  that's then recorded, and whose frame so far wouldn't fit with it. A clip that's ready gives up none.
 - From a mark until its clip is drained, the lead-in either loses no frame, or still takes at least
   three quarters of the history. A clip that's waiting only holds up a record that wouldn't fit even
   without all the frames that this lets it give up.
@@ -198,7 +233,8 @@ is never built. The claims to read first are in proved.stet, replay.stet and pla
 **Crashes and memory**
 - Every call ends, and none can panic, unless a count of frames or of refusals passes 2^56. The build
   still has run-time guards, but they're proved never to fail. Running out of memory isn't covered.
-- Pushing, marking, draining and `reach` never allocate, apart from the vectors in replay.hpp.
+- Pushing, marking, clearing, draining and `reach` never allocate, apart from the vectors in
+  replay.hpp.
 
 ## What's only tested
 Random games are compared with a second model, which shares no code with the library or its claims.
@@ -208,6 +244,7 @@ claims about room, the three quarters and `reach` go by the history's own count.
 Other tests check:
 - that the bytes are laid out as the tables above say. The claims read records and headers with the
   library's own decoders, which are only proved to agree with its encoders.
+- that the contents of a resource which only cleared frames had are nowhere in a clip's bytes.
 - which reason is given for a refused record or clip, and that the player's lists have no repeats.
 - that damage spoils a clip's checksum. Damage that leaves a sound clip can't be noticed.
 - that a recorder's memory is all resident from the start, and doesn't grow in five minutes of a
