@@ -205,7 +205,8 @@ is never built. The claims to read first are in proved.stet, replay.stet and pla
 
 **Clearing**
 - It changes nothing that has been recorded, nor which records are refused, what's a repeat or a
-  rewrite, or which marks are queued. Before a frame has ended, or a second time, it does nothing.
+  rewrite, or which marks are queued. Before a frame has ended, it does nothing, and clearing twice
+  in a row is the same as once.
 - If nothing is marked, the last frame that has ended becomes the oldest, and ended frames take no
   history. Otherwise every frame that's held stays, and the next clip is just what it was.
 - A clip begins no earlier than its floor, which is the frame at which the game last cleared before
