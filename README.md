@@ -185,6 +185,13 @@ These hold for any stream, limits and order of calls, whether or not only change
 measured against a model of what records mean (core/world.stet, playback.stet and stream.stet), which
 is never built. The claims to read first are in proved.stet, replay.stet and player.stet.
 
+Several of the rules below share two gaps:
+- **The proofs begin at the bytes that are pushed.** Nothing in replay.hpp is proved, including
+  which bytes `set` writes for a value.
+- **The rules about room are proved for one record at a time,** by the history's own count. Those are
+  the rules on what takes history, and on when a frame is given up or an end is cut. That a push
+  spends room on each record just once is only tested, and so is the size of a whole frame.
+
 **Recording**
 - What's recorded is just the stream's good records, however it's divided among the pushes. A record
   is good if it's well formed, names only what's there, keeps the scene within its limits, and
@@ -193,15 +200,16 @@ is never built. The claims to read first are in proved.stet, replay.stet and pla
 - A push only stops early for a bad record, or for a clip that's ready. Draining that clip into a
   buffer of its size can't fail, and a loop that pushes and drains always gets through its bytes.
 - A mark is refused just when no frame has ended, the queue is full, or an end of frame has gone back
-  in time since the last good one, and the first of those is its reason. Any other stays queued until
-  it's drained. The marks that are drained together are the oldest one, and each later one that's queued,
-  up to the first whose window doesn't overlap the one before it. A drain that fails changes nothing.
+  in time since the last good one. Its reason is the first of those that applies.
+- Any other mark stays queued until it's drained. A clip takes the oldest mark, and then each queued
+  one for as long as its window overlaps that of the one before. A drain that fails changes nothing.
 - If only changes are kept, a repeat or a rewrite takes no history, costs no frame, is never held up
-  and cuts no aftermath. Any other change adds its size in the stream to its frame, if that frame is
-  in the history.
+  and cuts no aftermath. Any other change takes its size in the stream, unless it's in the game's
+  first frame, or in one that has outgrown the whole history.
 - `reach` gives nothing just when no frame has ended. Otherwise it gives the oldest frame that's held
-  and the last that has ended, with their times, and the history that's taken between them. If nothing
-  is marked, a mark that's accepted and drained early at once gives a clip of exactly those frames.
+  and the last that has ended. If nothing is marked, a mark that's accepted and drained early at once
+  gives a clip of exactly those frames. Its count of bytes is only tested, and so is its newest frame
+  while something is marked.
 
 **Clearing**
 - It changes nothing that has been recorded, nor which records are refused, what's a repeat or a
@@ -209,8 +217,8 @@ is never built. The claims to read first are in proved.stet, replay.stet and pla
   in a row is the same as once.
 - If nothing is marked, the last frame that has ended becomes the oldest, and ended frames take no
   history. Otherwise every frame that's held stays, and the next clip is just what it was.
-- A clip begins no earlier than its floor, which is the frame at which the game last cleared before
-  the clip's first mark, or else the game's first frame.
+- A clip begins no earlier than the frame at which the game last cleared before the clip's first mark.
+  So a later mark that joins a waiting clip can still get frames from before a clear.
 - It never makes an end `short_of_memory`. Only a record that finds no room does.
 
 **Clips**
@@ -221,15 +229,16 @@ is never built. The claims to read first are in proved.stet, replay.stet and pla
 - An object has only the fields that it has been given since it was last created.
 - A frame has every resource that its fields link to, and no other.
 - A clip calls its lead-in or its aftermath `whole` exactly when it covers that side of the window,
-  or the lead-in reaches its floor. An end is only `short_of_memory` after a record has found no room
-  in the history.
+  or the lead-in reaches the game's first frame or the last clear before the clip's first mark. An end
+  is only `short_of_memory` after a record has found no room in the history.
 - A clip goes no further than the frame at each edge of its window.
-- A frame is only given up once it's too old for any clip, by its time or a clear, or for a record
-  that's then recorded, and whose frame so far wouldn't fit with it. A clip that's ready gives up none.
+- A frame is only given up when its time or a clear makes it too old for any clip, or when a record
+  needs its room. That record is then recorded. A clip that's ready gives up no frame.
 - From a mark until its clip is drained, the lead-in either loses no frame, or still takes at least
   three quarters of the history. A clip that's waiting only holds up a record that wouldn't fit even
   without all the frames that this lets it give up.
-- A player opens any bytes that are a sound clip, and refuses all others.
+- A player opens any sound clip, and refuses all other bytes. A clip is sound if its header is valid,
+  its checksum matches, its records are good, and it has the frames that its header and marks name.
 
 **Crashes and memory**
 - Every call ends, and none can panic, unless a count of frames or of refusals passes 2^56. The build
@@ -239,8 +248,8 @@ is never built. The claims to read first are in proved.stet, replay.stet and pla
 
 ## What's only tested
 Random games are compared with a second model, which shares no code with the library or its claims.
-That tests how much of the history each whole frame takes, with and without keeping only changes. The
-claims about room, the three quarters and `reach` go by the history's own count.
+That tests how much of the history each frame takes, which frames are given up, and all that `reach`
+gives, with and without keeping only changes.
 
 Other tests check:
 - that the bytes are laid out as the tables above say. The claims read records and headers with the
