@@ -1,13 +1,5 @@
 # Notes
 
-## Open questions about the spec
-- **What should clearing do to a mark that hasn't been drained?** The ticket has every earlier frame
-  forgotten at once, and doesn't mention marks. That would lose the marked frame or its lead-in,
-  against rules 6 and 8. So those marks keep their clips, and the frames are forgotten as the clips
-  are drained. A later mark that overlaps such a clip still shares it, and so gets the last level too.
-- **Does "clearing takes no memory" allow 8 more bytes for each of the limit's `marks`?** They're taken
-  when the recorder is made, so that each queued clip knows its own floor. Clearing allocates nothing.
-
 ## Rules that must always hold
 1. Every frame in a clip shows exactly the values that the game recorded, with nothing but the clip.
 2. A reused object number never inherits an earlier object's fields.
