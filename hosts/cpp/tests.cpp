@@ -1,7 +1,10 @@
 // Tests of what only shows from C++. The library's rules are tested beside its source.
 #include <array>
+#include <chrono>
+#include <functional>
 #include <random>
 #include <string>
+#include <variant>
 
 #include "check.hpp"
 #include "replay.hpp"
@@ -34,11 +37,31 @@ struct Point {
   union { float y, v; };
 };
 
+struct Health {
+  explicit Health(int most = 100) : now(most), most(most) {}
+  int now, most;
+};
+
 static_assert(are_taken<int, bool, double, std::byte, Point, std::array<Point, 3>> && can_set<float[3]>);
+static_assert(are_taken<std::chrono::milliseconds, Health, std::array<int, 2>> && can_set<Health[2]>);
+static_assert(are_taken<std::optional<int>, std::variant<int, float>>);
 
 // A clip would only have the address that these hold, and not what's there.
 static_assert(are_refused<std::string_view, std::span<int>, std::span<const Point, 2>, replay_Bytes>);
 static_assert(are_refused<const char*, std::string, std::array<int*, 2>, std::array<std::string_view, 2>>);
+
+using Transformed = decltype(std::declval<std::vector<Health>&>() | std::views::transform(&Health::now));
+using Leading = decltype(std::declval<std::vector<int>&>() | std::views::take_while([](int n) { return n > 0; }));
+static_assert(are_refused<Transformed>);
+static_assert(are_refused<Leading>);
+static_assert(are_refused<std::initializer_list<float>>);
+static_assert(are_refused<std::reference_wrapper<float>>);
+static_assert(are_refused<std::vector<float>::iterator>);
+static_assert(are_refused<replay_Str>);
+static_assert(are_refused<std::optional<std::string_view>>);
+static_assert(are_refused<std::optional<const char*>>);
+static_assert(are_refused<std::variant<int, std::string_view>>);
+static_assert(are_refused<std::array<std::optional<std::string_view>, 2>>);
 
 struct DiskFull {};
 
@@ -100,6 +123,29 @@ void every_kind_of_record_comes_back() {
   CHECK(!player.next_frame());
   player.rewind();
   CHECK(player.frame().number == 0);
+}
+
+template <class T>
+void check_set(const T& value) {
+  replay::Stream typed, plain;
+  typed.set(1, 0, value);
+  plain.set_bytes(1, 0, {reinterpret_cast<const uint8_t*>(&value), sizeof value});
+  CHECK(replay::text_of(typed.bytes()) == replay::text_of(plain.bytes()));
+}
+
+void a_set_records_the_values_own_bytes() {
+  static const Health party[] = {Health(1), Health(2)};
+  static const std::optional<int> score = 3;
+  static const std::variant<int, float> speed = 4.5f;
+  check_set(2.5);
+  check_set(replay::Keep::only_changes);
+  check_set(std::chrono::milliseconds(20));
+  check_set(Point{{1}, {2}});
+  check_set(Health(7));
+  check_set(std::array{1, 2, 3});
+  check_set(party);
+  check_set(score);
+  check_set(speed);
 }
 
 void a_game_can_encode_its_own_records() {
@@ -358,6 +404,7 @@ void a_bad_clip_throws() {
 
 int main() {
   every_kind_of_record_comes_back();
+  a_set_records_the_values_own_bytes();
   a_game_can_encode_its_own_records();
   a_refused_mark_says_why();
   a_recorder_says_how_far_back_it_reaches();
