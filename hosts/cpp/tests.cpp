@@ -1,7 +1,10 @@
 // Tests of what only shows from C++. The library's rules are tested beside its source.
 #include <array>
+#include <bitset>
 #include <chrono>
+#include <complex>
 #include <functional>
+#include <map>
 #include <random>
 #include <string>
 #include <variant>
@@ -62,6 +65,65 @@ static_assert(are_refused<std::optional<std::string_view>>);
 static_assert(are_refused<std::optional<const char*>>);
 static_assert(are_refused<std::variant<int, std::string_view>>);
 static_assert(are_refused<std::array<std::optional<std::string_view>, 2>>);
+
+// A type gets the same answer wherever it's put.
+template <class T>
+using Nested = std::optional<std::array<std::variant<T, char>, 2>>;
+
+template <class T>
+constexpr bool check_taken() {
+  static_assert(are_taken<T, std::array<T, 2>, std::optional<T>, std::variant<char, T>>);
+  static_assert(can_set<T[2][2]> && can_set<Nested<T>>);
+  return true;
+}
+
+template <class T>
+constexpr bool check_refused() {
+  static_assert(are_refused<T, const T, std::array<T, 2>, std::optional<T>, std::variant<char, T>, Nested<T>>);
+  static_assert(are_refused<std::array<const T, 2>, std::pair<const char, T>, std::tuple<T>> && !can_set<T[2][2]>);
+  return true;
+}
+
+template <class... T>
+constexpr bool are_always_taken = (check_taken<T>() && ...);
+template <class... T>
+constexpr bool are_always_refused = (check_refused<T>() && ...);
+
+// Each of these only leads to a value that's somewhere else.
+using Numbers = std::vector<int>;
+template <const auto& adaptor>
+using Adapted = decltype(adaptor(std::declval<Numbers&>()));
+template <const auto& adaptor, class Argument>
+using AdaptedBy = decltype(adaptor(std::declval<Numbers&>(), std::declval<Argument>()));
+using Test = bool (*)(int);
+
+static_assert(are_always_refused<int*, void*, Test, void (Health::*)(), std::reference_wrapper<const int>>);
+static_assert(are_always_refused<std::string_view, std::span<int>, std::initializer_list<int>>);
+static_assert(are_always_refused<Adapted<std::views::all>, Adapted<std::views::reverse>, Transformed, Leading>);
+static_assert(are_always_refused<AdaptedBy<std::views::take, int>, AdaptedBy<std::views::drop, int>,
+                                 AdaptedBy<std::views::filter, Test>, AdaptedBy<std::views::drop_while, Test>,
+                                 AdaptedBy<std::views::transform, Test>, AdaptedBy<std::views::split, int>>);
+static_assert(are_always_refused<Numbers::const_iterator, std::map<int, int>::iterator,
+                                 std::back_insert_iterator<Numbers>, std::ranges::iterator_t<Transformed>>);
+static_assert(are_always_refused<replay_Bytes, replay_MutableBytes, replay_Str, replay_MarkSlice, replay_U16List,
+                                 replay_U32List, replay_Value, replay_ValueOrNone, replay_BytesOrNone>);
+
+// Each of these holds all of its value, though the first two look a little like pointers or views.
+template <class Tag>
+struct Id {
+  uint32_t number;
+  Health& operator*() const;
+};
+
+struct Color {
+  float data[3];
+  const float* begin() const { return data; }
+  const float* end() const { return data + 3; }
+};
+
+static_assert(are_always_taken<Id<const char*>, Color, int, std::byte, Point, Health, replay_Reach>);
+static_assert(are_always_taken<std::chrono::seconds, std::chrono::steady_clock::time_point, std::complex<float>,
+                               std::bitset<9>, std::minstd_rand>);
 
 struct DiskFull {};
 
