@@ -53,8 +53,12 @@ replay.hpp is a thin layer over the C calls, which dist/c/replay.h documents. Us
 thread at a time.
 
 - **Objects** have numbered fields. A field holds any bytes, or a link to a resource. `set` records
-  a value's own bytes, so use `set_bytes` for text or a span. It refuses pointers and views, but can't
-  see one inside your own struct.
+  a value's own bytes, so use `set_bytes` for text or a span.
+- **`set` and `get` take a trivially copyable type, unless it's a pointer or stands in for one.** So
+  they don't compile for a view (which includes an initializer list, and replay.h's text and slices),
+  an iterator or a reference wrapper, even inside an array, optional, variant, pair or tuple. They
+  can't see inside any other type. A pointer in your own struct, in a lambda or in a class such as
+  `std::error_code` is recorded as an address, and so is one that you've cast to a number.
 - **Resources** are bytes that objects share, such as a mesh or an asset's name. One is forgotten
   when a frame ends with no link to it, so ask `has_resource` before you link, and send it again if
   it's gone. Sending one that's there replaces its contents.

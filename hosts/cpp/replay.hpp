@@ -3,6 +3,9 @@
 
 #include <cstdint>
 #include <cstring>
+#include <functional>
+#include <initializer_list>
+#include <iterator>
 #include <limits>
 #include <memory>
 #include <optional>
@@ -10,7 +13,10 @@
 #include <span>
 #include <stdexcept>
 #include <string_view>
+#include <tuple>
 #include <type_traits>
+#include <utility>
+#include <variant>
 #include <vector>
 
 // Otherwise the library's types are hidden, and gcc warns about each class that holds one.
@@ -36,17 +42,40 @@ inline std::string_view describe(replay_Refusal reason) {
   return {text.data, text.size};
 }
 
-// Whether a type is known to refer to memory elsewhere. C++ can't see a pointer inside a struct.
+template <class T, class... Others>
+concept OneOf = (std::is_same_v<T, Others> || ...);
+
+// A pointer, or what the standard library and replay.h have in place of one.
 template <class T>
-constexpr bool holds_an_address() {
-  if constexpr (std::ranges::borrowed_range<T>) return true;
-  else if constexpr (std::ranges::range<T>) return holds_an_address<std::ranges::range_value_t<T>>();
-  else return std::is_pointer_v<T> || std::is_same_v<T, replay_Bytes>;
-}
+concept PointerLike =
+    std::is_pointer_v<T> || std::is_member_function_pointer_v<T> || std::is_reference_v<std::unwrap_reference_t<T>> ||
+    std::ranges::enable_view<T> || std::ranges::borrowed_range<T> || std::input_or_output_iterator<T> ||
+    OneOf<T, replay_Bytes, replay_MutableBytes, replay_Str, replay_MarkSlice, replay_U16List, replay_U32List,
+          replay_Value, replay_ValueOrNone, replay_BytesOrNone>;
+
+// Whether a type is pointer-like, or is a container of one that is. C++ can't see a struct's members.
+template <class T>
+inline constexpr bool holds_an_address = PointerLike<T>;
+template <class... T>
+inline constexpr bool any_holds_an_address = (holds_an_address<std::remove_cv_t<T>> || ...);
+
+template <std::ranges::range T>
+  requires(!PointerLike<T>)
+inline constexpr bool holds_an_address<T> = any_holds_an_address<std::ranges::range_value_t<T>>;
+template <class T>
+inline constexpr bool holds_an_address<std::initializer_list<T>> = true;
+template <class T>
+inline constexpr bool holds_an_address<std::optional<T>> = any_holds_an_address<T>;
+template <class... T>
+inline constexpr bool holds_an_address<std::variant<T...>> = any_holds_an_address<T...>;
+template <class T, class U>
+inline constexpr bool holds_an_address<std::pair<T, U>> = any_holds_an_address<T, U>;
+template <class... T>
+inline constexpr bool holds_an_address<std::tuple<T...>> = any_holds_an_address<T...>;
 
 // A type whose own bytes are its whole value. Use set_bytes and Player::bytes for any other.
 template <class T>
-concept SelfContained = std::is_trivially_copyable_v<T> && !holds_an_address<T>();
+concept SelfContained = std::is_trivially_copyable_v<T> && !any_holds_an_address<T>;
 
 // Holds records until they're pushed. Keep one for the whole game, so that its memory is reused.
 class Stream {
