@@ -15,6 +15,9 @@ compile() {
 compile tests -O1
 dist/tests
 
+compile mishaps -O1
+dist/mishaps
+
 compile demo -O1
 dist/demo record dist > dist/demo.out
 dist/demo play dist/bug-1.clip >> dist/demo.out
