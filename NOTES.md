@@ -24,6 +24,8 @@
 14. Clearing never alters what a frame shows, or which records are refused.
 15. Clearing never makes a clip say that memory ran short when it didn't.
 16. Clearing takes nothing from the clip of a mark that was made before it.
+17. If a game writes only whole records, each one that it pushes is either recorded or reported as
+    refused, whatever was refused or thrown before.
 
 ## Other rules
 - A mark is on the last frame that has ended, which is the one that the tester saw.

@@ -9,7 +9,7 @@ import ./core/record
 import ./core/recording { ClipState, DrainProblem, Limits, MarkProblem, Recording }
 import ./core/refusal { Refusal }
 import ./core/splitter { Progress, Splitter }
-import ./core/stream { Heard, hear, hear_a_little_more, size_needed }
+import ./core/stream { Heard, are_whole_records, hear, hear_a_little_more, size_needed }
 import ./core/timeline { Keep, Reach }
 import ./core/world { accepted_record_is_short }
 import ./player
@@ -89,10 +89,20 @@ export fn Recorder.push(edit self, bytes: [u8]) -> Progress {
     :drain_first => @clip_state() is :ready
   }
 
+  // Rule 17: a push of whole records never stops inside one, so any other stream can come next.
+  spec is_whole = old @heard().unfinished.is_empty() and are_whole_records(bytes)
+  claim if is_whole {
+    @heard().unfinished.is_empty() and are_whole_records(bytes[result.used..])
+  }
+
   var used: Size = 0
   while used < bytes.size {
     // A record that's held up adds nothing, so its bytes can be pushed again.
     invariant used <= bytes.size and @stream == old @stream + bytes[..used]
+    invariant if is_whole {
+      @heard().unfinished.is_empty() and are_whole_records(bytes[used..])
+    }
+
     decreases bytes.size - used
 
     step = @step(bytes[used..])
@@ -115,6 +125,11 @@ fn Recorder.step(edit self, bytes: [u8]) -> Progress {
     @recording.clip_state() is :ready
   } else {
     result.used > 0
+  }
+
+  // A record that's all there is either passed whole or held up whole.
+  claim if old @heard().unfinished.is_empty() and size_needed(bytes) <= bytes.size {
+    @heard().unfinished.is_empty() and (result.used == 0 or result.used == size_needed(bytes))
   }
 
   spec limits = @recording.limits.scene

@@ -57,6 +57,11 @@ pub fn Splitter.step(edit self, bytes: [u8], offer: fn([u8]) -> Outcome) -> Prog
   claim begun.size <= size_needed(begun) and @longest_record() == (old self).longest_record()
   claim @unfinished == if begun.size < size_needed(begun) { begun } else { [] }
 
+  // A record that's all there is passed whole or not at all, even if it's too long.
+  claim if (old @unfinished).is_empty() and size_needed(bytes) <= bytes.size {
+    result.used == 0 or result.used == size_needed(bytes)
+  }
+
   if @to_skip > 0 {
     used = min(@to_skip, bytes.size)
     @to_skip -= used

@@ -47,6 +47,14 @@ pub spec fn size_needed(bytes: [u8]) -> Int {
   if bytes.size < header_size { header_size } else { header_size + Int(bytes.load_le32(1)) }
 }
 
+// Whether `bytes` is nothing but whole records, good or bad.
+pub spec fn are_whole_records(bytes: [u8]) -> Bool {
+  decreases bytes.size
+
+  size = size_needed(bytes)
+  bytes.is_empty() or (size <= bytes.size and are_whole_records(bytes[size..]))
+}
+
 // More bytes, which go no further than the end of the unfinished record, only affect that record.
 pub proof fn hear_a_little_more(limits: SceneLimits, stream: [u8], more: [u8]) {
   spec was = hear(limits, stream)

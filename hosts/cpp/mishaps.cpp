@@ -1,5 +1,7 @@
 // Plays README's first sample with something going wrong, and checks that the clip is still whole.
+#include <algorithm>
 #include <functional>
+#include <random>
 
 #include "check.hpp"
 #include "replay.hpp"
@@ -90,9 +92,65 @@ void a_second_stream_can_follow_a_record_thats_too_long(bool does_throw) {
   while (player.next_frame());
 }
 
+// Three streams of whole records are pushed in any order, and each callback may push one or throw.
+// Stream s counts up in field 0 of object s, and ends a frame after each step.
+void each_record_of_each_stream_is_recorded_or_refused(unsigned seed) {
+  std::mt19937 random(seed);
+  replay::Recorder recorder({.scene = {.objects = 3, .fields = 3, .field_bytes = 12, .resources = 0, .resource_bytes = 0},
+                             .history_bytes = 1 << 16, .marks = 1},
+                            {.before_ms = 1000, .after_ms = 0});
+  replay::Stream streams[3];
+  int counts[3] = {};
+  std::vector<replay_Refusal> due, reported;
+  replay::Clip clip;
+  std::function<void()> meddle;
+  auto save = [&](replay::Clip saved) { clip = std::move(saved), meddle(); };
+  auto complain = [&](replay_Refusal why) { reported.push_back(why), meddle(); };
+  auto push_any = [&] { recorder.push(streams[random() % 3], save, complain); };
+  meddle = [&] {
+    if (random() % 2) push_any();
+    if (random() % 3 == 0) throw DiskFull{};
+  };
+
+  for (uint32_t s = 0; s < 3; s++) streams[s].create(s);
+  for (int turn = 0; turn < 200; turn++) try {
+    uint32_t s = random() % 3, kind = random() % 10;
+    if (kind < 4) {
+      streams[s].set(s, 0, ++counts[s]);
+      streams[s].end_frame(0);
+    } else if (kind < 6) {
+      streams[s].resource(0, replay::bytes_of(std::vector<uint8_t>(15 + random() % 50, uint8_t(random()))));
+      due.push_back(replay_Refusal_too_long);
+    } else if (kind < 7) {
+      streams[s].remove(9);
+      due.push_back(replay_Refusal_unknown_object);
+    } else {
+      if (kind < 8) (void)recorder.mark(0);
+      push_any();
+    }
+  } catch (DiskFull) {
+  }
+
+  meddle = [] {};
+  for (replay::Stream& stream : streams) recorder.push(stream, save, complain);
+  CHECK(std::ranges::is_permutation(due, reported) && recorder.mark(0));
+  recorder.finish(save);
+
+  replay::Player player(replay::bytes_of(clip));
+  int shown[3] = {};
+  do {
+    for (uint32_t s = 0; s < 3; s++) {
+      int count = player.get<int>(s, 0).value_or(0);
+      CHECK(count == shown[s] || count == ++shown[s]);
+    }
+  } while (player.next_frame());
+  CHECK(std::ranges::equal(shown, counts) && player.frame().number + 1 == counts[0] + counts[1] + counts[2]);
+}
+
 }  // namespace
 
 int main() {
+  for (unsigned seed = 0; seed < 500; seed++) each_record_of_each_stream_is_recorded_or_refused(seed);
   a_second_stream_can_follow_a_record_thats_too_long(/*does_throw=*/false);
   a_second_stream_can_follow_a_record_thats_too_long(/*does_throw=*/true);
 }
