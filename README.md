@@ -84,6 +84,10 @@ thread at a time.
   ```
 - **If a callback throws,** as on a full disk, the stream keeps what hasn't been pushed. Push it again
   before you mark, clear or ask `has_resource`. A clip is only passed to `save` once.
+- **You can push several streams** of whole records into one recorder, even from a callback or after
+  one has thrown. Each stream's records keep their order. If you push a record in pieces, push nothing
+  else between them, even from a callback. One that's too long is reported once, by the push that
+  completes its header.
 - **When memory runs short,** the oldest frames go first, but after a mark, the lead-in has first
   call on three quarters of the history. An aftermath uses all that's free. Then the clip gives up as
   few frames as will let a record fit, so long as its lead-in still takes three quarters. If that
@@ -203,6 +207,8 @@ Several of the rules below share two gaps:
   or mark.
 - A push only stops early for a bad record, or for a clip that's ready. Draining that clip into a
   buffer of its size can't fail, and a loop that pushes and drains always gets through its bytes.
+- A push of whole records never stops inside one, unless an earlier push left a record unfinished. So
+  whatever stopped it, another stream can come next, and each of its records is recorded or reported.
 - A mark is refused just when no frame has ended, the queue is full, or an end of frame has gone back
   in time since the last good one. Its reason is the first of those that applies.
 - Any other mark stays queued until it's drained. A clip takes the oldest mark, and then each queued

@@ -72,7 +72,8 @@ export fn Recorder.keeping(limits: Limits, window: Window, keep: Keep) -> Record
 }
 
 // Takes the next bytes of the stream, which may begin or end in the middle of a record. Unless the
-// outcome is `accepted`, the bytes from `used` on still have to be pushed.
+// outcome is `accepted`, the bytes from `used` on still have to be pushed. If they were all whole
+// records, other records may be pushed first.
 export fn Recorder.push(edit self, bytes: [u8]) -> Progress {
   claim never allocates
   claim never panics except [count_up]

@@ -92,9 +92,11 @@ fn Splitter.gather(edit self, bytes: [u8], offer: fn([u8]) -> Outcome) -> Progre
 
   size = announced_size(@partial[..filled]) else header_size
   if size > @partial.size {
-    (@filled, @to_skip) = (0, size - filled)
-    @unfinished = proof_only(@partial[..filled])
-    return Progress { used, outcome: :refused(:too_long) }
+    // The push stops here, so it first passes all that it has of the record.
+    passed = min(size - @filled, bytes.size)
+    (@filled, @to_skip) = (0, size - @filled - passed)
+    @unfinished = proof_only(if @to_skip > 0 { @unfinished + bytes[..passed] } else { [] })
+    return Progress { used: passed, outcome: :refused(:too_long) }
   }
 
   if filled < size {

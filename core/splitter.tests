@@ -56,6 +56,13 @@ test "a push stops just after a refused record" {
 
 test "a record that's too long is reported as soon as its header has come" {
   var splitter = Splitter.new(9)
-  progress = splitter.feed([2, 0xff, 0xff, 0xff, 0xff, 0], _ => :accepted)
-  expect progress == Progress { used: 5, outcome: :refused(:too_long) }
+  size = each(5, 6)
+  progress = splitter.feed([u8(2), 0xff, 0xff, 0xff, 0xff, 0][..size], _ => :accepted)
+  expect progress == Progress { used: size, outcome: :refused(:too_long) }
+}
+
+test "a push stops just after a record that's too long" {
+  var splitter = Splitter.new(9)
+  progress = splitter.feed(concat([with_header("abcde"), with_header("f")]), _ => :accepted)
+  expect progress == Progress { used: 10, outcome: :refused(:too_long) }
 }

@@ -185,7 +185,8 @@ class Recorder {
 
   // Empties the stream into the recorder. Calls save(Clip) with each clip that's ready, and
   // on_refusal(replay_Refusal) for each record that's left out. If anything throws, the stream keeps
-  // just what hasn't been used, for the next push.
+  // just what hasn't been used, for the next push. Another stream may be pushed before that, or by a
+  // callback, unless a record has been pushed only in part.
   //
   // proved.stet has a copy of this loop, which is proved to end, so change them together.
   template <class Save, class OnRefusal>
