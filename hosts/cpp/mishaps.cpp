@@ -31,6 +31,12 @@ struct Sample {
 
   void push(replay::Stream& from) { recorder.push(from, save, complain); }
 
+  // Links in the way that README shows.
+  void link(replay::Stream& from, uint32_t object, uint32_t resource, replay_Bytes contents) {
+    if (!recorder.has_resource(resource)) from.resource(resource, contents);
+    from.link(object, 1, resource);
+  }
+
   void end_frame() {
     stream.set(7, 0, frame * 0.5f);
     stream.end_frame(frame++ * 20'000);
@@ -147,10 +153,53 @@ void each_record_of_each_stream_is_recorded_or_refused(unsigned seed) {
   CHECK(std::ranges::equal(shown, counts) && player.frame().number + 1 == counts[0] + counts[1] + counts[2]);
 }
 
+void a_mesh_that_many_new_objects_share_is_sent_once() {
+  const std::vector<uint8_t> mesh(256 << 10, 'm');
+  Sample game;
+  game.play_through(1974);
+  for (uint32_t object = 100; object < 200; object++) {
+    game.stream.create(object);
+    game.link(game.stream, object, 1, replay::bytes_of(mesh));
+  }
+
+  const replay::Clip& clip = game.usual_clip(0);
+  CHECK(clip.size() < 0.3 * (1 << 20));
+  replay::Player player(replay::bytes_of(clip));
+  do {
+    CHECK(player.objects().size() == (player.frame().number < 1975 ? 1 : 101));
+    for (uint32_t object : player.objects()) {
+      if (object != 7) CHECK(replay::text_of(player.bytes(object, 1).value()) == replay::text_of(replay::bytes_of(mesh)));
+    }
+  } while (player.next_frame());
+}
+
+void a_resource_that_an_unpushed_frame_drops_is_sent_again() {
+  Sample game;
+  game.play_through(9);
+  game.stream.create(8);
+  game.link(game.stream, 8, 1, replay::bytes_of("mesh"));
+  game.play_through(10);
+  game.stream.remove(8);
+  game.end_frame();
+  game.stream.create(9);
+  game.link(game.stream, 9, 1, replay::bytes_of("mesh"));
+  game.play_through(12);
+  CHECK(game.refusals.empty() && game.recorder.mark(1));
+  game.play_through(112);
+
+  replay::Player player(replay::bytes_of(game.clips.at(0)));
+  game.check_summary(player, 0, 112, 0);
+  while (player.frame().number < 11) CHECK(player.next_frame());
+  CHECK(player.resources().empty());
+  CHECK(player.next_frame() && replay::text_of(player.bytes(9, 1).value()) == "mesh");
+}
+
 }  // namespace
 
 int main() {
   for (unsigned seed = 0; seed < 500; seed++) each_record_of_each_stream_is_recorded_or_refused(seed);
   a_second_stream_can_follow_a_record_thats_too_long(/*does_throw=*/false);
   a_second_stream_can_follow_a_record_thats_too_long(/*does_throw=*/true);
+  a_mesh_that_many_new_objects_share_is_sent_once();
+  a_resource_that_an_unpushed_frame_drops_is_sent_again();
 }
