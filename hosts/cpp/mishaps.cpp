@@ -1,6 +1,7 @@
 // Plays README's first sample with something going wrong, and checks that the clip is still whole.
 #include <algorithm>
 #include <functional>
+#include <map>
 #include <random>
 
 #include "check.hpp"
@@ -194,12 +195,80 @@ void a_resource_that_an_unpushed_frame_drops_is_sent_again() {
   CHECK(player.next_frame() && replay::text_of(player.bytes(9, 1).value()) == "mesh");
 }
 
+// Links at any point in two streams, which are seldom pushed. Each link offers contents of its own, so
+// a frame shows which link sent each resource. That should be the first that found it missing.
+void a_link_sends_its_resource_just_when_its_needed(unsigned seed) {
+  struct Scene {
+    std::map<uint32_t, uint32_t> links;
+    std::map<uint32_t, uint8_t> contents;
+  };
+
+  std::mt19937 random(seed);
+  Sample game;
+  for (uint32_t object = 0; object < 3; object++) game.stream.create(object);
+  game.play_through(1);
+
+  Scene scene;
+  std::vector<Scene> frames(2);
+  size_t refused = 0;
+  replay::Stream streams[2];
+  // What each stream's records will do to the scene, once they're pushed.
+  std::vector<std::function<void()>> effects[2];
+  auto take_effect = [&](size_t s) {
+    for (auto& effect : std::exchange(effects[s], {})) effect();
+  };
+
+  for (uint8_t turn = 0; turn < 200; turn++) {
+    uint32_t s = random() % 2, object = random() % 3, resource = random() % 3, kind = random() % 16;
+    if (kind < 4) {
+      game.link(streams[s], object, resource, {&turn, 1});
+      take_effect(s);
+      scene.contents.try_emplace(resource, turn);
+      scene.links[object] = resource;
+    } else if (kind < 8) {
+      streams[s].create(object);
+      effects[s].push_back([&, object] { scene.links.erase(object); });
+    } else if (kind < 9) {
+      streams[s].resource(resource, {&turn, 1});
+      effects[s].push_back([&, resource, turn] { scene.contents[resource] = turn; });
+    } else if (kind < 14) {
+      streams[s].end_frame(20'000);
+      effects[s].push_back([&] {
+        std::erase_if(scene.contents, [&](auto held) {
+          return std::ranges::count(std::views::values(scene.links), held.first) == 0;
+        });
+        frames.push_back(scene);
+      });
+    } else if (kind < 15) {
+      streams[s].end_frame(0);  // This is refused, so it drops no resource.
+      effects[s].push_back([&] { refused++; });
+    } else {
+      game.push(streams[s]);
+      take_effect(s);
+    }
+  }
+
+  game.stream.end_frame(20'000);
+  game.push(game.stream);
+  CHECK(game.refusals.size() == refused && game.recorder.mark(0));
+  game.recorder.finish(game.save);
+  replay::Player player(replay::bytes_of(game.clips.at(0)));
+  for (const Scene& due : frames) {
+    for (auto [object, resource] : due.links) {
+      CHECK(player.link(object, 1) == resource && player.get<uint8_t>(object, 1) == due.contents.at(resource));
+    }
+
+    CHECK(player.resources().size() == due.contents.size() && player.next_frame());
+  }
+}
+
 }  // namespace
 
 int main() {
   for (unsigned seed = 0; seed < 500; seed++) each_record_of_each_stream_is_recorded_or_refused(seed);
   a_second_stream_can_follow_a_record_thats_too_long(/*does_throw=*/false);
   a_second_stream_can_follow_a_record_thats_too_long(/*does_throw=*/true);
+  for (unsigned seed = 0; seed < 100; seed++) a_link_sends_its_resource_just_when_its_needed(seed);
   a_mesh_that_many_new_objects_share_is_sent_once();
   a_resource_that_an_unpushed_frame_drops_is_sent_again();
 }
