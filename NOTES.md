@@ -65,6 +65,8 @@
   size puts all that follows out of step, and the game should then make a new recorder.
 - A resource that nothing links to when a frame ends is forgotten, even if it was sent ahead of its
   use.
+- `link_shared` may call either callback. If one of them pushes an end of frame while the link is held
+  up, the resource can be forgotten first, and the link is then reported as refused.
 - A resource counts against the limits until the frame that unlinks it ends. So a level that replaces
   another within one frame needs room for the resources of both.
 - Creating a number that's in use makes a new object, with no fields.

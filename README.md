@@ -60,8 +60,16 @@ thread at a time.
   can't see inside any other type. A pointer in your own struct, in a lambda or in a class such as
   `std::error_code` is recorded as an address, and so is one that you've cast to a number.
 - **Resources** are bytes that objects share, such as a mesh or an asset's name. One is forgotten
-  when a frame ends with no link to it, so ask `has_resource` before you link, and send it again if
-  it's gone. Sending one that's there replaces its contents.
+  when a frame ends with no link to it, and sending one that's there replaces its contents. So link
+  with `link_shared`, which sends the contents just when they're needed, whatever is in the stream.
+  ```cpp
+  stream.create(enemy);
+  recorder.link_shared(stream, enemy, /*field=*/1, /*resource=*/42, replay::bytes_of(mesh), save, complain);
+  ```
+  It pushes the stream, asks `has_resource`, writes the resource if it's missing and then the link,
+  and pushes again. In C, do the same. It's cheap enough for every spawn, at well under a microsecond
+  if nothing has to be sent. If it throws, call it again. Don't just ask `has_resource`, which only
+  knows of what has been pushed.
 - **A record that's refused** is left out, because it's malformed, names something that isn't there,
   or would pass a limit. The push says why, and later clips say how many there have been.
 - **Use a clock that never goes back,** even between levels, such as `std::chrono::steady_clock`

@@ -17,14 +17,7 @@ enum Sprite : uint32_t { bricks, slow_arrow, fast_arrow };
 
 constexpr float wall_position = 40;
 constexpr int frames_per_second = 60;
-
-// The recorder forgets a resource that nothing links to, so this sends it again when it has to.
-void spawn(replay::Stream& stream, const replay::Recorder& recorder, Object object, Sprite look) {
-  constexpr std::string_view pictures[] = {"#", ">", "=>"};
-  if (!recorder.has_resource(look)) stream.resource(look, replay::bytes_of(pictures[look]));
-  stream.create(object);
-  stream.link(object, sprite, look);
-}
+constexpr std::string_view pictures[] = {"#", ">", "=>"};
 
 void record(const std::string& folder) {
   replay::Recorder recorder(
@@ -48,7 +41,14 @@ void record(const std::string& folder) {
   };
 
   replay::Stream stream;
-  spawn(stream, recorder, wall, bricks);
+
+  // The recorder forgets a resource that nothing links to, so this sends it again when it has to.
+  auto spawn = [&](Object object, Sprite look) {
+    stream.create(object);
+    recorder.link_shared(stream, object, sprite, look, replay::bytes_of(pictures[look]), save, complain);
+  };
+
+  spawn(wall, bricks);
   stream.set(wall, position, wall_position);
 
   float x = 0, speed = 0;
@@ -58,7 +58,7 @@ void record(const std::string& folder) {
       bool is_fast = ++shots == 30;
       x = 0;
       speed = is_fast ? 1.5f : 0.5f;
-      spawn(stream, recorder, arrow, is_fast ? fast_arrow : slow_arrow);
+      spawn(arrow, is_fast ? fast_arrow : slow_arrow);
     }
 
     // This is the bug: a fast arrow can step right over the wall.

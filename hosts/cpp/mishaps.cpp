@@ -34,8 +34,7 @@ struct Sample {
 
   // Links in the way that README shows.
   void link(replay::Stream& from, uint32_t object, uint32_t resource, replay_Bytes contents) {
-    if (!recorder.has_resource(resource)) from.resource(resource, contents);
-    from.link(object, 1, resource);
+    recorder.link_shared(from, object, 1, resource, contents, save, complain);
   }
 
   void end_frame() {

@@ -199,6 +199,18 @@ class Recorder {
     } while (stream.bytes().size > 0);
   }
 
+  // Links a field to a resource, and sends the contents only if the recorder lacks it. This pushes the
+  // stream, since what's in there may send or drop the resource, and then pushes the link, so that
+  // other streams see it. If it throws, the link may not have been written, and it's safe to call again.
+  template <class Save, class OnRefusal>
+  void link_shared(Stream& stream, uint32_t object, uint16_t field, uint32_t resource, replay_Bytes contents,
+                   Save&& save, OnRefusal&& on_refusal) {
+    push(stream, save, on_refusal);
+    if (!has_resource(resource)) stream.resource(resource, contents);
+    stream.link(object, field, resource);
+    push(stream, save, on_refusal);
+  }
+
   // Marks the last frame that has ended, or says why it can't.
   [[nodiscard]] MarkResult try_mark(uint32_t tag) {
     replay_NothingOrMarkProblem answer = replay_Recorder_mark(&handle_, tag);
@@ -219,6 +231,7 @@ class Recorder {
     while (replay_Recorder_clip_state(&handle_) != replay_ClipState_unmarked) save(drain());
   }
 
+  // Whether the recorder has a resource now. It doesn't know of records that are still in a stream.
   bool has_resource(uint32_t number) const { return replay_Recorder_has_resource(&handle_, number); }
 
   // How far back the recorder reaches, or nothing if no frame has ended. It's cheap enough to ask in
