@@ -2,12 +2,42 @@
 #include <algorithm>
 #include <functional>
 #include <map>
+#include <new>
 #include <random>
+#include <string>
 
 #include "check.hpp"
 #include "replay.hpp"
 
+// How many more allocations succeed before one fails. None does if it's negative.
+static int allocations_until_failure = -1;
+
+[[gnu::noinline]] void* operator new(size_t size) {
+  bool does_fail = allocations_until_failure >= 0 && allocations_until_failure-- == 0;
+  if (void* block = does_fail ? nullptr : std::malloc(size)) return block;
+  throw std::bad_alloc();
+}
+
+[[gnu::noinline]] void operator delete(void* block) noexcept { std::free(block); }
+void operator delete(void* block, size_t) noexcept { operator delete(block); }
+
 namespace {
+
+// Lets `good` allocations succeed and fails the next. Returns whether the work got that far, and threw.
+template <class Work>
+bool runs_out_of_memory(int good, Work&& work) {
+  allocations_until_failure = good;
+  try {
+    work();
+  } catch (const std::bad_alloc&) {
+    return true;
+  }
+
+  allocations_until_failure = -1;
+  return false;
+}
+
+std::string contents_of(const replay::Stream& stream) { return std::string(replay::text_of(stream.bytes())); }
 
 struct DiskFull {};
 
@@ -261,6 +291,15 @@ void a_link_sends_its_resource_just_when_its_needed(unsigned seed) {
   }
 }
 
+void a_game_plays_on_after_a_write_runs_out_of_memory() {
+  const std::vector<uint8_t> mesh(256 << 10);
+  Sample game;
+  game.play_through(49);
+  CHECK(runs_out_of_memory(0, [&] { game.stream.resource(1, replay::bytes_of(mesh)); }));
+  CHECK(contents_of(game.stream).empty());
+  game.usual_clip(0);
+}
+
 }  // namespace
 
 int main() {
@@ -270,4 +309,5 @@ int main() {
   for (unsigned seed = 0; seed < 100; seed++) a_link_sends_its_resource_just_when_its_needed(seed);
   a_mesh_that_many_new_objects_share_is_sent_once();
   a_resource_that_an_unpushed_frame_drops_is_sent_again();
+  a_game_plays_on_after_a_write_runs_out_of_memory();
 }
