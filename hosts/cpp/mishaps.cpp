@@ -300,6 +300,45 @@ void a_game_plays_on_after_a_write_runs_out_of_memory() {
   game.usual_clip(0);
 }
 
+// Fails each allocation of each kind of write, with the stream's memory running out at each byte of it.
+void a_write_that_throws_leaves_the_stream_as_it_was() {
+  const replay_Bytes text = replay::bytes_of("more than twice as long as any header");
+  const std::function<void(replay::Stream&)> writes[] = {
+      [&](auto& stream) { stream.create(1); },
+      [&](auto& stream) { stream.set(1, 2, 3.0); },
+      [&](auto& stream) { stream.set_bytes(1, 2, text); },
+      [&](auto& stream) { stream.link(1, 2, 3); },
+      [&](auto& stream) { stream.remove(1); },
+      [&](auto& stream) { stream.resource(1, text); },
+      [&](auto& stream) { stream.end_frame(1); },
+      [&](auto& stream) { stream.append(text); },
+  };
+
+  for (const auto& write : writes) {
+    replay::Stream alone;
+    write(alone);
+    int failures = 0;
+    for (uint8_t held = 0; held <= 128; held++) {
+      for (int good = 0;; good++, failures++) {
+        replay::Stream stream;
+        for (uint8_t byte = 0; byte < held; byte++) stream.append({&byte, 1});
+        stream.advance({.used = held / 3, .outcome = {}});  // As if a callback had thrown.
+        const std::string before = contents_of(stream);
+        bool has_thrown = runs_out_of_memory(good, [&] { write(stream); });
+        if (has_thrown) {
+          CHECK(contents_of(stream) == before);
+          write(stream);
+        }
+
+        CHECK(contents_of(stream) == before + contents_of(alone));
+        if (!has_thrown) break;
+      }
+    }
+
+    CHECK(failures > 0);
+  }
+}
+
 }  // namespace
 
 int main() {
@@ -309,5 +348,6 @@ int main() {
   for (unsigned seed = 0; seed < 100; seed++) a_link_sends_its_resource_just_when_its_needed(seed);
   a_mesh_that_many_new_objects_share_is_sent_once();
   a_resource_that_an_unpushed_frame_drops_is_sent_again();
+  a_write_that_throws_leaves_the_stream_as_it_was();
   a_game_plays_on_after_a_write_runs_out_of_memory();
 }
