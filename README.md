@@ -92,6 +92,7 @@ thread at a time.
   ```
 - **If a callback throws,** as on a full disk, the stream keeps what hasn't been pushed. Push it again
   before you mark, clear or ask `has_resource`. A clip is only passed to `save` once.
+- **If a write throws,** as when memory runs out, the stream holds just what it held before.
 - **You can push several streams** of whole records into one recorder, even from a callback or after
   one has thrown. Each stream's records keep their order. If you push a record in pieces, push nothing
   else between them, even from a callback. One that's too long is reported once, by the push that

@@ -1,6 +1,7 @@
 // What a game in C++20 includes: a writer for the stream, and owners for the library's handles.
 #pragma once
 
+#include <algorithm>
 #include <cstdint>
 #include <cstring>
 #include <functional>
@@ -77,7 +78,8 @@ inline constexpr bool holds_an_address<std::tuple<T...>> = any_holds_an_address<
 template <class T>
 concept SelfContained = std::is_trivially_copyable_v<T> && !any_holds_an_address<T>;
 
-// Holds records until they're pushed. Keep one for the whole game, so that its memory is reused.
+// Holds records until they're pushed. Keep one for the whole game, so that its memory is reused. A write
+// that throws leaves its contents as they were.
 class Stream {
  public:
   void create(uint32_t object) {
@@ -136,8 +138,11 @@ class Stream {
   }
 
  private:
+  // Makes room for the whole record first, so that nothing can throw once any of it is written.
   void header(uint8_t tag, size_t body_size) {
     if (body_size > std::numeric_limits<uint32_t>::max()) throw std::length_error("replay record");
+    size_t needed = bytes_.size() + 5 + body_size;
+    if (needed > bytes_.capacity()) bytes_.reserve(std::max(needed, 2 * bytes_.capacity()));
     number(tag);
     number(static_cast<uint32_t>(body_size));
   }
