@@ -152,14 +152,26 @@ test "no other refused record stops a mark" {
   expect game.clips == ["whole 40 [50] 50 drained_early"]
 }
 
-test "an end of frame that's malformed neither stops a mark nor lets one through" {
+test "a mark is refused from a time of 2^62 or more until a frame next ends" {
   var game = session(before_ms: 1000, after_ms: 500)
-  too_late: List<u8> = [6, 8, 0, 0, 0, 0, 0, 0, 0, 0, 0, 0, 0x40]
+  time = each(u64(1) << 62, u64(1) << 63, u64.max_value())
+  too_late = concat([[6, 8, 0, 0, 0], time.le_bytes()])
   expect game.recorder.push(too_late).outcome == :refused(:malformed)
+  expect game.recorder.mark(0) fails :clock_went_back
+
+  game.send([:end_frame((1 << 62) - 1)])
+  game.recorder.mark(0)
+}
+
+test "no other malformed record stops a mark or lets one through" {
+  var game = session(before_ms: 1000, after_ms: 500)
+  (tag, size) = each((u8(6), 0), (u8(6), 7), (u8(6), 9), (u8(1), 8), (u8(7), 8))
+  bad = concat([[tag, u8(size), 0, 0, 0], List.filled(size, u8(0xff))])
+  expect game.recorder.push(bad).outcome == :refused(:malformed)
   game.recorder.mark(0)
 
   game.send_bad(:end_frame(0), :time_went_back)
-  expect game.recorder.push(too_late).outcome == :refused(:malformed)
+  expect game.recorder.push(bad).outcome == :refused(:malformed)
   expect game.recorder.mark(0) fails :clock_went_back
 }
 

@@ -339,6 +339,37 @@ void a_write_that_throws_leaves_the_stream_as_it_was() {
   }
 }
 
+void marks_stop_while_the_clock_is_negative() {
+  Sample game;
+  game.play_through(50);
+  for (; game.frame <= 150; game.frame++) {
+    game.stream.set(7, 0, game.frame * 0.5f);
+    game.stream.end_frame(static_cast<uint64_t>(-20'000));
+    game.push(game.stream);
+    CHECK(game.recorder.try_mark(1) == replay::MarkResult::clock_went_back);
+  }
+
+  game.play_through(151);
+  CHECK(game.refusals == std::vector<replay_Refusal>(100, replay_Refusal_malformed) && game.recorder.mark(1));
+  game.play_through(251);
+
+  replay::Player player(replay::bytes_of(game.clips.at(0)));
+  game.check_summary(player, 0, 151, 100);
+  CHECK(player.marks().size() == 1 && player.marks()[0].frame.number == 51);
+  while (player.frame().number < 51) CHECK(player.next_frame());
+  CHECK(player.frame().time == 3'020'000 && player.get<float>(7, 0) == 75.5f);
+}
+
+void an_end_of_frame_of_the_wrong_size_doesnt_stop_marks() {
+  Sample game;
+  game.play_through(50);
+  game.stream.append(replay::bytes_of(std::vector<uint8_t>{6, 7, 0, 0, 0, 255, 255, 255, 255, 255, 255, 255}));
+  game.push(game.stream);
+  CHECK(game.refusals == std::vector<replay_Refusal>{replay_Refusal_malformed} && game.recorder.mark(1));
+  game.play_through(150);
+  CHECK(replay::Player(replay::bytes_of(game.clips.at(0))).marks()[0].frame.number == 50);
+}
+
 }  // namespace
 
 int main() {
@@ -350,4 +381,6 @@ int main() {
   a_resource_that_an_unpushed_frame_drops_is_sent_again();
   a_write_that_throws_leaves_the_stream_as_it_was();
   a_game_plays_on_after_a_write_runs_out_of_memory();
+  marks_stop_while_the_clock_is_negative();
+  an_end_of_frame_of_the_wrong_size_doesnt_stop_marks();
 }
