@@ -14,8 +14,8 @@
 8. After a mark, nothing that the game records takes a frame from its clip's lead-in, if that would
    leave the lead-in less than three quarters of the history.
 9. An aftermath is only cut when its record can't fit in any other way that's allowed.
-10. A mark is never accepted between an end of frame that went back in time and the next one that's
-    accepted.
+10. A mark is never accepted between an end of frame that's refused for its time and the next one
+    that's accepted.
 11. Keeping only changes never alters what a frame shows, or which records are refused.
 12. If only changes are kept, a repeat or a rewrite takes no history, costs no frame, and never holds
     up a push or cuts an aftermath.

@@ -9,6 +9,7 @@ import ./playback { Game }
 import ./record
 import ./scene { SceneLimits }
 import ./splitter { Outcome }
+import ./stream { is_end_of_frame }
 import ./timeline { Excerpt, Frame, Keep, Reach, Timeline, added_by }
 
 // These decide how much memory a recorder takes, all of it when it's made.
@@ -232,11 +233,15 @@ pub fn Recording.offer(edit self, encoded: [u8]) -> Outcome {
 
   // Only an end of frame says anything about the clock, and not while it's held up.
   claim @has_clock_gone_back
-    == if record.decode(encoded) is some(:end_frame(time)) and result is not :drain_first {
-      (old self).game().goes_back(:end_frame(time))
+    == if is_end_of_frame(encoded) and result is not :drain_first {
+      time = encoded.load_le64(5)
+      time >= 1 << 62 or ((old self).game().frames.last() is some(last) and time < last.time)
     } else {
       old @has_clock_gone_back
     }
+
+  // Rule 10: whatever the reason, a frame that wasn't recorded is never taken for an earlier one.
+  claim if is_end_of_frame(encoded) and result is :refused(_) { @has_clock_gone_back }
 
   // Only a bad record is refused, and one that's accepted is recorded.
   claim (result is not :refused(_)) == (old self).is_good(encoded)

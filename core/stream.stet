@@ -8,7 +8,7 @@ import ./scene { SceneLimits }
 pub spec data Heard {
   game: Game,
   bad_count: Int,
-  // An end of frame has gone back in time, and there hasn't been a good one since.
+  // The last end of frame was bad, so the newest frame isn't the one that the tester sees.
   has_clock_gone_back: Bool,
   unfinished: List<u8>,
 }
@@ -33,13 +33,17 @@ spec fn hear_more(was: Heard, limits: SceneLimits, bytes: [u8]) -> Heard {
 // `bytes` is one whole record, which may be bad.
 spec fn Heard.after(self, limits: SceneLimits, bytes: [u8]) -> Heard {
   if decode(bytes) is some(change) and @game.accepts(limits, change) {
-    has_clock_gone_back = @has_clock_gone_back and change is not :end_frame(_)
+    has_clock_gone_back = @has_clock_gone_back and not is_end_of_frame(bytes)
     Heard { game: @game.after(change), bad_count: @bad_count, has_clock_gone_back, unfinished: [] }
   } else {
-    has_clock_gone_back =
-      @has_clock_gone_back or (decode(bytes) is some(bad) and @game.goes_back(bad))
+    has_clock_gone_back = @has_clock_gone_back or is_end_of_frame(bytes)
     Heard { game: @game, bad_count: @bad_count + 1, has_clock_gone_back, unfinished: [] }
   }
+}
+
+// Whether a record has the tag and the size of an end of frame, whatever its time is.
+pub spec fn is_end_of_frame(bytes: [u8]) -> Bool {
+  bytes.size == 13 and bytes[0] == 6 and bytes.load_le32(1) == 8
 }
 
 // How long the record that `bytes` begins with is, as far as can be told yet.

@@ -149,6 +149,17 @@ fn Game.send(edit self, change: Record, chunk_size: Int) {
   if change is :end_frame(_) { @is_showing_lost_frame = goes_back }
 }
 
+// Ends a frame with a time that's too large to be one, or else with a body that's a byte short.
+fn Game.send_malformed_end(edit self, edit rng: random.Rng) {
+  (size, chunk_size) = (7 + rng.below(2), [1, 7, 99][rng.below(3)])
+  time = List.filled_by(8, at => u8(if at == 7 { 0x40 + rng.below(0xc0) } else { rng.below(256) }))
+  bytes = concat([[6, u8(size), 0, 0, 0], time[..size]])
+  outcomes = bytes.chunks(chunk_size).map(chunk => @recorder.push(chunk).outcome)
+  expect outcomes.filter(outcome => outcome != :accepted) == [:refused(:malformed)]
+  @refused += 1
+  if size == 8 { @is_showing_lost_frame = true }
+}
+
 fn Game.mark(edit self, tag: u32) {
   if @frames.is_empty() {
     expect @recorder.mark(tag) fails :no_frame_yet
@@ -381,8 +392,10 @@ fn play_game(seed: Int, keep: Keep, is_wasteful: Bool, does_clear: Bool = false)
   recorder = Recorder.keeping(limits, window, keep)
   var game = Game { limits, keep, before: before_ms * 1000, after: after_ms * 1000, recorder }
   var waste_rng = random.new(~seed), clear_rng = random.new(seed ^ 1)
+  var damage_rng = random.new(seed ^ 2)
   for turn in 0..300 {
     game.take_turn(edit rng, turn)
+    if damage_rng.below(40) == 0 { game.send_malformed_end(edit damage_rng) }
     if is_wasteful { game.be_wasteful(edit waste_rng) }
     if does_clear and clear_rng.below(12) == 0 {
       game.clear()
