@@ -50,7 +50,7 @@
   frame that has ended, even if that's past the clip's end.
 - The aftermath is cut rather than lose a marked frame, and the game then has to drain the clip
   before it pushes more.
-- An end of frame that's malformed, or that's held up for a drain, neither stops marks nor lets them
+- An end of frame of the wrong size, or one that's held up for a drain, neither stops marks nor lets them
   start again.
 - Frames may share a time. An aftermath is measured by those times, so it never ends while the
   game's clock stands still, unless memory runs short.
@@ -61,8 +61,6 @@
 - A refused record is left out and counted. So a field may show an older value, and the clip doesn't
   say which or when.
 - If the end of a frame is refused, that frame stays open, and its changes count toward the next.
-- A refused record is skipped by the size in its header. The stream has no other framing, so a wrong
-  size puts all that follows out of step, and the game should then make a new recorder.
 - A resource that nothing links to when a frame ends is forgotten, even if it was sent ahead of its
   use.
 - `link_shared` may call either callback. If one of them pushes an end of frame while the link is held

@@ -75,8 +75,13 @@ thread at a time.
 - **Use a clock that never goes back,** even between levels, such as `std::chrono::steady_clock`
   counted from the game's start. An end of frame that's earlier than the last is refused, so if the
   clock restarts, no frame ends until it has caught up. Until then every mark is refused too, since
-  its clip would show an old moment. Earlier marks keep their clips. One that's waiting goes on
-  waiting until the clock reaches its window's end, memory runs short or you call `finish`.
+  its clip would show an old moment. A time of 2^62 or more, which a negative one becomes, is refused
+  as `malformed`, and stops marks in the same way. No other malformed record does. Earlier marks keep
+  their clips. One that's waiting goes on waiting until the clock reaches its window's end, memory
+  runs short or you call `finish`.
+- **If you encode records yourself, get their sizes right.** A wrong size in a header looks like a
+  long record, and puts all that follows out of step. That can spoil later marks, which may be
+  accepted on an old frame, with no refusal to warn you. The game then needs a new recorder.
 - **A mark that's refused** saves nothing, so tell the tester. `mark` returns false, and `try_mark`
   gives the reason instead, as the C call does: `no_frame_yet`, `too_many_marks` or `clock_went_back`.
   If the queue is full and the clock has gone back, the reason is `too_many_marks`.
@@ -218,8 +223,9 @@ Several of the rules below share two gaps:
   buffer of its size can't fail, and a loop that pushes and drains always gets through its bytes.
 - A push of whole records never stops inside one, unless an earlier push left a record unfinished. So
   whatever stopped it, another stream can come next, and each of its records is recorded or reported.
-- A mark is refused just when no frame has ended, the queue is full, or an end of frame has gone back
-  in time since the last good one. Its reason is the first of those that applies.
+- A mark is refused just when no frame has ended, the queue is full, or the last end of frame was
+  refused for its time, which went back or was 2^62 or more. Its reason is the first of those that
+  applies. An end of frame of the wrong size doesn't count as one.
 - Any other mark stays queued until it's drained. A clip takes the oldest mark, and then each queued
   one for as long as its window overlaps that of the one before. A drain that fails changes nothing.
 - If only changes are kept, a repeat or a rewrite takes no history, costs no frame, is never held up

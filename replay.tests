@@ -265,6 +265,13 @@ test "a refused record is left out, and later clips say so" {
   expect shown.summary().refused_records == 3 and shown.value(1, 0) == :bytes([20])
 }
 
+// The last record that `stream` has the start of.
+fn last_record_in(stream: [u8]) -> [u8] {
+  var rest = stream
+  while record.announced_size(rest) is some(size) and size < rest.size { rest = rest[size..] }
+  rest
+}
+
 test "any bytes at all leave a recorder whose clips can be played" (
   changes: List<(u8, u8)>,
   noise: List<u8>,
@@ -279,7 +286,8 @@ test "any bytes at all leave a recorder whose clips can be played" (
   while used < stream.size {
     progress = recorder.push(stream[used..])
     used += progress.used
-    if progress.outcome == :refused(:time_went_back) {
+    if progress.outcome is :refused(_)
+        and last_record_in(stream[..used]).starts_with([6, 8, 0, 0, 0]) {
       expect recorder.mark(0) fails :clock_went_back
       recorder.send([:end_frame((1 << 62) - 1)])
     }

@@ -61,6 +61,11 @@ pub fn decode(bytes: [u8]) -> Record? {
   }
 }
 
+// Whether `bytes` is exactly one end of frame, even if its time is too large to be a Time.
+pub fn ends_a_frame(bytes: [u8]) -> Bool {
+  bytes.size == end_frame_size and announced_size(bytes) == bytes.size and bytes[0] == end_frame_tag
+}
+
 pub fn Record.size(self) -> Size {
   match self {
     :create(_) => create_size

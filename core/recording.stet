@@ -30,8 +30,9 @@ pub fn Limits.largest_clip(self) -> Size {
 // lead-in that's a fraction of a byte short doesn't have that much.
 fn Limits.lead_in_share(self) -> Size { (3 * Int(@history_bytes)).ceil_div(4) }
 
-// `clock_went_back` lasts from an end of frame that's refused as `time_went_back` until one is
-// accepted. If the queue is full too, the problem is `too_many_marks`.
+// `clock_went_back` lasts from an end of frame that's refused for its time until one is accepted.
+// That's a time which is earlier than the last, or is 2^62 or more, as a negative one becomes. If
+// the queue is full too, the problem is `too_many_marks`.
 pub type MarkProblem = no_frame_yet | too_many_marks | clock_went_back
 
 // Where the next clip stands: nothing is marked, its aftermath is still to come, or it can be
@@ -307,7 +308,11 @@ pub fn Recording.offer(edit self, encoded: [u8]) -> Outcome {
   // The game is only held up by a clip that it can drain.
   claim if result is :drain_first { @clip_state() is :ready }
 
-  change = record.decode(encoded) else return :refused(:malformed)
+  change = record.decode(encoded) else {
+    if record.ends_a_frame(encoded) { @has_clock_gone_back = true }
+    return :refused(:malformed)
+  }
+
   if @timeline.refusal(change) is some(reason) {
     if reason is :time_went_back { @has_clock_gone_back = true }
     return :refused(reason)

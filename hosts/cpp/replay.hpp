@@ -164,7 +164,7 @@ enum class MarkResult {
   marked = -1,
   no_frame_yet = replay_MarkProblem_no_frame_yet,
   too_many_marks = replay_MarkProblem_too_many_marks,
-  // An end of frame has gone back in time, and none has been accepted since.
+  // An end of frame has gone back in time, or was at 2^62 or more, and none has been accepted since.
   clock_went_back = replay_MarkProblem_clock_went_back,
 };
 
