@@ -286,4 +286,6 @@ Other tests check:
   game (hosts/cpp/memory.cpp). The system may still swap it out.
 - that keeping only changes takes 16 bytes for each field. Its speed is only measured.
 - the C++ side, on Linux with gcc only (test/hosts.sh). The loop that's proved is a copy of the one
-  in replay.hpp, without its callbacks.
+  in replay.hpp, without its callbacks. So it's only tested that a callback can push a stream or
+  throw, that `link_shared` sends just what's needed, that a write which throws changes nothing
+  (hosts/cpp/mishaps.cpp), and which types `set` and `get` take.

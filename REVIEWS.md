@@ -1,4 +1,5 @@
 # Reviews
+Each describes the commit that it names. Both of the bugs below have since been fixed.
 
 ## 2027-01-09, at 85e65ff
 One bug, in the C++ header. None was found in the recorder or the player.
