@@ -50,8 +50,8 @@
   frame that has ended, even if that's past the clip's end.
 - The aftermath is cut rather than lose a marked frame, and the game then has to drain the clip
   before it pushes more.
-- An end of frame of the wrong size, or one that's held up for a drain, neither stops marks nor lets them
-  start again.
+- An end of frame of the wrong size, or one that's held up for a drain, neither stops marks nor lets
+  them start again.
 - Frames may share a time. An aftermath is measured by those times, so it never ends while the
   game's clock stands still, unless memory runs short.
 - A clip that's ready loses no frames. If it isn't drained and its room is needed, the push stops.
@@ -63,8 +63,8 @@
 - If the end of a frame is refused, that frame stays open, and its changes count toward the next.
 - A resource that nothing links to when a frame ends is forgotten, even if it was sent ahead of its
   use.
-- `link_shared` may call either callback. If one of them pushes an end of frame while the link is held
-  up, the resource can be forgotten first, and the link is then reported as refused.
+- If a link from `link_shared` is held up for a drain, and another stream ends the frame meanwhile (as
+  from the `save` callback), its resource can be forgotten first. The link is then reported as refused.
 - A resource counts against the limits until the frame that unlinks it ends. So a level that replaces
   another within one frame needs room for the resources of both.
 - Creating a number that's in use makes a new object, with no fields.
