@@ -68,7 +68,7 @@ pub fn play_next_clip(edit recorder: Recorder) -> Player {
 pub fn play_all_in_reach(edit recorder: Recorder) -> Player {
   proved require recorder.recording.pending().is_empty()
 
-  // Rule 13: unless the mark is refused, the clip has just the frames that the game was told.
+  // Rule 12: unless the mark is refused, the clip has just the frames that the game was told.
   claim if succeeds {
     (old recorder).reach() is some(told)
       and result.summary().first == told.oldest
@@ -83,7 +83,7 @@ pub fn play_all_in_reach(edit recorder: Recorder) -> Player {
 pub fn play_after_clearing(edit recorder: Recorder, bytes: [u8]) -> Player {
   proved require recorder.recording.pending().is_empty()
 
-  // Unless the mark is refused, the clip has no frame from before the clear. By rule 15, if it
+  // Unless the mark is refused, the clip has no frame from before the clear. By rule 13, if it
   // begins there, it doesn't say that its lead-in is short of memory.
   spec cleared = max(old recorder.heard().game.frames.size - 1, 0)
   claim if succeeds {

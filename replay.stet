@@ -90,7 +90,7 @@ export fn Recorder.push(edit self, bytes: [u8]) -> Progress {
     :drain_first => @clip_state() is :ready
   }
 
-  // Rule 17: a push of whole records never stops inside one, so any other stream can come next.
+  // Rule 7: a push of whole records never stops inside one, so any other stream can come next.
   spec is_whole = old @heard().unfinished.is_empty() and are_whole_records(bytes)
   claim if is_whole {
     @heard().unfinished.is_empty() and are_whole_records(bytes[result.used..])
@@ -208,7 +208,7 @@ export fn Recorder.clear_history(edit self) {
   claim never panics
   claim terminates
 
-  // Rule 14: all that has been heard stays as it was, so later records mean what they would have.
+  // Rule 10: all that has been heard stays as it was, so later records mean what they would have.
   claim @heard() == (old self).heard()
   claim @recording.refused_records == old @recording.refused_records
   claim @recording.cleared_at() == max(@heard().game.frames.size - 1, 0)
@@ -217,7 +217,7 @@ export fn Recorder.clear_history(edit self) {
   // It does nothing before a frame has ended, or if none has since the last time.
   claim if @recording.cleared_at() == (old @recording).cleared_at() { identical(self, old self) }
 
-  // Rules 15 and 16: a new mark would have a whole lead-in, and a waiting clip isn't touched.
+  // Rule 13: a new mark would have a whole lead-in, and a waiting clip isn't touched.
   claim if @recording.pending().is_empty() {
     @recording.has_lead_in()
       and if @reach() is some(reach) { reach.oldest == reach.newest and reach.history_bytes == 0 }

@@ -144,7 +144,7 @@ pub spec fn Recording.keeps_lead_in_of(self, earlier: Recording) -> Bool {
   earlier.pending().is_empty() or is_same or 4 * @lead_in_size() >= 3 * @limits.history_bytes
 }
 
-// Rule 16: the same frames are held as earlier, and the next clip is the same in every way.
+// Rule 13: the same frames are held as earlier, and the next clip is the same in every way.
 pub spec fn Recording.has_same_clip_as(self, earlier: Recording) -> Bool {
   identical(self, Recording { ..earlier, marks: @marks })
     and @marks.of_next_clip() == earlier.marks.of_next_clip()
@@ -241,7 +241,7 @@ pub fn Recording.offer(edit self, encoded: [u8]) -> Outcome {
       old @has_clock_gone_back
     }
 
-  // Rule 10: whatever the reason, a frame that wasn't recorded is never taken for an earlier one.
+  // Rule 9: whatever the reason, a frame that wasn't recorded is never taken for an earlier one.
   claim if is_end_of_frame(encoded) and result is :refused(_) { @has_clock_gone_back }
 
   // Only a bad record is refused, and one that's accepted is recorded.
@@ -259,7 +259,7 @@ pub fn Recording.offer(edit self, encoded: [u8]) -> Outcome {
       and (@has_lead_in() or not (old self).has_lead_in())
   }
 
-  // Rule 12: a repeat or a rewrite takes no history, costs no frame and cuts no aftermath.
+  // Rule 11: a repeat or a rewrite takes no history, costs no frame and cuts no aftermath.
   claim if record.decode(encoded) is some(change)
       and (old self).is_good(encoded)
       and (old @timeline).is_free(change) {
