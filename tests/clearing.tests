@@ -1,102 +1,16 @@
-// What clearing the history does to a game whose frame n ends at n × 100 ms and takes 28 bytes. The
-// window is 1 s before and 0.5 s after.
+// What clearing the history does, in the game of session.tests.
 
-import ../core/marks { Window }
-import ../core/record { Record }
-import ../core/recording { Limits }
-import ../core/scene { SceneLimits }
-import ../core/timeline { Keep }
 import ../helpers { encoded }
 import ../player { Player }
-import ../replay { Recorder }
-
-const ample = SceneLimits {
-  objects: 4,
-  fields: 8,
-  field_bytes: 1000,
-  resources: 4,
-  resource_bytes: 4000,
-}
-
-data Session {
-  recorder: Recorder,
-  // The number of the frame that's open.
-  frame: Int = 0,
-  clips: List<List<u8>> = [],
-  // Whether each clip is drained as soon as it's ready.
-  is_prompt: Bool = true,
-}
-
-// Returns a session that has created object 1, and played up to the end of frame `last`.
-fn session(last: Int, history_bytes: u32 = 2000, keep: Keep = :every_record) -> Session {
-  limits = Limits { scene: ample, history_bytes, marks: 4 }
-  window = Window { before_ms: 1000, after_ms: 500 }
-  var game = Session { recorder: Recorder.keeping(limits, window, keep) }
-  game.send([:create(1)])
-  game.play_to(last)
-  game
-}
-
-fn numbered(n: Int) -> List<u8> { copy u32(n).le_bytes()[..] }
-
-fn Session.push(edit self, bytes: [u8]) {
-  expect @recorder.push(bytes).outcome == :accepted
-  while @is_prompt and @recorder.clip_state() == :ready { @drain() }
-}
-
-fn Session.send(edit self, changes: [Record]) { @push(encoded(changes)) }
-
-fn Session.end_frame(edit self) {
-  @send([:end_frame(@frame * 100_000)])
-  @frame += 1
-}
-
-// Each frame sets field 0 to its own number.
-fn Session.play_to(edit self, last: Int) {
-  while @frame <= last {
-    @send([:set(1, 0, numbered(@frame))])
-    @end_frame()
-  }
-}
-
-fn Session.mark_at(edit self, frame: Int) {
-  @play_to(frame)
-  @recorder.mark(0)
-}
+import ./session { Session, numbered, played_to }
 
 fn Session.clear_at(edit self, frame: Int) {
   @play_to(frame)
   @recorder.clear_history()
 }
 
-fn Session.drain(edit self) {
-  var out = List.filled(@recorder.clip_size() else panic("no clip"), u8(0))
-  _ = @recorder.drain_early(edit out)
-  @clips.push(out)
-}
-
-fn Session.reach(self) -> Text {
-  told = @recorder.reach() else return "no frame"
-  "{told.oldest.number} to {told.newest.number} in {told.history_bytes}"
-}
-
-// Checks that each frame of each clip shows its own number, and describes the clips.
-fn Session.summaries(self) -> List<Text> {
-  @clips.map(clip => {
-    var shown = Player.open(clip)
-    loop {
-      expect shown.value(1, 0) == :bytes(numbered(shown.frame().number))
-      if not shown.next_frame() { break }
-    }
-
-    about = shown.summary()
-    marks = shown.marks().map(mark => mark.frame.number)
-    "{about.lead_in.name} {about.first.number} {marks} {about.last.number} {about.aftermath.name}"
-  })
-}
-
 test "clearing frees the history, which then fills as it did" {
-  var game = session(50)
+  var game = played_to(50)
   expect game.reach() == "40 to 50 in 280"
   game.recorder.clear_history()
   expect game.reach() == "50 to 50 in 0"
@@ -110,7 +24,7 @@ test "clearing frees the history, which then fills as it did" {
 
 test "a lead-in that reaches the frame at which the game cleared is whole" {
   (marked, first, last) = each((50, 50, 55), (53, 50, 58), (70, 60, 75))
-  var game = session(50)
+  var game = played_to(50)
   game.recorder.clear_history()
   game.mark_at(marked)
   game.play_to(80)
@@ -118,7 +32,7 @@ test "a lead-in that reaches the frame at which the game cleared is whole" {
 }
 
 test "clearing does nothing before a frame has ended" {
-  var game = session(-1)
+  var game = played_to(-1)
   game.recorder.clear_history()
   expect game.reach() == "no frame"
   game.mark_at(3)
@@ -128,7 +42,7 @@ test "clearing does nothing before a frame has ended" {
 
 test "a clip carries nothing that only the forgotten frames had" {
   (gone, kept) = (List.filled(100, u8(0xa5)), List.filled(100, u8(0xb6)))
-  var game = session(44)
+  var game = played_to(44)
   game.send([:create(2), :resource(5, gone), :link(2, 0, 5)])
   game.play_to(47)
   game.send([:resource(6, kept), :link(1, 1, 6)])
@@ -149,7 +63,7 @@ test "a clip carries nothing that only the forgotten frames had" {
 }
 
 test "a rewrite that's half pushed when the game clears is still a rewrite" {
-  var game = session(50, keep: :only_changes)
+  var game = played_to(50, keep: :only_changes)
   game.send([:set(1, 0, "open")])
   rewrite = encoded([:set(1, 0, numbered(51))])
   game.push(rewrite[..7])
@@ -164,10 +78,10 @@ test "a rewrite that's half pushed when the game clears is still a rewrite" {
 
 test "a lead-in is short of memory once it loses the frame at which the game cleared" {
   (marked, lead_in) = each((55, "whole 50"), (56, "short_of_memory 51"))
-  var game = session(50, history_bytes: 140)
+  var game = played_to(50, history_bytes: 140)
   game.recorder.clear_history()
   game.mark_at(marked)
-  game.drain()
+  game.drain_early()
   expect game.summaries() == ["{lead_in} [{marked}] {marked} drained_early"]
 }
 
@@ -175,7 +89,7 @@ test "a level that outgrows the history has a whole lead-in if the game clears a
   (when, lead_in) =
     each(("after", "whole"), ("before", "short_of_memory"), ("never", "short_of_memory"))
 
-  var game = session(49)
+  var game = played_to(49)
   game.send([:set(1, 0, numbered(50)), :resource(1, List.filled(3000, u8(7))), :link(1, 1, 1)])
   if when == "before" { game.recorder.clear_history() }
   game.end_frame()
@@ -187,7 +101,7 @@ test "a level that outgrows the history has a whole lead-in if the game clears a
 
 test "a mark from before the game cleared gets the clip that it would have" {
   marked = each(46, 48, 50)
-  var game = session(40)
+  var game = played_to(40)
   game.mark_at(marked)
   var uncleared = copy game
   game.clear_at(50)
@@ -205,7 +119,7 @@ test "a mark from before the game cleared gets the clip that it would have" {
 }
 
 test "a mark from after the game cleared shares an earlier clip that it overlaps" {
-  var game = session(40)
+  var game = played_to(40)
   game.mark_at(48)
   game.clear_at(50)
   game.mark_at(52)
@@ -215,7 +129,7 @@ test "a mark from after the game cleared shares an earlier clip that it overlaps
 }
 
 test "each clip that's queued begins where the game last cleared before its mark" {
-  var game = Session { ..session(0, history_bytes: 4000), is_prompt: false }
+  var game = played_to(0, history_bytes: 4000, is_prompt: false)
   game.mark_at(20)
   game.clear_at(35)
   game.mark_at(40)
@@ -223,16 +137,16 @@ test "each clip that's queued begins where the game last cleared before its mark
   game.clear_at(58)
   game.mark_at(60)
   game.clear_at(66)
-  for _ in 0..3 { game.drain() }
+  for _ in 0..3 { game.drain_early() }
   expect game.summaries()
     == ["whole 10 [20] 25 whole", "whole 35 [40] 45 whole", "whole 58 [60] 65 whole"]
   expect game.reach() == "66 to 66 in 0"
 }
 
 test "clearing doesn't hide that an earlier mark's lead-in was short of memory" {
-  var game = session(50, history_bytes: 0)
+  var game = played_to(50, history_bytes: 0)
   game.recorder.mark(0)
   game.recorder.clear_history()
-  game.drain()
+  game.drain_early()
   expect game.summaries() == ["short_of_memory 50 [50] 50 drained_early"]
 }
