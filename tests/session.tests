@@ -26,6 +26,11 @@ pub fn numbered(n: Int) -> List<u8> { copy u32(n).le_bytes()[..] }
 
 pub fn time_of(frame: Int) -> Int { frame * 100_000 }
 
+// A frame's records, for a test that pushes them itself.
+pub fn encoded_frame(n: Int) -> List<u8> {
+  encoded([:set(1, 0, numbered(n)), :end_frame(time_of(n))])
+}
+
 // A recorder, and the clips that have come out of it.
 pub data Session {
   recorder: Recorder,
@@ -99,11 +104,22 @@ pub fn Session.mark_at(edit self, frame: Int) {
   @recorder.mark(0)
 }
 
+// Drains the next clip, which has to be ready.
+pub fn Session.drain(edit self) {
+  var out = @room_for_clip()
+  expect @recorder.drain(edit out) == out.size
+  @clips.push(out)
+}
+
 // Drains the next clip, whether or not it's ready.
 pub fn Session.drain_early(edit self) {
-  var out = List.filled(@recorder.clip_size() else panic("no clip"), u8(0))
+  var out = @room_for_clip()
   expect @recorder.drain_early(edit out) == out.size
   @clips.push(out)
+}
+
+fn Session.room_for_clip(self) -> List<u8> {
+  List.filled(@recorder.clip_size() else panic("no clip"), u8(0))
 }
 
 pub fn Session.last_clip(self) -> [u8] { @clips.last() else panic("no clip") }
