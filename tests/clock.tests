@@ -1,63 +1,10 @@
-// What a tester gets for a mark, in the game of session.tests.
+// When a bad clock stops marks, in the game of session.tests.
 
 import ../helpers { encoded }
-import ./session { Session, frame_size, numbered, played_to, time_of }
-
-// Adds records to the open frame, each of which takes as much history as a frame.
-fn Session.load(edit self, count: Int) {
-  for _ in 0..count { @send([:set(1, 1, List.filled(frame_size - 11, u8(0)))]) }
-}
-
-test "a level that loads after a mark cuts the aftermath, and leaves the lead-in whole" {
-  var game = played_to(50, 20 * frame_size)
-  game.recorder.mark(0)
-  game.play_to(52)
-  game.load(30)
-  game.play_to(60)
-  expect game.summaries() == ["whole 40 [50] 52 short_of_memory"]
-}
-
-test "an aftermath may use all of the history that's free" {
-  var game = played_to(50, 20 * frame_size)
-  game.recorder.mark(0)
-  game.play_to(52)
-  game.load(4)
-  game.play_to(60)
-  expect game.summaries() == ["whole 40 [50] 55 whole"]
-}
-
-test "a lead-in that fills the history keeps three quarters of it" {
-  var game = played_to(50, 20 * frame_size, before_ms: 10_000, after_ms: 2000)
-  game.recorder.mark(0)
-  game.play_to(80)
-  expect game.summaries() == ["short_of_memory 35 [50] 55 short_of_memory"]
-}
-
-test "a lead-in is measured up to its clip's first mark" {
-  var game = played_to(50, 20 * frame_size, before_ms: 10_000, after_ms: 2000)
-  game.recorder.mark(0)
-  game.play_to(53)
-  game.recorder.mark(0)
-  game.play_to(80)
-  expect game.summaries() == ["short_of_memory 35 [50, 53] 55 short_of_memory"]
-}
-
-test "three quarters of the history isn't rounded down" {
-  var game = played_to(50, 20 * frame_size + 1, before_ms: 10_000, after_ms: 2000)
-  game.recorder.mark(0)
-  game.play_to(80)
-  expect game.summaries() == ["short_of_memory 34 [50] 54 short_of_memory"]
-}
-
-test "an aftermath that takes just a quarter of the history is whole" {
-  var game = played_to(50, 20 * frame_size, before_ms: 10_000)
-  game.recorder.mark(0)
-  game.play_to(80)
-  expect game.summaries() == ["short_of_memory 35 [50] 55 whole"]
-}
+import ./session { frame_size, numbered, played_to, time_of }
 
 test "a mark is refused from when the clock goes back until a frame next ends" {
-  var game = played_to(50, 20 * frame_size)
+  var game = played_to(50)
   game.send_bad(:end_frame(0), :time_went_back)
   game.send_bad(:end_frame(time_of(1)), :time_went_back)
   expect game.recorder.mark(0) fails :clock_went_back
@@ -72,7 +19,7 @@ test "a mark is refused from when the clock goes back until a frame next ends" {
 
 test "a mark from before the clock went back keeps its clip" {
   marks = each(u32(1), 4)
-  var game = played_to(50, 20 * frame_size, marks: marks)
+  var game = played_to(50, marks: marks)
   game.recorder.mark(0)
   game.send_bad(:end_frame(0), :time_went_back)
   if marks == 1 {
@@ -86,7 +33,7 @@ test "a mark from before the clock went back keeps its clip" {
 }
 
 test "no other refused record stops a mark" {
-  var game = played_to(50, 20 * frame_size)
+  var game = played_to(50)
   game.send_bad(:set(2, 0, "lost"), :unknown_object)
   game.recorder.mark(0)
   game.drain_early()
@@ -94,7 +41,7 @@ test "no other refused record stops a mark" {
 }
 
 test "a mark is refused from a time of 2^62 or more until a frame next ends" {
-  var game = played_to(50, 20 * frame_size)
+  var game = played_to(50)
   time = each(u64(1) << 62, u64(1) << 63, u64.max_value())
   too_late = concat([[6, 8, 0, 0, 0], time.le_bytes()])
   expect game.recorder.push(too_late).outcome == :refused(:malformed)
@@ -105,7 +52,7 @@ test "a mark is refused from a time of 2^62 or more until a frame next ends" {
 }
 
 test "no other malformed record stops a mark or lets one through" {
-  var game = played_to(50, 20 * frame_size)
+  var game = played_to(50)
   (tag, size) = each((u8(6), 0), (u8(6), 7), (u8(6), 9), (u8(1), 8), (u8(7), 8))
   bad = concat([[tag, u8(size), 0, 0, 0], List.filled(size, u8(0xff))])
   expect game.recorder.push(bad).outcome == :refused(:malformed)
