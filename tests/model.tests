@@ -2,9 +2,11 @@
 // clip is then judged against the model. The model uses none of the library's code.
 
 import random
+import ../core/clip { Summary }
 import ../core/marks { Window }
 import ../core/record { Record }
 import ../core/recording { Limits }
+import ../core/refusal { Refusal }
 import ../core/scene { SceneLimits }
 import ../core/timeline { Keep }
 import ../helpers { encoded }
@@ -107,58 +109,74 @@ fn Game.is_free(self, change: Record) -> Bool {
   @keep == :only_changes and (is_repeat or is_rewrite)
 }
 
-fn Game.send(edit self, change: Record, chunk_size: Int) {
-  bytes = encoded([change])
-  is_free = @is_free(change)
-  var refusals = 0, used = 0
+// Pushes one record in chunks, and returns the refusals that it got. `room` is what it would add to
+// the open frame, apart from its end, or none if it needs no room and so mustn't be held up.
+fn Game.push(edit self, bytes: [u8], chunk_size: Int, room: Int?) -> List<Refusal> {
+  var refusals = List<Refusal>(), used = 0
   while used < bytes.size {
     progress = @recorder.push(bytes[used..].first_items(chunk_size))
     used += progress.used
     match progress.outcome {
       :accepted => {}
-      :refused(_) => refusals += 1
+      :refused(reason) => refusals.push(reason)
       :drain_first => {
-        expect not is_free
-        @drain(held_up: if change is :end_frame(_) { 0 } else { bytes.size })
+        expect room is not none
+        @drain(held_up: room)
       }
     }
   }
 
+  refusals
+}
+
+fn Game.send(edit self, change: Record, chunk_size: Int) {
+  bytes = encoded([change])
+  is_free = @is_free(change)
+  room: Int? = if is_free { none } else if change is :end_frame(_) { 0 } else { bytes.size }
+  refusals = @push(bytes, chunk_size, room)
+
   goes_back = change is :end_frame(time) and @frames.any(frame => frame.time > time)
   if @world.after(change) is some(next) and next.fits(@limits.scene) and not goes_back {
-    expect refusals == 0
-    latest_start = @latest_start()
-    match change {
-      :set(object, field, _) if next != @world => @set_fields.add((object, field))
-      :create(object) => @set_fields.retain(((owner, _)) => owner != object)
-      :end_frame(_) => @set_fields.clear()
-      else => {}
-    }
-
-    @world = next
-    if not is_free { @sent += bytes.size }
-    if change is :end_frame(time) { @frames.push(PastFrame { world: next, time, sent: @sent }) }
-    @make_room()
-    expect @oldest <= (latest_start else @oldest)
-    @expire()
+    expect refusals.is_empty()
+    @accept(change, next, size: if is_free { 0 } else { bytes.size })
   } else {
-    expect refusals == 1
+    expect refusals.size == 1
     @refused += 1
   }
 
   if change is :end_frame(_) { @is_showing_lost_frame = goes_back }
 }
 
+// Updates the model for a good record, which leads to `next` and takes `size` bytes of history.
+fn Game.accept(edit self, change: Record, next: World, size: Int) {
+  latest_start = @latest_start()
+  match change {
+    :set(object, field, _) if next != @world => @set_fields.add((object, field))
+    :create(object) => @set_fields.retain(((owner, _)) => owner != object)
+    :end_frame(_) => @set_fields.clear()
+    else => {}
+  }
+
+  @world = next
+  @sent += size
+  if change is :end_frame(time) { @frames.push(PastFrame { world: next, time, sent: @sent }) }
+  @make_room()
+  expect @oldest <= (latest_start else @oldest)
+  @expire()
+}
+
 // Ends a frame with a time that's too large to be one, or else with a body that's a byte short.
 fn Game.send_malformed_end(edit self, edit rng: random.Rng) {
-  (size, chunk_size) = (7 + rng.below(2), [1, 7, 99][rng.below(3)])
+  size = 7 + rng.below(2)
   time = List.filled_by(8, at => u8(if at == 7 { 0x40 + rng.below(0xc0) } else { rng.below(256) }))
   bytes = concat([[6, u8(size), 0, 0, 0], time[..size]])
-  outcomes = bytes.chunks(chunk_size).map(chunk => @recorder.push(chunk).outcome)
-  expect outcomes.filter(outcome => outcome != :accepted) == [:refused(:malformed)]
+  expect @push(bytes, any_chunk_size(edit rng), room: none) == [:malformed]
   @refused += 1
   if size == 8 { @is_showing_lost_frame = true }
 }
+
+// A record is pushed a byte at a time, in a few pieces, or whole.
+fn any_chunk_size(edit rng: random.Rng) -> Int { [1, 7, 99][rng.below(3)] }
 
 fn Game.mark(edit self, tag: u32) {
   if @frames.is_empty() {
@@ -236,8 +254,7 @@ fn Game.expire(edit self) {
   }
 }
 
-// Drains a clip and judges it. `held_up` is how many bytes a record that's waiting would add to the
-// open frame, apart from its end.
+// Drains a clip and judges it. `held_up` is the room that a record is waiting for, as in `push`.
 fn Game.drain(edit self, held_up: Int? = none) {
   var out = List.filled(@recorder.clip_size() else panic("no clip"), u8(0))
   is_early = held_up is none and not @has_aftermath()
@@ -246,23 +263,38 @@ fn Game.drain(edit self, held_up: Int? = none) {
 
   var player = Player.open(out)
   summary = player.summary()
-  (first, last) = (summary.first.number, summary.last.number)
-  for number in first..=last {
+  @check_frames(edit player)
+  @check_marks(player)
+  @check_lead_in(summary)
+  @check_aftermath(summary, is_early)
+  if held_up is some(room) { @check_hold_up(room) }
+  @seen.add("{summary.lead_in.name} {summary.aftermath.name}")
+  @forget_clip()
+}
+
+// The clip begins at the oldest frame, shows the game's own frames, and counts its refusals.
+fn Game.check_frames(self, edit player: Player) {
+  summary = player.summary()
+  expect summary.first.number == @oldest and summary.refused_records == @refused
+  for number in summary.first.number..=summary.last.number {
     expect player.frame().number == number and player.frame().time == @frames[number].time
     expect shown_by(player) == @frames[number].world
-    expect player.next_frame() == (number < last)
+    expect player.next_frame() == (number < summary.last.number)
   }
+}
 
-  merged = @merged_marks()
+fn Game.check_marks(self, player: Player) {
+  (merged, summary) = (@merged_marks(), player.summary())
+  expect merged.all(mark => summary.first.number <= mark.frame <= summary.last.number)
   expect merged == player.marks().map(mark => {
     PastMark { frame: mark.frame.number, time: mark.frame.time, tag: mark.tag }
   })
+}
 
-  expect merged.all(mark => first <= mark.frame <= last) and summary.refused_records == @refused
-
-  // The clip should go from the frame that was showing as its window began, to the first that
-  // ended once the window was over. It may only lack frames that were cleared or really didn't fit.
-  (earliest, latest) = (merged[0], merged[merged.size - 1])
+// The clip should begin with the frame that was showing as its window began. It may only lack
+// frames that were cleared or really didn't fit.
+fn Game.check_lead_in(edit self, summary: Summary) {
+  (first, earliest) = (summary.first.number, @marks[0])
   showing =
     @frames[..earliest.frame + 1].find_last_where(frame => frame.time <= earliest.time - @before)
 
@@ -274,29 +306,35 @@ fn Game.drain(edit self, held_up: Int? = none) {
     expect summary.lead_in == :short_of_memory and first > wanted_first
     expect @room_needed_from(first - 1) > @limits.history_bytes
   }
+}
 
+// The clip should end with the first frame that ended once its window was over, or else the newest.
+fn Game.check_aftermath(self, summary: Summary, is_early: Bool) {
+  latest = @merged_marks().last() else never
   if @frames[latest.frame..].find_where(frame => frame.time >= latest.time + @after) is some(n) {
-    expect summary.aftermath == :whole and last == latest.frame + n
+    expect summary.aftermath == :whole and summary.last.number == latest.frame + n
   } else {
-    expect last == @frames.size - 1
+    expect summary.last.number == @frames.size - 1
     expect summary.aftermath == if is_early { :drained_early } else { :short_of_memory }
   }
+}
 
-  // A clip only holds the game up if nothing that it may give up would make room.
-  expect first == @oldest
-  if held_up is some(waiting) {
-    overflow = @sent + waiting + 13 - @limits.history_bytes
-    expect @frames[@latest_start() else never].sent < overflow
-    if @frames[earliest.frame].sent >= overflow and not @has_aftermath() {
-      @seen.add("kept its lead-in")
-    }
+// A clip only holds the game up if nothing that it may give up would make room.
+fn Game.check_hold_up(edit self, room: Int) {
+  overflow = @sent + room + 13 - @limits.history_bytes
+  expect @frames[@latest_start() else never].sent < overflow
+  if @frames[@marks[0].frame].sent >= overflow and not @has_aftermath() {
+    @seen.add("kept its lead-in")
   }
+}
 
-  @marks.remove_range(0, merged.size)
-  @drained_marks += merged.size
+// Updates the model once the next clip has been drained.
+fn Game.forget_clip(edit self) {
+  (first, count) = (@oldest, @merged_marks().size)
+  @marks.remove_range(0, count)
+  @drained_marks += count
   @expire()
-  @seen.add("{summary.lead_in.name} {summary.aftermath.name}")
-  if merged.size > 1 { @seen.add("merged") }
+  if count > 1 { @seen.add("merged") }
   if not @marks.is_empty() { @seen.add("queued") }
   if @oldest == @floor() > first and @clears.last()?.frame != @floor() {
     @seen.add("queued between clears")
@@ -341,7 +379,7 @@ fn Game.take_turn(edit self, edit rng: random.Rng, turn: Int) {
   field = [u16(0), 1, 0xffff][rng.below(3)]
   value = List.filled_by([0, 1, 4, 4, 9, 30][rng.below(6)], _ => u8(rng.below(256)))
   time = (@frames.last()?.time else 5000) + [0, 500, 1000, 1000, 1000, 9000, -1][rng.below(7)]
-  chunk_size = [1, 7, 99][rng.below(3)]
+  chunk_size = any_chunk_size(edit rng)
 
   match rng.below(40) {
     0..=3 => @send(:create(object), chunk_size)
@@ -367,7 +405,7 @@ fn Game.take_turn(edit self, edit rng: random.Rng, turn: Int) {
 // Now and then, sends records that a game which tracked its changes wouldn't.
 fn Game.be_wasteful(edit self, edit rng: random.Rng) {
   object = rng.choice(@world.objects.keys()) else return
-  chunk_size = [1, 7, 99][rng.below(3)]
+  chunk_size = any_chunk_size(edit rng)
   match rng.below(16) {
     0..=1 => @send_again(object, chunk_size)
     2..=3 => for _ in 0..=rng.below(3) { @move(edit rng, object, chunk_size) }
@@ -391,13 +429,11 @@ fn play_game(seed: Int, keep: Keep, is_wasteful: Bool, does_clear: Bool = false)
   window = Window { before_ms: u32(before_ms), after_ms: u32(after_ms) }
   recorder = Recorder.keeping(limits, window, keep)
   var game = Game { limits, keep, before: before_ms * 1000, after: after_ms * 1000, recorder }
-  var waste_rng = random.new(~seed), clear_rng = random.new(seed ^ 1)
-  var damage_rng = random.new(seed ^ 2)
   for turn in 0..300 {
     game.take_turn(edit rng, turn)
-    if damage_rng.below(40) == 0 { game.send_malformed_end(edit damage_rng) }
-    if is_wasteful { game.be_wasteful(edit waste_rng) }
-    if does_clear and clear_rng.below(12) == 0 {
+    if rng.below(40) == 0 { game.send_malformed_end(edit rng) }
+    if is_wasteful { game.be_wasteful(edit rng) }
+    if does_clear and rng.below(12) == 0 {
       game.clear()
       game.check_reach()
     }
@@ -411,10 +447,11 @@ test "every clip is what the model says it should be" (seed: Int) {
   _ = play_game(seed, each(Keep.all), is_wasteful: each(false, true), does_clear: each(false, true))
 }
 
+// The rarest kind, in which a clip gives up some lead-in, comes in about one game in 30.
 test "the random games reach every kind of clip" {
   keep = each(Keep.all)
   var seen = Set<Text>()
-  for seed in 0..30 {
+  for seed in 0..200 {
     seen.add_all(play_game(seed, keep, is_wasteful: keep == :only_changes))
   }
 
