@@ -12,11 +12,10 @@ compile() {
     dist/replay_rt.o dist/c/libreplay.a -pthread -o "dist/$name"
 }
 
-compile tests -O1
-dist/tests
-
-compile mishaps -O1
-dist/mishaps
+for subject in types tests mishaps; do
+  compile "$subject" -O1
+  "dist/$subject"
+done
 
 compile demo -O1
 dist/demo record dist > dist/demo.out

@@ -1,13 +1,7 @@
 // Tests of what only shows from C++. The library's rules are tested beside its source.
 #include <array>
-#include <bitset>
-#include <chrono>
-#include <complex>
-#include <functional>
-#include <map>
 #include <random>
 #include <string>
-#include <variant>
 
 #include "check.hpp"
 #include "replay.hpp"
@@ -23,107 +17,6 @@ replay_Limits small_limits() {
   limits.marks = 2;
   return limits;
 }
-
-template <class T>
-constexpr bool can_set = requires(replay::Stream stream, const T& value) { stream.set(1, 0, value); };
-template <class T>
-constexpr bool can_get = requires(replay::Player player) { player.get<T>(1, 0); };
-
-template <class... T>
-constexpr bool are_taken = ((can_set<T> && can_get<T>) && ...);
-template <class... T>
-constexpr bool are_refused = ((!can_set<T> && !can_get<T>) && ...);
-
-// Vector libraries often give a coordinate two names like this.
-struct Point {
-  union { float x, u; };
-  union { float y, v; };
-};
-
-struct Health {
-  explicit Health(int most = 100) : now(most), most(most) {}
-  int now, most;
-};
-
-static_assert(are_taken<int, bool, double, std::byte, Point, std::array<Point, 3>> && can_set<float[3]>);
-static_assert(are_taken<std::chrono::milliseconds, Health, std::array<int, 2>> && can_set<Health[2]>);
-static_assert(are_taken<std::optional<int>, std::variant<int, float>>);
-
-// A clip would only have the address that these hold, and not what's there.
-static_assert(are_refused<std::string_view, std::span<int>, std::span<const Point, 2>, replay_Bytes>);
-static_assert(are_refused<const char*, std::string, std::array<int*, 2>, std::array<std::string_view, 2>>);
-
-using Transformed = decltype(std::declval<std::vector<Health>&>() | std::views::transform(&Health::now));
-using Leading = decltype(std::declval<std::vector<int>&>() | std::views::take_while([](int n) { return n > 0; }));
-static_assert(are_refused<Transformed>);
-static_assert(are_refused<Leading>);
-static_assert(are_refused<std::initializer_list<float>>);
-static_assert(are_refused<std::reference_wrapper<float>>);
-static_assert(are_refused<std::vector<float>::iterator>);
-static_assert(are_refused<replay_Str>);
-static_assert(are_refused<std::optional<std::string_view>>);
-static_assert(are_refused<std::optional<const char*>>);
-static_assert(are_refused<std::variant<int, std::string_view>>);
-static_assert(are_refused<std::array<std::optional<std::string_view>, 2>>);
-
-// A type gets the same answer wherever it's put.
-template <class T>
-using Nested = std::optional<std::array<std::variant<T, char>, 2>>;
-
-template <class T>
-constexpr bool check_taken() {
-  static_assert(are_taken<T, std::array<T, 2>, std::optional<T>, std::variant<char, T>>);
-  static_assert(can_set<T[2][2]> && can_set<Nested<T>>);
-  return true;
-}
-
-template <class T>
-constexpr bool check_refused() {
-  static_assert(are_refused<T, const T, std::array<T, 2>, std::optional<T>, std::variant<char, T>, Nested<T>>);
-  static_assert(are_refused<std::array<const T, 2>, std::pair<const char, T>, std::tuple<T>> && !can_set<T[2][2]>);
-  return true;
-}
-
-template <class... T>
-constexpr bool are_always_taken = (check_taken<T>() && ...);
-template <class... T>
-constexpr bool are_always_refused = (check_refused<T>() && ...);
-
-// Each of these only leads to a value that's somewhere else.
-using Numbers = std::vector<int>;
-template <const auto& adaptor>
-using Adapted = decltype(adaptor(std::declval<Numbers&>()));
-template <const auto& adaptor, class Argument>
-using AdaptedBy = decltype(adaptor(std::declval<Numbers&>(), std::declval<Argument>()));
-using Test = bool (*)(int);
-
-static_assert(are_always_refused<int*, void*, Test, void (Health::*)(), std::reference_wrapper<const int>>);
-static_assert(are_always_refused<std::string_view, std::span<int>, std::initializer_list<int>>);
-static_assert(are_always_refused<Adapted<std::views::all>, Adapted<std::views::reverse>, Transformed, Leading>);
-static_assert(are_always_refused<AdaptedBy<std::views::take, int>, AdaptedBy<std::views::drop, int>,
-                                 AdaptedBy<std::views::filter, Test>, AdaptedBy<std::views::drop_while, Test>,
-                                 AdaptedBy<std::views::transform, Test>, AdaptedBy<std::views::split, int>>);
-static_assert(are_always_refused<Numbers::const_iterator, std::map<int, int>::iterator,
-                                 std::back_insert_iterator<Numbers>, std::ranges::iterator_t<Transformed>>);
-static_assert(are_always_refused<replay_Bytes, replay_MutableBytes, replay_Str, replay_MarkSlice, replay_U16List,
-                                 replay_U32List, replay_Value, replay_ValueOrNone, replay_BytesOrNone>);
-
-// Each of these holds all of its value, though the first two look a little like pointers or views.
-template <class Tag>
-struct Id {
-  uint32_t number;
-  Health& operator*() const;
-};
-
-struct Color {
-  float data[3];
-  const float* begin() const { return data; }
-  const float* end() const { return data + 3; }
-};
-
-static_assert(are_always_taken<Id<const char*>, Color, int, std::byte, Point, Health, replay_Reach>);
-static_assert(are_always_taken<std::chrono::seconds, std::chrono::steady_clock::time_point, std::complex<float>,
-                               std::bitset<9>, std::minstd_rand>);
 
 struct DiskFull {};
 
@@ -185,29 +78,6 @@ void every_kind_of_record_comes_back() {
   CHECK(!player.next_frame());
   player.rewind();
   CHECK(player.frame().number == 0);
-}
-
-template <class T>
-void check_set(const T& value) {
-  replay::Stream typed, plain;
-  typed.set(1, 0, value);
-  plain.set_bytes(1, 0, {reinterpret_cast<const uint8_t*>(&value), sizeof value});
-  CHECK(replay::text_of(typed.bytes()) == replay::text_of(plain.bytes()));
-}
-
-void a_set_records_the_values_own_bytes() {
-  static const Health party[] = {Health(1), Health(2)};
-  static const std::optional<int> score = 3;
-  static const std::variant<int, float> speed = 4.5f;
-  check_set(2.5);
-  check_set(replay::Keep::only_changes);
-  check_set(std::chrono::milliseconds(20));
-  check_set(Point{{1}, {2}});
-  check_set(Health(7));
-  check_set(std::array{1, 2, 3});
-  check_set(party);
-  check_set(score);
-  check_set(speed);
 }
 
 void a_game_can_encode_its_own_records() {
@@ -466,7 +336,6 @@ void a_bad_clip_throws() {
 
 int main() {
   every_kind_of_record_comes_back();
-  a_set_records_the_values_own_bytes();
   a_game_can_encode_its_own_records();
   a_refused_mark_says_why();
   a_recorder_says_how_far_back_it_reaches();
