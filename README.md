@@ -288,4 +288,4 @@ Other tests check:
 - the C++ side, on Linux with gcc only (test/hosts.sh). The loop that's proved is a copy of the one
   in replay.hpp, without its callbacks. So it's only tested that a callback can push a stream or
   throw, that `link_shared` sends just what's needed, that a write which throws changes nothing
-  (hosts/cpp/mishaps.cpp), and which types `set` and `get` take.
+  (all in hosts/cpp), and which types `set` and `get` take.

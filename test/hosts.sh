@@ -12,7 +12,7 @@ compile() {
     dist/replay_rt.o dist/c/libreplay.a -pthread -o "dist/$name"
 }
 
-for subject in types tests mishaps; do
+for subject in calls types writing linking callbacks mishaps; do
   compile "$subject" -O1
   "dist/$subject"
 done
