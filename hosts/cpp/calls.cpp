@@ -204,13 +204,31 @@ void clearing_leaves_the_last_level_out() {
   } while (player.next_frame());
 }
 
+void a_get_of_the_wrong_size_throws() {
+  Sample game;
+  replay::Player player(replay::bytes_of(game.usual_clip(0)));
+  CHECK(thrown<std::runtime_error>([&] { player.get<double>(7, 0); }));
+  CHECK(player.get<float>(7, 0) == 750);
+}
+
 void a_bad_clip_throws() {
-  try {
-    replay::Player player(replay::bytes_of("RPLY"));
-    CHECK(false);
-  } catch (const replay::BadClip& problem) {
-    CHECK(std::string_view(problem.what()) == "the clip is damaged");
-  }
+  Sample game;
+  const replay::Clip& usual = game.usual_clip(0);
+  auto changed_at = [&](size_t at) {
+    replay::Clip clip = usual;
+    clip.at(at) ^= 0xff;
+    return clip;
+  };
+
+  auto problem_with = [](const replay::Clip& clip) {
+    return thrown<replay::BadClip>([&] { replay::Player player(replay::bytes_of(clip)); });
+  };
+
+  CHECK(problem_with({}) == "this isn't a clip");
+  CHECK(problem_with(changed_at(0)) == "this isn't a clip");
+  CHECK(problem_with(changed_at(4)) == "the clip's version is unknown");
+  CHECK(problem_with(changed_at(200)) == "the clip is damaged");
+  CHECK(problem_with({'R', 'P', 'L', 'Y'}) == "the clip is damaged");
 }
 
 }  // namespace
@@ -225,5 +243,6 @@ int main() {
   a_level_that_loads_after_a_mark_leaves_the_lead_in(1);
   a_level_that_loads_after_a_mark_leaves_the_lead_in(80);
   clearing_leaves_the_last_level_out();
+  a_get_of_the_wrong_size_throws();
   a_bad_clip_throws();
 }

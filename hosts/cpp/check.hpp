@@ -2,6 +2,8 @@
 
 #include <cstdio>
 #include <cstdlib>
+#include <optional>
+#include <string>
 
 // Like assert, but no build leaves it out.
 #define CHECK(condition)                                                           \
@@ -11,3 +13,12 @@
       std::exit(1);                                                                \
     }                                                                              \
   } while (false)
+
+// Returns the message of the Problem that the work throws, or nothing if it returns.
+template <class Problem, class Work>
+std::optional<std::string> thrown(Work&& work) try {
+  work();
+  return std::nullopt;
+} catch (const Problem& problem) {
+  return problem.what();
+}

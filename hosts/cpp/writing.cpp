@@ -22,14 +22,9 @@ namespace {
 template <class Work>
 bool runs_out_of_memory(int good, Work&& work) {
   allocations_until_failure = good;
-  try {
-    work();
-  } catch (const std::bad_alloc&) {
-    return true;
-  }
-
+  bool has_thrown = thrown<std::bad_alloc>(work).has_value();
   allocations_until_failure = -1;
-  return false;
+  return has_thrown;
 }
 
 std::string unpushed(const replay::Stream& stream) { return std::string(replay::text_of(stream.bytes())); }
@@ -82,9 +77,22 @@ void a_write_that_throws_leaves_the_stream_as_it_was() {
   }
 }
 
+// Each body is a byte more than a header can count. Its bytes aren't there, so reading them would crash.
+void a_record_thats_too_long_for_its_header_throws() {
+  constexpr size_t body_size = size_t{1} << 32;
+  Sample game;
+  const std::string before = unpushed(game.stream);
+  CHECK(thrown<std::length_error>([&] { game.stream.set_bytes(7, 0, {nullptr, body_size - 6}); }));
+  CHECK(unpushed(game.stream) == before);
+  CHECK(thrown<std::length_error>([&] { game.stream.resource(1, {nullptr, body_size - 4}); }));
+  CHECK(unpushed(game.stream) == before);
+  game.usual_clip(0);
+}
+
 }  // namespace
 
 int main() {
   a_game_plays_on_after_a_write_runs_out_of_memory();
   a_write_that_throws_leaves_the_stream_as_it_was();
+  a_record_thats_too_long_for_its_header_throws();
 }
