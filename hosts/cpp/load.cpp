@@ -31,28 +31,6 @@ struct Position {
 
 Position position_of(uint32_t object, uint32_t frame) { return {object, frame, object * frame}; }
 
-void write_frame(replay::Stream& stream, const replay_Recorder& recorder, uint32_t frame) {
-  uint32_t newest_mesh = UINT32_MAX;
-  for (uint32_t object = 0; object < object_count; object++) {
-    if (frame == 0 || (frame + object) % lifetime == 0) {
-      uint32_t look = mesh_of(object, frame);
-      if (look != newest_mesh && !replay_Recorder_has_resource(&recorder, look)) {
-        stream.resource(look, replay::bytes_of(std::vector<uint8_t>(mesh_bytes, uint8_t(look))));
-        newest_mesh = look;
-      }
-
-      if (frame > 0) stream.remove(object);
-      stream.create(object);
-      stream.link(object, mesh, look);
-      if (has_name(object, frame)) stream.set_bytes(object, name, replay::bytes_of(name_of(object, frame)));
-    }
-
-    stream.set(object, position, position_of(object, frame));
-  }
-
-  stream.end_frame(uint64_t{1'000'000} * frame / 60);
-}
-
 void check_frame(const replay::Player& player) {
   auto frame = static_cast<uint32_t>(player.frame().number);
   CHECK(player.objects().size() == object_count);
@@ -82,31 +60,17 @@ double milliseconds(Work&& work) {
   return std::chrono::duration<double, std::milli>(std::chrono::steady_clock::now() - start).count();
 }
 
-// Returns the summary of a clip of ten seconds before the 30th, and two after.
-replay_Summary run(uint32_t history_megabytes, replay::Keep keep = replay::Keep::every_record) {
-  replay_Limits limits{.scene = {.objects = object_count,
-                                 .fields = 3 * object_count,
-                                 .field_bytes = 40 * object_count,
-                                 .resources = 128,
-                                 .resource_bytes = 128 * mesh_bytes},
-                       .history_bytes = history_megabytes << 20,
-                       .marks = 1};
-  replay_Window window{.before_ms = 10'000, .after_ms = 2000};
+// A recorder that's driven through the C calls, and how long they have taken.
+struct Game {
   replay_Recorder recorder;
-  allocated = 0;
-  if (keep == replay::Keep::every_record) replay_Recorder_new(&limits, &window, &recorder);
-  else replay_Recorder_keeping(&limits, &window, replay_Keep_only_changes, &recorder);
-  const size_t at_start = allocated;
-  CHECK(at_start > limits.history_bytes);
-
-  replay::Clip clip(static_cast<size_t>(replay_max_clip_size(&limits)));
   replay::Stream stream;
+  replay::Clip clip;
+  // How long all of each frame's pushes took.
   std::vector<double> push_times;
   double drain_time = 0;
   int held_up = 0;
-  for (uint32_t frame = 0; frame < frame_count; frame++) {
-    write_frame(stream, recorder, frame);
-    push_times.push_back(0);
+
+  void push() {
     while (stream.bytes().size > 0) {
       push_times.back() += milliseconds([&] {
         replay_Progress progress = replay_Recorder_push(&recorder, stream.bytes());
@@ -122,7 +86,58 @@ replay_Summary run(uint32_t history_megabytes, replay::Keep keep = replay::Keep:
         clip.resize(static_cast<size_t>(drained.ok));
       });
     }
+  }
 
+  // These are the steps of Recorder::link_shared. has_resource only knows of what has been pushed.
+  void link_mesh(uint32_t object, uint32_t look) {
+    push();
+    if (!replay_Recorder_has_resource(&recorder, look)) {
+      stream.resource(look, replay::bytes_of(std::vector<uint8_t>(mesh_bytes, uint8_t(look))));
+    }
+
+    stream.link(object, mesh, look);
+    push();
+  }
+
+  void play_frame(uint32_t frame) {
+    push_times.push_back(0);
+    for (uint32_t object = 0; object < object_count; object++) {
+      if (frame == 0 || (frame + object) % lifetime == 0) {
+        if (frame > 0) stream.remove(object);
+        stream.create(object);
+        link_mesh(object, mesh_of(object, frame));
+        if (has_name(object, frame)) stream.set_bytes(object, name, replay::bytes_of(name_of(object, frame)));
+      }
+
+      stream.set(object, position, position_of(object, frame));
+    }
+
+    stream.end_frame(uint64_t{1'000'000} * frame / 60);
+    push();
+  }
+};
+
+// Returns the summary of a clip of ten seconds before the 30th, and two after.
+replay_Summary run(uint32_t history_megabytes, replay::Keep keep = replay::Keep::every_record) {
+  replay_Limits limits{.scene = {.objects = object_count,
+                                 .fields = 3 * object_count,
+                                 .field_bytes = 40 * object_count,
+                                 .resources = 128,
+                                 .resource_bytes = 128 * mesh_bytes},
+                       .history_bytes = history_megabytes << 20,
+                       .marks = 1};
+  replay_Window window{.before_ms = 10'000, .after_ms = 2000};
+  Game game;
+  replay_Recorder& recorder = game.recorder;
+  allocated = 0;
+  if (keep == replay::Keep::every_record) replay_Recorder_new(&limits, &window, &recorder);
+  else replay_Recorder_keeping(&limits, &window, replay_Keep_only_changes, &recorder);
+  const size_t at_start = allocated;
+  CHECK(at_start > limits.history_bytes);
+
+  game.clip.resize(static_cast<size_t>(replay_max_clip_size(&limits)));
+  for (uint32_t frame = 0; frame < frame_count; frame++) {
+    game.play_frame(frame);
     if (frame == 30 * 60) CHECK(replay_Recorder_mark(&recorder, 0).kind == replay_NothingOrMarkProblem_ok);
   }
 
@@ -134,17 +149,17 @@ replay_Summary run(uint32_t history_megabytes, replay::Keep keep = replay::Keep:
   replay_drop_Recorder(&recorder);
 
   std::optional<replay::Player> player;
-  double open_time = milliseconds([&] { player.emplace(replay::bytes_of(clip)); });
+  double open_time = milliseconds([&] { player.emplace(replay::bytes_of(game.clip)); });
   do check_frame(*player);
   while (player->next_frame());
 
-  std::sort(push_times.begin(), push_times.end());
+  std::sort(game.push_times.begin(), game.push_times.end());
   std::printf("%.0f MiB in all: a frame takes %.2f ms (worst %.2f), and a clip of %.0f MiB takes %.0f ms to "
               "drain and %.0f to open. Clearing takes %.0f ms\n",
-              at_start / 1048576.0, push_times[frame_count / 2], push_times.back(), clip.size() / 1048576.0,
-              drain_time, open_time, clear_time);
+              at_start / 1048576.0, game.push_times[frame_count / 2], game.push_times.back(),
+              game.clip.size() / 1048576.0, game.drain_time, open_time, clear_time);
   CHECK(player->frame().number == player->summary().last.number);
-  CHECK(held_up == (player->summary().aftermath == replay_Coverage_whole ? 0 : 1));
+  CHECK(game.held_up == (player->summary().aftermath == replay_Coverage_whole ? 0 : 1));
   return player->summary();
 }
 
