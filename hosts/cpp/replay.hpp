@@ -1,4 +1,5 @@
-// What a game in C++20 includes: a writer for the stream, and owners for the library's handles.
+// What a game in C++20 includes. It writes records to a Stream, and pushes that into a Recorder, which
+// gives it clips. A Player shows one.
 #pragma once
 
 #include <algorithm>
@@ -43,40 +44,16 @@ inline std::string_view describe(replay_Refusal reason) {
   return {text.data, text.size};
 }
 
-template <class T, class... Others>
-concept OneOf = (std::is_same_v<T, Others> || ...);
+// Not for games to use. This is defined at the end of the file.
+inline namespace type_checks {
+template <class T>
+struct AddressCheck;
+}
 
-// A pointer, or what the standard library and replay.h have in place of one.
+// A type whose own bytes are its whole value, unlike a pointer, a view or an iterator, or a container of
+// those. Use set_bytes and Player::bytes for any other.
 template <class T>
-concept PointerLike =
-    std::is_pointer_v<T> || std::is_member_function_pointer_v<T> || std::is_reference_v<std::unwrap_reference_t<T>> ||
-    std::ranges::enable_view<T> || std::ranges::borrowed_range<T> || std::input_or_output_iterator<T> ||
-    OneOf<T, replay_Bytes, replay_MutableBytes, replay_Str, replay_MarkSlice, replay_U16List, replay_U32List,
-          replay_Value, replay_ValueOrNone, replay_BytesOrNone>;
-
-// Whether a type is pointer-like, or is a container of one that is. C++ can't see a struct's members.
-template <class T>
-inline constexpr bool holds_an_address = PointerLike<T>;
-template <class... T>
-inline constexpr bool any_holds_an_address = (holds_an_address<std::remove_cv_t<T>> || ...);
-
-template <std::ranges::range T>
-  requires(!PointerLike<T>)
-inline constexpr bool holds_an_address<T> = any_holds_an_address<std::ranges::range_value_t<T>>;
-template <class T>
-inline constexpr bool holds_an_address<std::initializer_list<T>> = true;
-template <class T>
-inline constexpr bool holds_an_address<std::optional<T>> = any_holds_an_address<T>;
-template <class... T>
-inline constexpr bool holds_an_address<std::variant<T...>> = any_holds_an_address<T...>;
-template <class T, class U>
-inline constexpr bool holds_an_address<std::pair<T, U>> = any_holds_an_address<T, U>;
-template <class... T>
-inline constexpr bool holds_an_address<std::tuple<T...>> = any_holds_an_address<T...>;
-
-// A type whose own bytes are its whole value. Use set_bytes and Player::bytes for any other.
-template <class T>
-concept SelfContained = std::is_trivially_copyable_v<T> && !any_holds_an_address<T>;
+concept SelfContained = std::is_trivially_copyable_v<T> && AddressCheck<T>::passes;
 
 // Holds records until they're pushed. Keep one for the whole game, so that its memory is reused. A write
 // that throws leaves its contents as they were.
@@ -340,4 +317,44 @@ class Player {
   replay_Player handle_;
 };
 
+// The rest is how SelfContained finds an address in a type, and isn't for games to use. The namespace is
+// inline only so that a game which already names one of these still compiles.
+inline namespace type_checks {
+
+template <class T, class... Others>
+concept OneOf = (std::is_same_v<T, Others> || ...);
+
+// A pointer, or what the standard library and replay.h have in place of one.
+template <class T>
+concept PointerLike =
+    std::is_pointer_v<T> || std::is_member_function_pointer_v<T> || std::is_reference_v<std::unwrap_reference_t<T>> ||
+    std::ranges::enable_view<T> || std::ranges::borrowed_range<T> || std::input_or_output_iterator<T> ||
+    std::is_same_v<T, std::initializer_list<typename T::value_type>> ||
+    OneOf<T, replay_Bytes, replay_MutableBytes, replay_Str, replay_MarkSlice, replay_U16List, replay_U32List,
+          replay_Value, replay_ValueOrNone, replay_BytesOrNone>;
+
+// Whether a type is pointer-like, or is a container of one that is. C++ can't see a struct's members.
+template <class T>
+inline constexpr bool holds_an_address = PointerLike<T>;
+template <class... T>
+inline constexpr bool any_holds_an_address = (holds_an_address<std::remove_cv_t<T>> || ...);
+
+template <std::ranges::range T>
+  requires(!PointerLike<T>)
+inline constexpr bool holds_an_address<T> = any_holds_an_address<std::ranges::range_value_t<T>>;
+template <class T>
+inline constexpr bool holds_an_address<std::optional<T>> = any_holds_an_address<T>;
+template <class... T>
+inline constexpr bool holds_an_address<std::variant<T...>> = any_holds_an_address<T...>;
+template <class T, class U>
+inline constexpr bool holds_an_address<std::pair<T, U>> = any_holds_an_address<T, U>;
+template <class... T>
+inline constexpr bool holds_an_address<std::tuple<T...>> = any_holds_an_address<T...>;
+
+template <class T>
+struct AddressCheck {
+  static constexpr bool passes = !any_holds_an_address<T>;
+};
+
+}  // namespace type_checks
 }  // namespace replay

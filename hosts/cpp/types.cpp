@@ -12,6 +12,13 @@
 #include "check.hpp"
 #include "replay.hpp"
 
+// These helpers once looked public, so a game may name them, or even add a type of its own.
+struct Handle { uintptr_t address; };
+template <>
+inline constexpr bool replay::holds_an_address<Handle> = true;
+static_assert(!replay::SelfContained<Handle> && replay::any_holds_an_address<int, Handle>);
+static_assert(replay::PointerLike<int*> && replay::OneOf<int, char, int>);
+
 namespace {
 
 template <class T>
