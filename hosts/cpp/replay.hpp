@@ -60,12 +60,12 @@ concept SelfContained = std::is_trivially_copyable_v<T> && AddressCheck<T>::pass
 class Stream {
  public:
   void create(uint32_t object) {
-    header(1, 4);
+    header(RecordTag::create, sizeof object);
     number(object);
   }
 
   void set_bytes(uint32_t object, uint16_t field, replay_Bytes value) {
-    header(2, 6 + value.size);
+    header(RecordTag::set, sizeof object + sizeof field + value.size);
     number(object);
     number(field);
     append(value);
@@ -78,25 +78,25 @@ class Stream {
   }
 
   void link(uint32_t object, uint16_t field, uint32_t resource) {
-    header(3, 10);
+    header(RecordTag::link, sizeof object + sizeof field + sizeof resource);
     number(object);
     number(field);
     number(resource);
   }
 
   void remove(uint32_t object) {
-    header(4, 4);
+    header(RecordTag::remove, sizeof object);
     number(object);
   }
 
   void resource(uint32_t resource, replay_Bytes contents) {
-    header(5, 4 + contents.size);
+    header(RecordTag::resource, sizeof resource + contents.size);
     number(resource);
     append(contents);
   }
 
   void end_frame(uint64_t microseconds) {
-    header(6, 8);
+    header(RecordTag::end_frame, sizeof microseconds);
     number(microseconds);
   }
 
@@ -115,12 +115,14 @@ class Stream {
   }
 
  private:
+  enum class RecordTag : uint8_t { create = 1, set = 2, link = 3, remove = 4, resource = 5, end_frame = 6 };
+
   // Makes room for the whole record first, so that nothing can throw once any of it is written.
-  void header(uint8_t tag, size_t body_size) {
+  void header(RecordTag tag, size_t body_size) {
     if (body_size > std::numeric_limits<uint32_t>::max()) throw std::length_error("replay record");
-    size_t needed = bytes_.size() + 5 + body_size;
+    size_t needed = bytes_.size() + sizeof tag + sizeof(uint32_t) + body_size;
     if (needed > bytes_.capacity()) bytes_.reserve(std::max(needed, 2 * bytes_.capacity()));
-    number(tag);
+    number(static_cast<uint8_t>(tag));
     number(static_cast<uint32_t>(body_size));
   }
 
