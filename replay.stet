@@ -26,7 +26,7 @@ pub type Recorder {
   // The others are all counted, and one that's too long is counted as soon as its header has come.
   claim @recording.refused_records
     == @heard().bad_count + Int(size_needed(@heard().unfinished) > @splitter.longest_record())
-  claim @recording.has_clock_gone_back == @heard().has_clock_gone_back
+  claim @recording.is_clock_bad == @heard().is_clock_bad
   claim @splitter.longest_record() == @recording.limits.scene.longest_record()
   claim every method {
     @recording.limits == old @recording.limits and @recording.keep() == (old @recording).keep()
@@ -182,7 +182,7 @@ export fn Recorder.mark(edit self, tag: u32) fails MarkProblem {
     fails :no_frame_yet
   } else if waiting.size == @recording.limits.marks {
     fails :too_many_marks
-  } else if old @heard().has_clock_gone_back {
+  } else if old @heard().is_clock_bad {
     fails :clock_went_back
   } else {
     succeeds

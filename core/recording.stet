@@ -7,6 +7,7 @@ import ./counter { count_up }
 import ./marks { Mark, Marks, Window }
 import ./playback { Game }
 import ./record
+import ./refusal { Refusal }
 import ./scene { SceneLimits }
 import ./splitter { Outcome }
 import ./stream { is_end_of_frame }
@@ -51,9 +52,9 @@ pub type Recording {
   pub readonly refused_records: Size = 0,
   // A record is being held up by the next clip, whose aftermath therefore ends here.
   is_out_of_room: Bool = false,
-  // The newest frame isn't the one that the tester sees, since a later one was refused for its
-  // time.
-  pub readonly has_clock_gone_back: Bool = false,
+  // The last end of frame was refused for its time, which went back or was too large. So the newest
+  // frame isn't the one that the tester sees.
+  pub readonly is_clock_bad: Bool = false,
   // The next clip may give up the frames before this one. It's kept because finding it means
   // reading through the lead-in, which would be too slow to do for each record.
   latest_start: Size = 0,
@@ -82,9 +83,9 @@ pub type Recording {
     @limits == old @limits and @marks.window == old @marks.window and @keep() == (old self).keep()
   }
   // Nothing but a record changes what has been recorded, or shortens a clip at either end.
-  claim every method except [offer] {
+  claim every method except [offer, refuse] {
     @game() == (old self).game()
-      and @has_clock_gone_back == old @has_clock_gone_back
+      and @is_clock_bad == old @is_clock_bad
       and (@has_lead_in() or not (old self).has_lead_in())
       and (old @is_out_of_room or not @is_out_of_room)
       and @timeline.is_overflowing() == (old @timeline).is_overflowing()
@@ -206,7 +207,7 @@ pub fn Recording.new(limits: Limits, window: Window, keep: Keep) -> Recording {
     and result.keep() == keep
     and result.has_lead_in()
     and not result.is_out_of_room
-    and not result.has_clock_gone_back
+    and not result.is_clock_bad
     and result.refused_records == 0
     and result.cleared_at() == 0
 
@@ -227,22 +228,22 @@ pub fn Recording.reach(self) -> Reach? { @timeline.reach() }
 
 pub fn Recording.offer(edit self, encoded: [u8]) -> Outcome {
   claim if result is :refused(_) {
-    identical(self, Recording { ..old self, has_clock_gone_back: @has_clock_gone_back })
+    identical(self, Recording { ..old self, is_clock_bad: @is_clock_bad })
   }
 
   claim identical(@marks, old @marks)
 
   // Only an end of frame says anything about the clock, and not while it's held up.
-  claim @has_clock_gone_back
+  claim @is_clock_bad
     == if is_end_of_frame(encoded) and result is not :drain_first {
       time = encoded.load_le64(5)
       time >= 1 << 62 or ((old self).game().frames.last() is some(last) and time < last.time)
     } else {
-      old @has_clock_gone_back
+      old @is_clock_bad
     }
 
   // Rule 9: whatever the reason, a frame that wasn't recorded is never taken for an earlier one.
-  claim if is_end_of_frame(encoded) and result is :refused(_) { @has_clock_gone_back }
+  claim if is_end_of_frame(encoded) and result is :refused(_) { @is_clock_bad }
 
   // Only a bad record is refused, and one that's accepted is recorded.
   claim (result is not :refused(_)) == (old self).is_good(encoded)
@@ -308,16 +309,8 @@ pub fn Recording.offer(edit self, encoded: [u8]) -> Outcome {
   // The game is only held up by a clip that it can drain.
   claim if result is :drain_first { @clip_state() is :ready }
 
-  change = record.decode(encoded) else {
-    if record.ends_a_frame(encoded) { @has_clock_gone_back = true }
-    return :refused(:malformed)
-  }
-
-  if @timeline.refusal(change) is some(reason) {
-    if reason is :time_went_back { @has_clock_gone_back = true }
-    return :refused(reason)
-  }
-
+  change = record.decode(encoded) else return @refuse(encoded, :malformed)
+  if @timeline.refusal(change) is some(reason) { return @refuse(encoded, reason) }
   if @timeline.absorb(change, encoded) { return :accepted }
   if not @timeline.add(change, encoded, @pinned_frame()) {
     @is_out_of_room = true
@@ -326,7 +319,7 @@ pub fn Recording.offer(edit self, encoded: [u8]) -> Outcome {
 
   spec added = @timeline
   if change is :end_frame(_) {
-    @has_clock_gone_back = false
+    @is_clock_bad = false
     expire(edit @timeline, @marks)
   }
 
@@ -341,10 +334,16 @@ pub fn Recording.offer(edit self, encoded: [u8]) -> Outcome {
   :accepted
 }
 
+// An end of frame that has the right size can only be refused for its time.
+fn Recording.refuse(edit self, encoded: [u8], reason: Refusal) -> Outcome {
+  if record.ends_a_frame(encoded) { @is_clock_bad = true }
+  :refused(reason)
+}
+
 pub fn Recording.count_refusal(edit self) { @refused_records = count_up(@refused_records) }
 
 pub fn Recording.mark(edit self, tag: u32) fails MarkProblem {
-  claim fails == old (@timeline.newest is none or @marks.is_full() or @has_clock_gone_back)
+  claim fails == old (@timeline.newest is none or @marks.is_full() or @is_clock_bad)
   claim if fails { identical(self, old self) }
   claim if succeeds {
     @timeline.newest is some(frame) and @marks.all() == (old @marks).all() + [Mark { frame, tag }]
@@ -352,12 +351,11 @@ pub fn Recording.mark(edit self, tag: u32) fails MarkProblem {
 
   frame = @timeline.newest else fail :no_frame_yet
   if @marks.is_full() { fail :too_many_marks }
-  if @has_clock_gone_back { fail :clock_went_back }
-  if @marks.all().is_empty() {
-    @latest_start = @timeline.latest_start(frame.number, @limits.lead_in_share())
-  }
-
+  if @is_clock_bad { fail :clock_went_back }
   @marks.add(Mark { frame, tag })
+  if @marks.all().size == 1 {
+    @latest_start = find_latest_start(@timeline, @marks, @limits)
+  }
 }
 
 // Marks that have been made keep their floors, so the frames that they need go as they're drained.
@@ -402,6 +400,15 @@ fn Recording.pinned_frame(self) -> Size? {
     :waiting => @latest_start
     :ready => @timeline.oldest.number
   }
+}
+
+// The last frame that the next clip could begin with, and still leave its lead-in its share. If
+// nothing is marked, the answer isn't used.
+fn find_latest_start(timeline: Timeline, marks: Marks, limits: Limits) -> Size {
+  proved require if marks.all().first() is some(mark) { timeline.has_frame(mark.frame.number) }
+
+  mark = marks.all().first() else return 0
+  timeline.latest_start(mark.frame.number, limits.lead_in_share())
 }
 
 // Folds the frames that are before the lead-in of every mark, even one that's made next.
@@ -453,10 +460,7 @@ pub fn Recording.drain(edit self, edit out: [u8]) -> Size fails DrainProblem {
   @is_out_of_room = false
   @timeline.forget_before(@marks.floor())
   expire(edit @timeline, @marks)
-  if @marks.all().first() is some(next) {
-    @latest_start = @timeline.latest_start(next.frame.number, @limits.lead_in_share())
-  }
-
+  @latest_start = find_latest_start(@timeline, @marks, @limits)
   size
 }
 

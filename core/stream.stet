@@ -9,7 +9,7 @@ pub spec data Heard {
   game: Game,
   bad_count: Int,
   // The last end of frame was bad, so the newest frame isn't the one that the tester sees.
-  has_clock_gone_back: Bool,
+  is_clock_bad: Bool,
   unfinished: List<u8>,
 }
 
@@ -18,7 +18,7 @@ pub spec fn hear(limits: SceneLimits, stream: [u8]) -> Heard {
 }
 
 spec fn silence() -> Heard {
-  Heard { game: Game.new(), bad_count: 0, has_clock_gone_back: false, unfinished: [] }
+  Heard { game: Game.new(), bad_count: 0, is_clock_bad: false, unfinished: [] }
 }
 
 // `bytes` begins where the last whole record of `was` ended.
@@ -33,11 +33,11 @@ spec fn hear_more(was: Heard, limits: SceneLimits, bytes: [u8]) -> Heard {
 // `bytes` is one whole record, which may be bad.
 spec fn Heard.after(self, limits: SceneLimits, bytes: [u8]) -> Heard {
   if decode(bytes) is some(change) and @game.accepts(limits, change) {
-    has_clock_gone_back = @has_clock_gone_back and not is_end_of_frame(bytes)
-    Heard { game: @game.after(change), bad_count: @bad_count, has_clock_gone_back, unfinished: [] }
+    is_clock_bad = @is_clock_bad and not is_end_of_frame(bytes)
+    Heard { game: @game.after(change), bad_count: @bad_count, is_clock_bad, unfinished: [] }
   } else {
-    has_clock_gone_back = @has_clock_gone_back or is_end_of_frame(bytes)
-    Heard { game: @game, bad_count: @bad_count + 1, has_clock_gone_back, unfinished: [] }
+    is_clock_bad = @is_clock_bad or is_end_of_frame(bytes)
+    Heard { game: @game, bad_count: @bad_count + 1, is_clock_bad, unfinished: [] }
   }
 }
 
