@@ -6,7 +6,7 @@ import ./clip { Coverage, Header, Replay, Summary, replay_in }
 import ./counter { count_up }
 import ./marks { Mark, Marks, Window }
 import ./playback { Game }
-import ./record
+import ./record { Record }
 import ./refusal { Refusal }
 import ./scene { SceneLimits }
 import ./splitter { Outcome }
@@ -227,87 +227,28 @@ pub fn Recording.has_resource(self, number: u32) -> Bool {
 pub fn Recording.reach(self) -> Reach? { @timeline.reach() }
 
 pub fn Recording.offer(edit self, encoded: [u8]) -> Outcome {
-  claim if result is :refused(_) {
-    identical(self, Recording { ..old self, is_clock_bad: @is_clock_bad })
+  spec decoded = record.decode(encoded)
+
+  // Only a bad record is refused, and the game is only held up by a clip that it can drain. Neither
+  // costs a frame.
+  claim (result is not :refused(_)) == (old self).is_good(encoded)
+  claim match result {
+    :accepted => decoded is some(change) and @game() == (old self).game().after(change)
+    :refused(_) => identical(self, Recording { ..old self, is_clock_bad: @is_clock_bad })
+    :drain_first => identical(@timeline, old @timeline) and @clip_state() is :ready
   }
 
   claim identical(@marks, old @marks)
-
-  // Only an end of frame says anything about the clock, and not while it's held up.
-  claim @is_clock_bad
-    == if is_end_of_frame(encoded) and result is not :drain_first {
-      time = encoded.load_le64(5)
-      time >= 1 << 62 or ((old self).game().frames.last() is some(last) and time < last.time)
-    } else {
-      old @is_clock_bad
-    }
-
-  // Rule 9: whatever the reason, a frame that wasn't recorded is never taken for an earlier one.
-  claim if is_end_of_frame(encoded) and result is :refused(_) { @is_clock_bad }
-
-  // Only a bad record is refused, and one that's accepted is recorded.
-  claim (result is not :refused(_)) == (old self).is_good(encoded)
-  claim if result is :accepted {
-    record.decode(encoded) is some(change) and @game() == (old self).game().after(change)
-  } else {
-    @game() == (old self).game()
-  }
-
-  // While the history has room, no record is held up, and no clip is shortened.
-  claim if record.decode(encoded) is some(change) and (old @timeline).has_room_for(change) {
-    result is not :drain_first
-      and not @timeline.is_overflowing()
-      and (@has_lead_in() or not (old self).has_lead_in())
-  }
-
-  // Rule 11: a repeat or a rewrite takes no history, costs no frame and cuts no aftermath.
-  claim if record.decode(encoded) is some(change)
-      and (old self).is_good(encoded)
-      and (old @timeline).is_free(change) {
-    result is :accepted
-      and @timeline.holds_as_much_as(old @timeline)
-      and @clip_state() == (old self).clip_state()
-  }
-
-  // Any other change takes its size in the stream, unless its frame isn't in the history at all.
-  claim if record.decode(encoded) is some(change)
-      and change is not :end_frame(_)
-      and result is :accepted
-      and not (old @timeline).is_free(change)
-      and not (@game().frames.is_empty() or @timeline.is_overflowing()) {
-    @timeline.history.open.size == (old @timeline).history.open.size + encoded.size
-  }
+  claim @follows_the_clock(old self, encoded, result)
 
   // An aftermath is only cut by a record that's held up, and a clip that's ready loses nothing.
   claim @is_out_of_room == (old @is_out_of_room or result is :drain_first)
   claim if old @clip_state() is :ready { @timeline.oldest == (old @timeline).oldest }
-
   claim @keeps_lead_in_of(old self)
-
-  // No frame is given up for a record that isn't then recorded.
-  claim if result is not :accepted { identical(@timeline, old @timeline) }
-
-  // A clip that's still waiting only holds up a record if all that it may give up wouldn't help.
-  claim if record.decode(encoded) is some(change)
-      and result is :drain_first
-      and (old self).clip_state() is :waiting {
-    every first: Size {
-      if (old self).leaves_lead_in_its_share(first) {
-        not (old @timeline).could_fit(added_by(change), first)
-      }
-    }
+  claim if decoded is some(change) {
+    @cuts_only_what_it_must(old self, change, result)
+      and (result is :refused(_) or @spends_just_its_size(old self, change, result))
   }
-
-  // A frame is only given up if it has expired, or the record couldn't fit with it.
-  claim every number: Size {
-    if record.decode(encoded) is some(change)
-        and (old @timeline).could_fit(added_by(change), number) {
-      (@timeline.has_frame(number) or @has_expired(number)) and not @timeline.is_overflowing()
-    }
-  }
-
-  // The game is only held up by a clip that it can drain.
-  claim if result is :drain_first { @clip_state() is :ready }
 
   change = record.decode(encoded) else return @refuse(encoded, :malformed)
   if @timeline.refusal(change) is some(reason) { return @refuse(encoded, reason) }
@@ -332,6 +273,79 @@ pub fn Recording.offer(edit self, encoded: [u8]) -> Outcome {
   }
 
   :accepted
+}
+
+// Rule 9: the clock is bad from an end of frame that's refused, which is just when its time is bad,
+// until one is accepted. No other record changes that, and nor does one that's held up.
+spec fn Recording.follows_the_clock(
+  self,
+  earlier: Recording,
+  encoded: [u8],
+  outcome: Outcome,
+) -> Bool {
+  if not is_end_of_frame(encoded) or outcome is :drain_first {
+    return @is_clock_bad == earlier.is_clock_bad
+  }
+
+  time = encoded.load_le64(5)
+  is_bad = time >= 1 << 62 or (earlier.game().frames.last() is some(last) and time < last.time)
+  @is_clock_bad == is_bad and (outcome is :refused(_)) == is_bad
+}
+
+// Whether a record has taken no more from either end of a clip than it had to.
+spec fn Recording.cuts_only_what_it_must(
+  self,
+  earlier: Recording,
+  change: Record,
+  outcome: Outcome,
+) -> Bool {
+  (was, size) = (earlier.timeline, added_by(change))
+
+  // While the history has room, no record is held up, and no clip is shortened.
+  is_unharmed = outcome is not :drain_first
+    and not @timeline.is_overflowing()
+    and (@has_lead_in() or not earlier.has_lead_in())
+  if was.has_room_for(change) and not is_unharmed { return false }
+
+  // A frame is only given up if it has expired, or the record couldn't fit with it.
+  keeps_frames = every number: Size {
+    if was.could_fit(size, number) {
+      (@timeline.has_frame(number) or @has_expired(number)) and not @timeline.is_overflowing()
+    }
+  }
+
+  // Rule 8: a clip that's waiting only holds up a record if all that it may give up wouldn't help.
+  holds_up_fairly = every first: Size {
+    if outcome is :drain_first
+        and earlier.clip_state() is :waiting
+        and earlier.leaves_lead_in_its_share(first) {
+      not was.could_fit(size, first)
+    }
+  }
+
+  keeps_frames and holds_up_fairly
+}
+
+// Whether a good record has taken the history that it should.
+spec fn Recording.spends_just_its_size(
+  self,
+  earlier: Recording,
+  change: Record,
+  outcome: Outcome,
+) -> Bool {
+  was = earlier.timeline
+
+  // Rule 11: a repeat or a rewrite takes no history, costs no frame and cuts no aftermath.
+  if was.is_free(change) {
+    return outcome is :accepted
+      and @timeline.holds_as_much_as(was)
+      and @clip_state() == earlier.clip_state()
+  }
+
+  // Any other change takes its size in the stream, unless its frame isn't in the history at all.
+  is_in_history = not (@game().frames.is_empty() or @timeline.is_overflowing())
+  if outcome is not :accepted or change is :end_frame(_) or not is_in_history { return true }
+  @timeline.history.open.size == was.history.open.size + change.size()
 }
 
 // An end of frame that has the right size can only be refused for its time.
