@@ -63,10 +63,7 @@ pub fn Splitter.step(edit self, bytes: [u8], offer: fn([u8]) -> Outcome) -> Prog
   }
 
   if @to_skip > 0 {
-    used = min(@to_skip, bytes.size)
-    @to_skip -= used
-    @unfinished = proof_only(if @to_skip > 0 { @unfinished + bytes[..used] } else { [] })
-    return Progress { used, outcome: :accepted }
+    return Progress { used: @skip(bytes, @to_skip), outcome: :accepted }
   }
 
   // Nearly every record lies whole in one push, and isn't copied.
@@ -78,6 +75,19 @@ pub fn Splitter.step(edit self, bytes: [u8], offer: fn([u8]) -> Outcome) -> Prog
   }
 
   @gather(bytes, offer)
+}
+
+// Passes as much as `bytes` has of a record that's too long, of which `left` bytes are still to
+// come. Returns how many that was.
+fn Splitter.skip(edit self, bytes: [u8], left: Size) -> Size {
+  proved require size_needed(@unfinished + bytes[..min(left, bytes.size)])
+    == @unfinished.size + left
+    > @partial.size
+
+  used = min(left, bytes.size)
+  (@filled, @to_skip) = (0, left - used)
+  @unfinished = proof_only(if @to_skip > 0 { @unfinished + bytes[..used] } else { [] })
+  used
 }
 
 // Copies in as much as there is of a record's header, or else of its body.
@@ -93,10 +103,7 @@ fn Splitter.gather(edit self, bytes: [u8], offer: fn([u8]) -> Outcome) -> Progre
   size = announced_size(@partial[..filled]) else header_size
   if size > @partial.size {
     // The push stops here, so it first passes all that it has of the record.
-    passed = min(size - @filled, bytes.size)
-    (@filled, @to_skip) = (0, size - @filled - passed)
-    @unfinished = proof_only(if @to_skip > 0 { @unfinished + bytes[..passed] } else { [] })
-    return Progress { used: passed, outcome: :refused(:too_long) }
+    return Progress { used: @skip(bytes, size - @filled), outcome: :refused(:too_long) }
   }
 
   if filled < size {
