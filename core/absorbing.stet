@@ -115,9 +115,15 @@ fn Timeline.rewrite(edit self, change: Record, bytes: [u8], slot: Slot) {
   if not @is_starting_over { @history.overwrite(at, bytes) }
 }
 
-// If a set is noted in its field's slot, and any other change is noted nowhere, the notes stay
-// true.
-proof fn Timeline.notes_follow(self, change: Record, bytes: [u8], live: Scene, sets: [LastSet]) {
+// `last_sets` stays true if a set updates the one in its field's slot, and any other change leaves
+// them all alone.
+proof fn Timeline.last_sets_stay_true(
+  self,
+  change: Record,
+  bytes: [u8],
+  live: Scene,
+  sets: [LastSet],
+) {
   require @keep is :only_changes, record.decode(bytes) == change, change is not :end_frame(_)
   require not @live.world.repeats(change), live.world == @live.world.after(change)
   require live.keeps_slots(@live), bytes.size <= record.max_size

@@ -115,6 +115,9 @@ pub fn Arena.has_room(self, size: Size, in_place_of: Slot?) -> Bool {
 
 pub fn Arena.put(edit self, slot: Slot, value: [u8]) {
   proved require slot < @values.size, @held - @values[slot].size + value.size <= @limit
+
+  // This says the same at run time. Tests don't prove their calls, and a thorough run gives this
+  // damaged values that don't fit.
   require slot < @spans.size, @held - @spans[slot].size + value.size <= @limit
 
   claim @values == (old @values).with_item_at(slot, value) and @limit == old @limit

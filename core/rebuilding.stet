@@ -166,7 +166,7 @@ pub fn Scene.encoded_size(self) -> Size {
     and result + record.end_frame_size <= @limits.largest_scene()
 
   proof @is_built_from_its_parts()
-  proof @stays_within_limits(:end_frame(0))
+  proof @stays_within_limits()
   proof size_is_limited(@world, @limits)
   var size: Size = 0
   for index in 0..@part_count() {

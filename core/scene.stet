@@ -238,7 +238,7 @@ pub fn Scene.compare(self, change: Record) -> Likeness {
 pub fn Scene.refusal(self, change: Record) -> Refusal? {
   claim (result is none) == @world.accepts(@limits, change)
 
-  proof @stays_within_limits(change)
+  proof @stays_within_limits()
   match change {
     :create(object) => if @objects.is_full() and not @has_object(object) {
       :too_many_objects
@@ -254,12 +254,9 @@ pub fn Scene.refusal(self, change: Record) -> Refusal? {
   }
 }
 
-pub proof fn Scene.stays_within_limits(self, change: Record) {
+pub proof fn Scene.stays_within_limits(self) {
   claim @world.fits(@limits)
-  claim if change is :create(object) | :remove(object) {
-    @world.without_fields_of(object).fits(@limits)
-  }
-
+  claim every object: u32 { @world.without_fields_of(object).fits(@limits) }
   claim @world.without_unlinked_resources().fits(@limits)
 }
 

@@ -272,7 +272,7 @@ pub inline fn Timeline.add(edit self, change: Record, bytes: [u8], pinned: Size?
 }
 
 // Folds each frame that had been replaced on the screen by `time`, up to the frame `pinned`.
-pub fn Timeline.expire(edit self, time: Int, pinned: Size?) {
+pub fn Timeline.expire(edit self, time: Int, pinned: Size) {
   claim @game() == (old self).game() and (@oldest == old @oldest or @oldest.time <= time)
   claim @keeps_from(pinned, old self) and @oldest.number >= (old @oldest).number
   claim if @past.get(@oldest.number + 1) is some(next) {
@@ -355,7 +355,7 @@ inline fn Timeline.add_change(edit self, change: Record, bytes: [u8]) {
     @live.apply(change)
   }
 
-  proof if @keep is :only_changes { was.notes_follow(change, bytes, @live, @last_sets) }
+  proof if @keep is :only_changes { was.last_sets_stay_true(change, bytes, @live, @last_sets) }
   if not @is_starting_over { @history.add(bytes) }
 }
 
@@ -407,7 +407,7 @@ fn Timeline.fold(edit self) {
     at += bytes.size
   }
 
-  proof @base.stays_within_limits(:end_frame(0))
+  proof @base.stays_within_limits()
   @base.apply(:end_frame(frame.time))
   @history.drop_oldest(frame)
   @oldest = Frame { number: @oldest.number + 1, time: frame.time }

@@ -30,13 +30,14 @@ fn Timeline.starts_at(self, n: u8) -> Bool {
 
 test "the frame that was on the screen at the expiry time is kept" {
   var timeline = counting(6, 1000)
-  timeline.expire(9, none)
+  past_the_newest = 6
+  timeline.expire(9, past_the_newest)
   expect timeline.starts_at(0)
-  timeline.expire(20, none)
+  timeline.expire(20, past_the_newest)
   expect timeline.starts_at(2)
   timeline.expire(99, 4)
   expect timeline.starts_at(4)
-  timeline.expire(99, none)
+  timeline.expire(99, past_the_newest)
   expect timeline.starts_at(5) and timeline.history.is_empty()
 }
 
