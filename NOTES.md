@@ -29,35 +29,52 @@ Comments cite these by number.
     that memory ran short when it didn't.
 
 ## Other rules
-**Clips**
-- A mark is on the last frame that has ended, which is the one that the tester saw.
+**Marks and clips**
 - A clip begins with the frame that was showing when its window began, and ends with the first frame
   at or after its window's end. But it begins no earlier than its floor, which is the frame at which
   the game last cleared before the clip's first mark, or else the game's first frame.
 - Windows that only touch count as overlapping. Clips are drained in the order of their marks.
-- The player checks a whole clip when it's opened, and refuses all of it if any part is damaged.
+- If a mark could be refused for several reasons, it gets the first of `no_frame_yet`,
+  `too_many_marks` and `clock_went_back`.
+- Clearing makes the last frame that has ended the oldest, and does nothing if there's none. The open
+  frame, a half-pushed record, the frames' numbers, the clock and the count of refusals carry on. If
+  something is marked, the earlier frames stay until its clip is drained, and that drain takes the time.
+- `reach` gives nothing until a frame has ended. While something is marked, it goes from the first frame
+  of the next clip to the last frame that has ended.
+- The player checks a whole clip when it's opened. Its lists are in order of number.
 
 **Room**
-- Room is counted in the history that records really take, and a record that takes any only fits if
-  there's also room for the 13 bytes that will end its frame. A lead-in's size is that of the clip's
-  frames after its first, up to and including its first marked one. Three quarters isn't rounded.
-- A clip that's ready loses no frames. If it isn't drained and its room is needed, the push stops.
-  A mark that joins it makes it wait again, unless a push has already stopped for it.
+- A record that takes history only fits if there's also room for the 13 bytes that will end its frame.
+  An aftermath uses all that's free. Then its clip gives up as few frames as will let the record fit,
+  or none if rule 8 doesn't allow enough. A lead-in's size is that of the clip's frames after its first,
+  up to and including its first marked one, and three quarters isn't rounded.
+- A push stops with `drain_first` if it cuts an aftermath, or needs the room of a clip that's ready. A
+  mark that joins a ready clip makes it wait again, unless a push has already stopped for it.
 - A frame that's larger than the whole history is still recorded, and becomes the start of later
   clips. It ends the aftermath of any earlier mark, and a set in it can still be a rewrite.
+- For a repeat, a value never equals a link, and a missing field isn't an empty one. The set that a
+  rewrite replaces stays spent, even if the rewrite puts back the old value.
 
 **The clock**
-- Frames may share a time. An aftermath is measured by those times, so it never ends while the
-  game's clock stands still, unless memory runs short.
-- If the end of a frame is refused, that frame stays open, and its changes count toward the next. One
-  of the wrong size, or one that's held up for a drain, neither stops marks nor lets them start again.
+- Frames may share a time. An aftermath is measured by those times, and can still be cut for room while
+  they stand still.
+- If the end of a frame is refused, that frame stays open, and its changes count toward the next. A
+  time of 2^62 or more is refused as `malformed`. An end of the wrong size, or one that's held up for a
+  drain, neither stops marks nor lets them start again.
 
-**Records**
+**Records and streams**
 - Creating a number that's in use makes a new object, with no fields. A field can be given an empty
   value, but can't be removed without its object.
-- A refused record is left out and counted. So a field may show an older value, and the clip doesn't
-  say which or when.
-- A resource counts against the limits until the frame that unlinks it ends. So a level that replaces
-  another within one frame needs room for the resources of both.
+- Sending a resource that's there replaces its contents. It counts against the limits until the frame
+  that unlinks it ends.
+- `set` and `get` take a trivially copyable type, unless it's a pointer, a view (such as an initializer
+  list, or replay.h's text and slices), an iterator or a reference wrapper, or an array, optional,
+  variant, pair or tuple that holds one. `get` throws if the field has another size.
+- A write that throws leaves its stream as it was. One whose body would be 2^32 bytes or more throws
+  `std::length_error`. If a callback throws, the stream keeps what hasn't been pushed, and it's safe to
+  call `link_shared` again.
+- Several streams of whole records may be pushed into one recorder, even from a callback or after one
+  has thrown, and each keeps its order. A record that's too long is reported once, by the push that
+  completes its header.
 - If a link from `link_shared` is held up for a drain, and another stream ends the frame meanwhile (as
   from the `save` callback), its resource can be forgotten first. The link is then reported as refused.

@@ -1,29 +1,24 @@
 # replay
-Keeps the last moments of a game's object changes in fixed memory, so that a tester can save the
-seconds around a bug. It's a library for a game in C++, which keeps its own rendering and files.
+This library lets a tester save the seconds around a bug in a C++ game. The game tells a recorder how
+its objects change, and the recorder keeps the latest frames in a fixed amount of memory. When the
+tester marks a moment, the game gets a clip of the frames before it (the lead-in) and after it (the
+aftermath). A clip plays by itself, and shows exactly the values that were recorded. Drawing it and
+writing it to a file are left to the game.
 
-The game pushes a stream of creations, changes, removals and frame endings. Frames that expire are
-folded into a starting scene. When a moment is marked, the recorder waits for the aftermath, and
-then gives a clip that plays by itself. A mark joins an earlier one's clip if their windows overlap
-and that clip hasn't been drained yet.
+## Record and play a clip
+Build the library from this folder.
 
-## Build it, and try the demo
     stet release replay.stet --lib c -o dist/c
-    c++ -std=c++20 -O2 -Idist/c hosts/cpp/demo.cpp dist/c/libreplay.a -pthread -o dist/demo
-    dist/demo record dist
-    dist/demo play dist/bug-1.clip
 
-The demo is a tiny game in which one arrow passes through a wall, and a viewer that draws its clip.
-A game needs dist/c and hosts/cpp/replay.hpp, and gcc or clang (on Windows, clang-cl or MinGW).
-replay.hpp needs exceptions, so a game that turns them off has to make the C calls itself.
-
-## Use it
+Save this as dist/game.cpp. It moves one object for a minute, marks frame 2,000, and plays that clip.
 ```cpp
 #include <cstdio>
 #include <string>
 #include "replay.hpp"
 
 int main() {
+  // These are the most that the scene can hold, the room for recent frames, how many marks can wait
+  // for their clips, and the window that a clip shows around its mark.
   replay::Recorder recorder(
       {.scene = {.objects = 1000, .fields = 8000, .field_bytes = 1 << 17,
                  .resources = 100, .resource_bytes = 1 << 20},
@@ -45,136 +40,137 @@ int main() {
   recorder.finish(save);
 
   replay::Player player(replay::bytes_of(saved));
-  do std::printf("%g\n", player.get<float>(7, 0).value());  // 750, and so on up to 1050
+  do std::printf("%g\n", player.get<float>(7, 0).value());
   while (player.next_frame());
 }
 ```
-replay.hpp is a thin layer over the C calls, which dist/c/replay.h documents. Use a recorder from one
-thread at a time.
+Compile it with gcc or clang, and run it. It prints 750, 750.5 and so on up to 1050.
 
-- **Objects** have numbered fields. A field holds any bytes, or a link to a resource. `set` records
-  a value's own bytes, so use `set_bytes` for text or a span.
-- **`set` and `get` take a trivially copyable type, unless it's a pointer or stands in for one.** So
-  they don't compile for a view (which includes an initializer list, and replay.h's text and slices),
-  an iterator or a reference wrapper, even inside an array, optional, variant, pair or tuple. They
-  can't see inside any other type. A pointer in your own struct, in a lambda or in a class such as
-  `std::error_code` is recorded as an address, and so is one that you've cast to a number.
-- **Resources** are bytes that objects share, such as a mesh or an asset's name. One is forgotten
-  when a frame ends with no link to it, and sending one that's there replaces its contents. So link
-  with `link_shared`, which sends the contents just when they're needed, whatever is in the stream.
-  ```cpp
-  stream.create(enemy);
-  recorder.link_shared(stream, enemy, /*field=*/1, /*resource=*/42, replay::bytes_of(mesh), save, complain);
-  ```
-  It pushes the stream, asks `has_resource`, writes the resource if it's missing and then the link,
-  and pushes again. In C, do the same. It's cheap enough for every spawn, at well under a microsecond
-  if nothing has to be sent. If it throws, call it again. Don't just ask `has_resource`, which only
-  knows of what has been pushed.
-- **A record that's refused** is left out, because it's malformed, names something that isn't there,
-  or would pass a limit. The push says why, and later clips say how many there have been.
-- **Use a clock that never goes back,** even between levels, such as `std::chrono::steady_clock`
-  counted from the game's start. An end of frame that's earlier than the last is refused, so if the
-  clock restarts, no frame ends until it has caught up. Until then every mark is refused too, since
-  its clip would show an old moment. A time of 2^62 or more, which a negative one becomes, is refused
-  as `malformed`, and stops marks in the same way. No other malformed record does. Earlier marks keep
-  their clips. One that's waiting goes on waiting until the clock reaches its window's end, memory
-  runs short or you call `finish`.
-- **If you encode records yourself, get their sizes right.** A wrong size in a header looks like a
-  long record, and puts all that follows out of step. That can spoil later marks, which may be
-  accepted on an old frame, with no refusal to warn you. The game then needs a new recorder.
-- **A mark that's refused** saves nothing, so tell the tester. `mark` returns false, and `try_mark`
-  gives the reason instead, as the C call does: `no_frame_yet`, `too_many_marks` or `clock_went_back`.
-  If the queue is full and the clock has gone back, the reason is `too_many_marks`.
-- **To show a tester how far back a clip would go,** ask `reach`, which is cheap enough for every
-  frame. It gives the oldest frame that's held, the last that has ended, and the history that's taken
-  by the frames after the oldest. Before any frame has ended, it gives nothing. While a clip is
-  marked, the oldest frame is that clip's first.
-  ```cpp
-  if (auto reach = recorder.reach()) {
-    std::printf("%.1f s in %.1f MiB\n", (reach->newest.time - reach->oldest.time) / 1e6,
-                reach->history_bytes / 1048576.0);
-  }
-  ```
-- **If a callback throws,** as on a full disk, the stream keeps what hasn't been pushed. Push it again
-  before you mark, clear or ask `has_resource`. A clip is only passed to `save` once.
-- **If a write throws,** as when memory runs out, the stream holds just what it held before.
-- **You can push several streams** of whole records into one recorder, even from a callback or after
-  one has thrown. Each stream's records keep their order. If you push a record in pieces, push nothing
-  else between them, even from a callback. One that's too long is reported once, by the push that
-  completes its header.
-- **When memory runs short,** the oldest frames go first, but after a mark, the lead-in has first
-  call on three quarters of the history. An aftermath uses all that's free. Then the clip gives up as
-  few frames as will let a record fit, so long as its lead-in still takes three quarters. If that
-  wouldn't be enough, it gives up none. The aftermath is cut instead, and the push stops with
-  `drain_first` until the clip is drained, which replay.hpp does for you. The clip's summary says
-  `short_of_memory` for each end that was cut.
+    c++ -std=c++20 -O2 -Idist/c -Ihosts/cpp dist/game.cpp dist/c/libreplay.a -pthread -o dist/game
+    dist/game
 
-## Leave the last level out
-Clear the history once a level has loaded, so that clips don't open on the level before, or carry its
-resources. Do it just after the push that ends the new level's first frame. In C, call
-`replay_Recorder_clear_history`.
+- **Write** each frame's changes to a stream, as records. Objects and their fields have numbers that
+  you choose. `set` records a plain value's own bytes, and doesn't compile for a pointer, a view or an
+  iterator. Use `set_bytes` for text or a span. End each frame with the time, from a clock that never
+  goes back, such as `std::chrono::steady_clock` counted from the game's start.
+- **Push** the stream into the recorder, from one thread at a time. The push calls `save` with each
+  clip that's ready. It calls `complain` for each record that it refuses, because that's malformed,
+  names something that isn't there or would pass a limit.
+- **Mark** the last frame that has ended when the tester asks. Tell them if `mark` returns false, since
+  nothing will be saved. `try_mark` gives the reason. A mark joins an unsaved clip that it overlaps.
+  Call `finish` before the game quits, to save the clips that are still waiting for their aftermath.
+- **Play** a clip with a `Player`. Its `summary` says whether either end was cut short, and how many
+  records had been refused.
+
+hosts/cpp/demo.cpp is a larger example, which saves its clips to files and draws them. Compile it in
+the same way, and run it with `record dist` and then `play dist/bug-1.clip`. hosts/cpp/replay.hpp
+explains each call. It needs exceptions, so a game without them makes the C calls in dist/c/replay.h.
+
+## What else a game can do
+**Share a resource,** such as a mesh, by linking fields to it. A resource is forgotten when a frame
+ends with no link to it, so use `link_shared`, which sends the contents just when they're needed. In C,
+take its steps yourself: push, ask `has_resource`, write the resource if it's missing, link and push.
 ```cpp
-if (is_new_level) write_level(stream);  // Removes the old level's objects, and creates the new one's.
-stream.end_frame(now);
-recorder.push(stream, save, complain);
-if (is_new_level) recorder.clear_history();
+recorder.link_shared(stream, enemy, /*field=*/1, /*resource=*/42, replay::bytes_of(mesh), save, complain);
 ```
-The last frame that has ended becomes the oldest, and the history that ended frames took is free
-again. If you clear before that push, the oldest frame is still one of the old level's. If a level
-loads over several frames, clear after the last.
+**Leave the last level out** of later clips by calling `clear_history` just after the push that ends a
+new level's first frame, or the last frame of its loading. There's no need to send anything again. A
+mark that's waiting keeps its clip, and a new mark that overlaps it gets the old level too, unless you
+call `finish` before you clear.
 
-- **Later clips** begin at that frame or after it. A lead-in that reaches it counts as whole, and is
-  only `short_of_memory` if memory then takes the frame.
-- **Send nothing again.** The scene, the open frame, a record that's half pushed, the frames' numbers,
-  the clock and the count of refusals all carry on. Before any frame has ended, clearing does nothing.
-- **A mark that hasn't been drained keeps its clip,** with its lead-in, so a bug at the end of a level
-  isn't lost. The earlier frames stay in the history, and in `reach`, until that clip is drained. A new
-  mark that overlaps the clip still joins it, and so gets the old level too. To avoid that, call
-  `finish` before you clear, which cuts the earlier mark's aftermath.
-- **It allocates nothing, but takes time,** since it folds each frame that it forgets. That was about
-  85 ms for load.cpp's 134 MiB, and up to 4 s for 4 GiB. If something is marked, the drain does that work.
+**Show how far back a clip would go** by asking `reach`, which is cheap enough for every frame. It gives
+the oldest frame that's held, the last that has ended, and the history taken by those after the oldest.
 
-## Keep only changes
-If your game sends fields that haven't changed, or sets one several times in a frame, ask for a
-recorder that keeps only changes. In C, call `replay_Recorder_keeping`.
-```cpp
-replay::Recorder recorder(limits, window, replay::Keep::only_changes);
-```
-Each frame of a clip shows just what it would have, the same records are refused, and older viewers
-play the clips. But two kinds of good record take no history, and never hold up a push:
-
-- **A repeat** sets a field to the bytes that it holds now, links a field to the resource that it
-  links to now, or sends a resource that's there with the contents that it has. A value never equals
-  a link, and a missing field isn't an empty one.
-- **A rewrite** is a set that replaces a value of the same length, in a field that another set has
-  changed or added in the open frame. So four positions in one frame cost one set, and the frame
-  shows the last. The first set stays spent, even if a rewrite puts back the old value.
-
-Every other record takes its size in the stream. Creating an object again removes its fields, so
-sending them again after that does take history.
-
-The option takes 16 more bytes of memory for each of the limit's `fields`, when the recorder is made.
-That's 125 KiB for 8,000. hosts/cpp/changes.cpp sends 8,000 fields in each frame, of which 200 change.
-The option takes a frame from 193 KiB of history to 4.5, and halves the time to push it. A game whose
-every record is a real change pushes 10 to 20% slower with it, or about 40% for 200,000 objects in
-random order.
+**Keep only changes** by passing `replay::Keep::only_changes` as the recorder's third argument. Clips
+show the same frames, but two kinds of record then take no history. A *repeat* gives a field or a
+resource just what it has now. A *rewrite* is a set that replaces a value of the same length, in a field
+that another set has changed or added in the same frame. When 200 of 8,000 fields change, a frame takes
+4.5 KiB in place of 193. A game that only sends real changes pushes 10 to 40% slower with this.
 
 ## Memory and speed
-Unless only changes are kept, a frame takes as many bytes of `history_bytes` as it did in the stream.
-On top of the history, a recorder takes about 80 bytes for each object, 150 for each field or
-resource, 32 for each mark, and up to five times `field_bytes` and `resource_bytes`. It takes all of it
-when it's made, and writes to every page, so the process doesn't grow later. That takes about 0.1 s
-for 256 MiB, so make it while the game loads. If the machine can't supply it, or a player's, the
-process aborts (dist/c/replay_rt.h has `replay_TRY`, to carry on). A player takes a copy of its clip
-and room for one scene, which for a forged header can come to about 25 times the clip's size.
+A recorder takes all of its memory when it's made, so make it while the game loads. Besides the history,
+that's about 80 bytes for each object, 150 for each field or resource, 32 for each mark, and up to five
+times `field_bytes` and `resource_bytes`. Keeping only changes adds 16 bytes for each field.
 
-Give the history room for a whole window. If the lead-in alone fills it, the aftermath gets at most a
-quarter. When a lead-in takes over three quarters, a mark also has to count the frames that it can
-spare, which took under 2 ms for 4 GiB of frames as large as load.cpp's.
+A frame takes as much history as it took in the stream, unless only changes are kept. Give the history
+room for a whole window. If it runs short, the oldest frames go first. But a marked clip's lead-in has
+first call on three quarters of it, and the aftermath is cut if a record can't fit in any other way.
 
-hosts/cpp/load.cpp moves 10,000 objects in every frame, at 60 frames a second. On a recent x86-64
-server a frame took 0.35 ms, and the worst under 3. Its clip of 12 seconds, which is 162 MiB, took
-about 30 ms to drain.
+hosts/cpp/load.cpp moves 10,000 objects in every frame. On an x86-64 server, pushing a frame takes under
+1 ms. Draining its clip of 162 MiB, which means writing it out of the recorder, takes under 0.1 s.
+Clearing takes about 1 ms for each MiB of history.
+
+## What's proved
+These hold for any stream, limits and order of calls, whether or not only changes are kept. They're
+measured against a model of what records mean (core/world.stet, playback.stet and stream.stet). The
+claims to read first are in proved.stet, replay.stet and player.stet.
+
+- **Just the good records are recorded,** however the stream is divided among pushes. Each other one is
+  reported and counted, and changes no scene, frame or mark. A push only stops early for a bad record
+  or a clip that's ready, and a loop that pushes and drains always gets through its bytes. A push of
+  whole records never stops inside one, unless an earlier push left one unfinished.
+- **No mark is lost.** One is refused just when no frame has ended, the queue is full, or the last end
+  of frame was refused for its time. Any other stays queued until it's drained. A clip takes the oldest
+  mark, and each one after it that overlaps the one before. A drain that fails changes nothing.
+- **A clip shows what the game recorded.** It fits in `max_clip_size`, opens in a player, and has an
+  unbroken run of frames that includes each marked one. Each frame has exactly the time, objects and
+  fields that were recorded, and just the resources that they link to. A reused object number inherits
+  no fields.
+- **A clip says if it was cut.** It goes no further than the frame at each edge of its window. An end is
+  called `whole` exactly when it covers its side, or is a lead-in that reaches the game's first frame or
+  the last clear before its first mark. It's only `short_of_memory` after a record has found no room.
+- **No frame is given up needlessly.** One only goes when it's too old for any clip, or a record needs
+  its room and is then recorded. A marked lead-in either loses nothing or keeps three quarters of the
+  history, and a clip that's ready loses nothing. A waiting clip only holds up a record that wouldn't
+  fit without all the frames that it may give up.
+- **A repeat or a rewrite takes no history** if only changes are kept, and is never held up. Any other
+  change takes its size in the stream, unless its frame is the first or has outgrown the history.
+- **Clearing changes nothing that was recorded,** nor which records are refused, nor the next clip of a
+  waiting mark. A clip begins no earlier than the last clear before its first mark.
+- **`reach` gives the frames of the clip** that you'd get by marking and draining at once, if nothing
+  else is marked and the mark is accepted.
+- **A player opens any sound clip, and refuses all other bytes.** A sound one has a valid header, a
+  matching checksum, good records, and the frames that its header and marks name.
+- **Every call ends, and none can panic,** unless memory runs out or a count of frames or refusals
+  passes 2^56. Pushing, marking, clearing, draining and `reach` never allocate, apart from the vectors
+  in replay.hpp.
+
+## What's only tested
+- **Nothing in replay.hpp is proved,** including which bytes `set` writes, callbacks and `link_shared`.
+  The loop that's proved is a copy of the one there. test/hosts.sh tests the header and the example
+  above, on Linux with gcc.
+- **The rules about room are proved for one record at a time.** That a push spends room on each record
+  just once is only tested. So are the size of a whole frame, the bytes that `reach` counts, and its
+  newest frame while something is marked. Random games check those against a second model, which shares
+  no code with the library or its claims.
+- **The formats below are only tested,** since the claims read bytes with the library's own decoders.
+  So is the reason that's given for a refused record or clip, that damage spoils a checksum, that the
+  player's lists have no repeats, and that a clip has no bytes of a resource which only cleared frames had.
+- **A recorder's memory is tested** to be resident from the start, and not to grow in five minutes of a
+  game. Speed is only measured.
+
+## Limits that can cost a tester a clip
+- If `save` throws, its clip is gone, unless `save` kept it. After any callback throws, push the stream
+  again before you mark, clear or ask `has_resource`.
+- If the clock goes back or is negative, frames and marks are refused until it catches up. So one time
+  far in the future stops all later ones, even after a clear. A gap longer than the window, as at a
+  breakpoint, leaves one frame of lead-in. A paused clock holds a clip back until it moves on or you
+  call `finish`.
+- A level that replaces another in one frame needs room for the resources of both. A refused record
+  leaves the old value showing, and the clip only has a count of them.
+- Marks that overlap get separate clips once the first is drained, which replay.hpp does promptly.
+- A pointer inside your own struct, a lambda or a class such as `std::error_code` is recorded as an
+  address. `get` needs a type with a default constructor, and `describe` is only for refusals.
+- If you encode records yourself, a wrong size in a header puts all that follows out of step. Marks may
+  then land on an old frame with no warning, and the game needs a new recorder. If you push a record in
+  pieces, push nothing else between them, even from a callback.
+- Listing a frame's objects or resources is slow under very large limits. Replacing large resources can
+  stall a push.
+- The process aborts if there's no memory for a recorder or a player, and a forged clip can ask for about
+  25 times its size. `replay_TRY` in dist/c/replay_rt.h can carry on, but only suits replay.hpp with a
+  null heap.
+- Windows is untested. It needs clang-cl or MinGW, `NOMINMAX`, and `--target x86_64-pc-windows` on the
+  `stet release` line.
 
 ## Formats
 Numbers are little-endian. A record is a tag (u8), the size of its body (u32), and the body. A push
@@ -201,91 +197,3 @@ In a clip, a frame is named by its number and its time (two u64s).
 | 78 | how many marks there are (u32), and then each one's frame and tag (u32) |
 | then | records, whose first frame builds the whole starting scene |
 | last | the CRC-32 of everything before it (u32) |
-
-## What's proved
-These hold for any stream, limits and order of calls, whether or not only changes are kept. They're
-measured against a model of what records mean (core/world.stet, playback.stet and stream.stet), which
-is never built. The claims to read first are in proved.stet, replay.stet and player.stet.
-
-Several of the rules below share two gaps:
-- **The proofs begin at the bytes that are pushed.** Nothing in replay.hpp is proved, including
-  which bytes `set` writes for a value.
-- **The rules about room are proved for one record at a time,** by the history's own count. Those are
-  the rules on what takes history, and on when a frame is given up or an end is cut. That a push
-  spends room on each record just once is only tested, and so is the size of a whole frame.
-
-**Recording**
-- What's recorded is just the stream's good records, however it's divided among the pushes. A record
-  is good if it's well formed, names only what's there, keeps the scene within its limits, and
-  doesn't turn the clock back. Each other one is reported and counted, and changes no scene, frame
-  or mark.
-- A push only stops early for a bad record, or for a clip that's ready. Draining that clip into a
-  buffer of its size can't fail, and a loop that pushes and drains always gets through its bytes.
-- A push of whole records never stops inside one, unless an earlier push left a record unfinished. So
-  whatever stopped it, another stream can come next, and each of its records is recorded or reported.
-- A mark is refused just when no frame has ended, the queue is full, or the last end of frame was
-  refused for its time, which went back or was 2^62 or more. Its reason is the first of those that
-  applies. An end of frame of the wrong size doesn't count as one.
-- Any other mark stays queued until it's drained. A clip takes the oldest mark, and then each queued
-  one for as long as its window overlaps that of the one before. A drain that fails changes nothing.
-- If only changes are kept, a repeat or a rewrite takes no history, costs no frame, is never held up
-  and cuts no aftermath. Any other change takes its size in the stream, unless it's in the game's
-  first frame, or in one that has outgrown the whole history.
-- `reach` gives nothing just when no frame has ended. Otherwise it gives the oldest frame that's held
-  and the last that has ended. If nothing is marked, a mark that's accepted and drained early at once
-  gives a clip of exactly those frames. Its count of bytes is only tested, and so is its newest frame
-  while something is marked.
-
-**Clearing**
-- It changes nothing that has been recorded, nor which records are refused, what's a repeat or a
-  rewrite, or which marks are queued. Before a frame has ended, it does nothing, and clearing twice
-  in a row is the same as once.
-- If nothing is marked, the last frame that has ended becomes the oldest, and ended frames take no
-  history. Otherwise every frame that's held stays, and the next clip is just what it was.
-- A clip begins no earlier than the frame at which the game last cleared before the clip's first mark.
-  So a later mark that joins a waiting clip can still get frames from before a clear.
-- It never makes an end `short_of_memory`. Only a record that finds no room does.
-
-**Clips**
-- Every drained clip fits in `max_clip_size`, and opens in a player. It has its marks, and an
-  unbroken run of the game's frames that includes each marked one.
-- In each frame, the player gives exactly the time, objects, fields and resources that the game
-  recorded. Its lists of them are in order.
-- An object has only the fields that it has been given since it was last created.
-- A frame has every resource that its fields link to, and no other.
-- A clip calls its lead-in or its aftermath `whole` exactly when it covers that side of the window,
-  or the lead-in reaches the game's first frame or the last clear before the clip's first mark. An end
-  is only `short_of_memory` after a record has found no room in the history.
-- A clip goes no further than the frame at each edge of its window.
-- A frame is only given up when its time or a clear makes it too old for any clip, or when a record
-  needs its room. That record is then recorded. A clip that's ready gives up no frame.
-- From a mark until its clip is drained, the lead-in either loses no frame, or still takes at least
-  three quarters of the history. A clip that's waiting only holds up a record that wouldn't fit even
-  without all the frames that this lets it give up.
-- A player opens any sound clip, and refuses all other bytes. A clip is sound if its header is valid,
-  its checksum matches, its records are good, and it has the frames that its header and marks name.
-
-**Crashes and memory**
-- Every call ends, and none can panic, unless a count of frames or of refusals passes 2^56. The build
-  still has run-time guards, but they're proved never to fail. Running out of memory isn't covered.
-- Pushing, marking, clearing, draining and `reach` never allocate, apart from the vectors in
-  replay.hpp.
-
-## What's only tested
-Random games are compared with a second model, which shares no code with the library or its claims.
-That tests how much of the history each frame takes, which frames are given up, and all that `reach`
-gives, with and without keeping only changes.
-
-Other tests check:
-- that the bytes are laid out as the tables above say. The claims read records and headers with the
-  library's own decoders, which are only proved to agree with its encoders.
-- that the contents of a resource which only cleared frames had are nowhere in a clip's bytes.
-- which reason is given for a refused record or clip, and that the player's lists have no repeats.
-- that damage spoils a clip's checksum. Damage that leaves a sound clip can't be noticed.
-- that a recorder's memory is all resident from the start, and doesn't grow in five minutes of a
-  game (hosts/cpp/memory.cpp). The system may still swap it out.
-- that keeping only changes takes 16 bytes for each field. Its speed is only measured.
-- the C++ side, on Linux with gcc only (test/hosts.sh). The loop that's proved is a copy of the one
-  in replay.hpp, without its callbacks. So it's only tested that a callback can push a stream or
-  throw, that `link_shared` sends just what's needed, that a write which throws changes nothing
-  (all in hosts/cpp), and which types `set` and `get` take.

@@ -17,6 +17,11 @@ for subject in calls types writing linking callbacks mishaps; do
   "dist/$subject"
 done
 
+# README's example is saved, compiled and run just as README says.
+awk '/^```/ { fences++; next } fences == 1' README.md > dist/game.cpp
+sh -ec "$(grep -A1 '^    c++ ' README.md)" > dist/game.out
+awk 'BEGIN { for (frame = 1500; frame <= 2100; frame++) print frame / 2 }' | diff - dist/game.out
+
 compile demo -O1
 dist/demo record dist > dist/demo.out
 dist/demo play dist/bug-1.clip >> dist/demo.out
