@@ -62,16 +62,17 @@ pub fn Splitter.step(edit self, bytes: [u8], offer: fn([u8]) -> Outcome) -> Prog
     result.used == 0 or result.used == size_needed(bytes)
   }
 
-  if @to_skip > 0 {
-    return Progress { used: @skip(bytes, @to_skip), outcome: :accepted }
-  }
-
-  // Nearly every record lies whole in one push, and isn't copied.
-  if @filled == 0
+  // Nearly every record lies whole in one push, and isn't copied. The sum is zero between records,
+  // and is quicker to test than its two parts.
+  if @filled + @to_skip == 0
       and announced_size(bytes) is some(size)
       and size <= min(bytes.size, @partial.size) {
     outcome = offer(bytes[..size])
     return Progress { used: if outcome is :drain_first { 0 } else { size }, outcome }
+  }
+
+  if @to_skip > 0 {
+    return Progress { used: @skip(bytes, @to_skip), outcome: :accepted }
   }
 
   @gather(bytes, offer)
